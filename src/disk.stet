@@ -1,0 +1,153 @@
+// Asks Linux about one name at a time. This is the only module that touches the disk.
+//
+// Every question is put to the kernel, by the path as it was spelled. Nothing is worked out from
+// modes, so access lists, mounts and a file server's own rules all count as they do for the user.
+import file_details
+import io
+import system { FileKind, FsError }
+import unix { FileInfo, Metadata }
+
+// Linux refuses a longer path before it looks at any of its names.
+pub const max_path_bytes = 4095
+
+// A file or a folder that exists.
+pub data Item {
+  path: Text,  // as it was spelled
+  real: Text,  // from /, with no links
+  kind: FileKind,
+  mode: Int = 0,
+  user: Int = 0,
+  group: Int = 0,
+}
+
+// Why a path goes no further. The paths in it are real ones.
+pub type Stop =
+  | absent(folder: Text, name: Text)
+  | bad_name(folder: Text, name: Text)  // too long, or not allowed on that disk
+  | too_long
+  | not_folder(Text)
+  | refuses_entry(Item)
+  | refuses_reading(Item)
+  | refuses_lookup(Text)  // though the folder that it's in can be entered
+  | not_document(Item)    // a pipe, a socket or a device
+  | failed(path: Text, reason: Text)
+
+// Follows a path exactly as it's spelled, from the working folder.
+pub fn locate(path: Str) -> Item {
+  here = Item { path: ".", real: io.real_path(".") catch _ { "." }, kind: :folder }
+  follow(here, path)
+}
+
+// Follows a path exactly as it's spelled. A relative one starts in `folder`.
+pub fn follow(folder: Item, path: Str) -> Item {
+  if path.size > max_path_bytes { fail Stop.too_long }
+
+  var item = if path.starts_with("/") { root() } else { copy folder }
+  for name in path.split('/') {
+    if name.is_empty() { continue }
+    enter(item)
+    item = child(item, name)
+  }
+
+  if path.ends_with("/") and item.kind != :folder { fail Stop.not_folder(item.real) }
+  item
+}
+
+pub fn root() -> Item {
+  metadata = stat("/", follow: true) catch e { fail failure("/", e) }
+  item_of("/", "/", metadata)
+}
+
+// Fails unless names can be looked up in the item.
+pub fn enter(item: Item) {
+  if item.kind != :folder { fail Stop.not_folder(item.real) }
+
+  // Looking up "." takes the same right as any other name. Any other failure is left for the name
+  // that is looked up next, which will say more.
+  _ = stat(join(item.path, "."), follow: true) catch e {
+    if e is :denied { fail Stop.refuses_entry(item) }
+    return
+  }
+}
+
+// Looks up one name in a folder that has been entered.
+pub fn child(folder: Item, name: Str) -> Item {
+  path = join(folder.path, name)
+  place = join(folder.real, name)
+  if path.size > max_path_bytes { fail Stop.too_long }
+
+  metadata = stat(path, follow: true) catch e {
+    fail match e {
+      :missing => Stop.absent(folder.real, name)
+      :invalid => Stop.bad_name(folder.real, name)
+      :denied => Stop.refuses_lookup(place)
+      else => failure(place, e)
+    }
+  }
+
+  item_of(path, real_path(path) else place, metadata)
+}
+
+// Fails unless the item opens: a file for reading, or a folder to be entered and listed. A file's
+// contents aren't read. A pipe or a device isn't opened at all, since that can have effects.
+pub fn open(item: Item) {
+  match item.kind {
+    :folder => {
+      enter(item)
+      _ = entries(item)
+    }
+    :file => {
+      FileInfo.forget_causes()
+      _ = file_details.open_regular_file(system.any_path(item.path)) catch e {
+        fail read_failure(item, e.reason)
+      }
+    }
+    else => fail Stop.not_document(item)
+  }
+}
+
+fn entries(folder: Item) -> List<unix.Entry> {
+  FileInfo.forget_causes()
+  opened = io.open(system.any_path(folder.path)) catch e { fail read_failure(folder, e.reason) }
+  match FileInfo.read_folder(opened.handle) {
+    :ok(listed) => listed
+    :failed(e) => fail read_failure(folder, e)
+  }
+}
+
+fn stat(path: Str, follow: Bool) -> Metadata {
+  FileInfo.forget_causes()
+  match FileInfo.stat(:path(system.any_path(path)), follow) {
+    :ok(metadata) => metadata
+    :failed(e) => fail e
+  }
+}
+
+// There's none if it's too long, or if a folder above the working one refuses entry.
+fn real_path(path: Str) -> Text? {
+  io.real_path(system.any_path(path)) catch _ { none }
+}
+
+fn item_of(path: Str, real: Str, metadata: Metadata) -> Item {
+  Item {
+    path,
+    real,
+    kind: metadata.kind,
+    mode: metadata.mode,
+    user: metadata.user,
+    group: metadata.group,
+  }
+}
+
+fn read_failure(item: Item, e: FsError) -> Stop {
+  if e is :denied { :refuses_reading(item) } else { failure(item.real, e) }
+}
+
+// Prefers the system's own words, such as "stale file handle".
+fn failure(path: Str, e: FsError) -> Stop {
+  :failed(path, if FileInfo.take_cause(e) is some(cause) { "{cause}" } else { "{e}" })
+}
+
+fn join(folder: Str, name: Str) -> Text {
+  if folder.ends_with("/") { "{folder}{name}" } else { "{folder}/{name}" }
+}

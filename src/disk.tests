@@ -1,0 +1,59 @@
+import system { Disk, FakeDisk, Fs }
+import unix { FileControl }
+import ./trees { make_tree }
+
+with Fs, Disk, FileInfo, FileControl = FakeDisk.new()
+
+// Returns the real path of what was opened.
+fn opened(path: Str) -> Text {
+  item = follow(locate("/share"), path)
+  open(item)
+  item.real
+}
+
+test "a path is followed as Linux follows it" {
+  make_tree(["a/b/f"])
+  expect opened(each("a/b/f", "/share/a/b/f", "a//b/./f", "a/b/../../a/b/f")) == "/share/a/b/f"
+  expect opened("a/b/") == "/share/a/b"
+}
+
+test "the first name that isn't there is the one that's reported" {
+  make_tree(["a/f"])
+  expect opened("a/x/y") fails Stop.absent("/share/a", "x")
+  expect opened("a/x/../f") fails Stop.absent("/share/a", "x")
+  expect opened(each("a/f/x", "a/f/", "a/f/.")) fails Stop.not_folder("/share/a/f")
+}
+
+test "names and paths that Linux can't hold" {
+  make_tree([])
+  expect opened(each("x".repeat(256), "a\u{0}b")) fails Stop.bad_name(_, _)
+  expect opened("./".repeat(2048)) fails Stop.too_long
+}
+
+test "a folder that refuses entry stops every path through it" {
+  make_tree(["a/f", each("a = 000", "a = 600")])
+  expect opened(each("a", "a/f", "a/x", "a/..")) fails Stop.refuses_entry(Item {
+    real: "/share/a",
+    ..,
+  })
+}
+
+test "a folder that can't be listed can still be passed through" {
+  make_tree(["a/f", each("a = 100", "a = 300")])
+  expect opened("a/f") == "/share/a/f"
+  expect opened("a") fails Stop.refuses_reading(_)
+}
+
+test "a file can exist and not open" {
+  make_tree(["f", "f = 200"])
+  file_details.make_pipe("/share/pipe", 0o600)
+  expect opened("f") fails Stop.refuses_reading(Item { mode: 0o200, .. })
+  expect opened("pipe") fails Stop.not_document(_)
+}
+
+test "a failing disk isn't taken for a missing name" {
+  make_tree(["f"])
+  top = locate("/share")
+  FileInfo.stat.answer_next(:failed(:other))
+  expect child(top, "f") fails Stop.failed("/share/f", _)
+}
