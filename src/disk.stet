@@ -10,6 +10,9 @@ import unix { FileInfo, Metadata }
 // Linux refuses a longer path before it looks at any of its names.
 pub const max_path_bytes = 4095
 
+// Linux follows no more links than this in one path.
+pub const max_links = 40
+
 // A file or a folder that exists.
 pub data Item {
   path: Text,  // as it was spelled
@@ -19,6 +22,8 @@ pub data Item {
   user: Int = 0,
   group: Int = 0,
 }
+
+pub data Link { path: Text, target: Text }
 
 // Why a path goes no further. The paths in it are real ones.
 pub type Stop =
@@ -30,7 +35,15 @@ pub type Stop =
   | refuses_reading(Item)
   | refuses_lookup(Text)  // though the folder that it's in can be entered
   | not_document(Item)    // a pipe, a socket or a device
+  | link_loop
+  | too_many_links
+  | behind_link(Link, Stop)  // The link's target stops.
   | failed(path: Text, reason: Text)
+
+// What stopped the path in the end, behind any links.
+pub fn Stop.cause(self) -> Stop {
+  if self is :behind_link(_, stop) { stop.cause() } else { self }
+}
 
 // Follows a path exactly as it's spelled, from the working folder.
 pub fn locate(path: Str) -> Item {
@@ -39,14 +52,17 @@ pub fn locate(path: Str) -> Item {
 }
 
 // Follows a path exactly as it's spelled. A relative one starts in `folder`.
-pub fn follow(folder: Item, path: Str) -> Item {
+pub fn follow(folder: Item, path: Str) -> Item { follow_behind([], folder, path) }
+
+// `links` are the ones whose targets are being followed, outermost first.
+fn follow_behind(links: [Link], folder: Item, path: Str) -> Item {
   if path.size > max_path_bytes { fail Stop.too_long }
 
   var item = if path.starts_with("/") { root() } else { copy folder }
   for name in path.split('/') {
     if name.is_empty() { continue }
     enter(item)
-    item = child(item, name)
+    item = child_behind(links, item, name)
   }
 
   if path.ends_with("/") and item.kind != :folder { fail Stop.not_folder(item.real) }
@@ -71,12 +87,14 @@ pub fn enter(item: Item) {
 }
 
 // Looks up one name in a folder that has been entered.
-pub fn child(folder: Item, name: Str) -> Item {
+pub fn child(folder: Item, name: Str) -> Item { child_behind([], folder, name) }
+
+fn child_behind(links: [Link], folder: Item, name: Str) -> Item {
   path = join(folder.path, name)
   place = join(folder.real, name)
   if path.size > max_path_bytes { fail Stop.too_long }
 
-  metadata = stat(path, follow: true) catch e {
+  metadata = stat(path, follow: false) catch e {
     fail match e {
       :missing => Stop.absent(folder.real, name)
       :invalid => Stop.bad_name(folder.real, name)
@@ -85,7 +103,47 @@ pub fn child(folder: Item, name: Str) -> Item {
     }
   }
 
+  if metadata.kind == :link { return through_link(links, folder, name) }
+  item_of(
+    path,
+    if name == "." or name == ".." { real_path(path) else place } else { place },
+    metadata,
+  )
+}
+
+// The kernel follows the link. Only if it can't is the target walked here, to find out why.
+fn through_link(links: [Link], folder: Item, name: Str) -> Item {
+  path = join(folder.path, name)
+  place = join(folder.real, name)
+  metadata = stat(path, follow: true) catch e {
+    // If the target turns out to be fine, the trouble is with the link itself.
+    otherwise: Stop = match e {
+      :invalid => :too_many_links
+      :denied => :refuses_lookup(place)
+      else => failure(place, e)
+    }
+
+    if links.any(outer => outer.path == place) { fail Stop.link_loop }
+    if links.size == max_links { fail Stop.too_many_links }
+
+    link = Link { path: place, target: link_target(path, place) }
+    _ = follow_behind(links + [link], folder, link.target) catch stop {
+      fail Stop.behind_link(link, stop)
+    }
+
+    fail Stop.behind_link(link, otherwise)
+  }
+
   item_of(path, real_path(path) else place, metadata)
+}
+
+fn link_target(path: Str, place: Str) -> Text {
+  FileInfo.forget_causes()
+  target = file_details.link_target(system.any_path(path)) catch e {
+    fail if e.reason is :denied { Stop.refuses_lookup(place) } else { failure(place, e.reason) }
+  }
+
+  system.decode_file_name(target)
 }
 
 // Fails unless the item opens: a file for reading, or a folder to be entered and listed. A file's

@@ -57,3 +57,43 @@ test "a failing disk isn't taken for a missing name" {
   FileInfo.stat.answer_next(:failed(:other))
   expect child(top, "f") fails Stop.failed("/share/f", _)
 }
+
+fn stop_of(path: Str) -> Stop {
+  _ = opened(path) catch stop { return stop }
+  panic("it opened")
+}
+
+test "links are followed, and .. goes up from where they lead" {
+  make_tree(["a/b/f", "a/g", "near -> a/b", "far -> /share/near/f"])
+  expect opened(each("near/f", "far")) == "/share/a/b/f"
+  expect opened("near/../g") == "/share/a/g"
+}
+
+test "each link on the way to a missing target is named" {
+  make_tree(["a/", "first -> a/second", "a/second -> gone/f"])
+  expect stop_of(each("first", "first/x")) == :behind_link(
+    Link { path: "/share/first", target: "a/second" },
+    :behind_link(Link { path: "/share/a/second", target: "gone/f" }, :absent("/share/a", "gone")),
+  )
+}
+
+test "a name that's absent from a linked folder isn't the link's fault" {
+  make_tree(["a/", "link -> a"])
+  expect stop_of("link/x") == :absent("/share/a", "x")
+}
+
+test "a link into a folder that refuses entry names that folder" {
+  make_tree(["a/b/f", "link -> a/b/f", "a = 000"])
+  expect stop_of("link").cause() is :refuses_entry(Item { real: "/share/a", .. })
+}
+
+test "a loop is told apart from a long chain" {
+  make_tree(["a -> b", "b -> a", "here -> .", "f"])
+  expect stop_of("a") == :behind_link(
+    Link { path: "/share/a", target: "b" },
+    :behind_link(Link { path: "/share/b", target: "a" }, :link_loop),
+  )
+  expect opened("here/".repeat(40) + "f") == "/share/f"
+  expect stop_of("here/".repeat(41) + "f")
+    == :behind_link(Link { path: "/share/here", target: "." }, :too_many_links)
+}

@@ -16,6 +16,10 @@ pub fn explain(stop: Stop) -> Text {
       "The {noun(item.kind)} {quoted(item.real)} refuses to be read ({rights(item)})."
     :refuses_lookup(path) => "The system refuses access to {quoted(path)}."
     :not_document(item) => "{quoted(item.real)} is a {noun(item.kind)}, and not a document."
+    :link_loop => "That comes back to a link that's already being followed."
+    :too_many_links => "That takes more links than the {disk.max_links} that Linux follows."
+    :behind_link(link, behind) =>
+      "The link {quoted(link.path)} points to {quoted(link.target)}.\n{explain(behind)}"
     :failed(path, reason) => "The system failed at {quoted(path)}: {reason}."
   }
 }
