@@ -1,0 +1,115 @@
+// Undoes what a message does to a path. This looks only at the text, and never at the disk.
+import system
+import unicode
+import ./reading { Reading, Reason }
+
+// The cleanups, from the outside of the text inward. Those that appear twice can be nested, as in
+// ("a.pdf".) or a link that was encoded again when it was forwarded.
+const stages: List<Reason> = [
+  :outer_space,
+  :line_break,
+  :punctuation,
+  :quotes,
+  :punctuation,
+  :quotes,
+  :outer_space,
+  :url,
+  :percent,
+  :percent,
+  :shell_escapes,
+  :slashes,
+  :final_slash,
+]
+
+// Returns every plausible reading, cheapest first. Each cleanup is tried both ways, since a real
+// name may have a quote, a percent sign or a backslash in it.
+pub fn readings(pasted: Str) -> List<Reading> {
+  var by_path = Map.of_pairs([(Text(pasted), Reading.as_pasted(pasted))])
+  for stage in stages {
+    for earlier in by_path.values() {
+      for path in cleaned(stage, earlier.path) {
+        if path.is_empty() { continue }
+        if by_path.get(path) is some(known) and known.cost <= earlier.cost + stage.cost { continue }
+        by_path[path] = earlier.rewritten(stage, path)
+      }
+    }
+  }
+
+  by_path.values().sorted_by(reading => reading.cost)
+}
+
+// Returns what the cleanup could make of the text, which may be just the same text.
+fn cleaned(stage: Reason, text: Str) -> List<Text> {
+  match stage {
+    :outer_space => [unicode.trim_where(text, c => c.is_space() or unicode.is_default_ignorable(c))]
+    // A line may have been broken at a space, or in the middle of a word.
+    :line_break => [unwrapped(text, ""), unwrapped(text, " ")]
+    :punctuation => [text.trim_end_chars(sentence_marks)]
+    :quotes => [unquoted(text)]
+    :url => [url_path(text)]
+    :percent => [percent_decoded(text)]
+    :shell_escapes => [shell_unescaped(text)]
+    :slashes => [text.replace(`\`, "/")]
+    :final_slash => [text.trim_end_chars("/")]
+  }
+}
+
+const sentence_marks = ascii_set(".,;:!?")
+const reply_marks = ascii_set("> \t")
+
+// Joins the lines, without their indents or the > that marks a quoted reply.
+fn unwrapped(text: Str, joint: Str) -> Text {
+  lines =
+    text.split_in(ascii_set("\r\n")).map(line => line.trim_start_chars(reply_marks).trim_end())
+  lines.filter(line => not line.is_empty()).join(joint)
+}
+
+const quote_pairs: List<(Text, Text)> = [
+  ("\"", "\""),
+  ("'", "'"),
+  ("`", "`"),
+  ("“", "”"),
+  ("‘", "’"),
+  ("„", "“"),
+  ("«", "»"),
+  ("<", ">"),
+  ("(", ")"),
+  ("[", "]"),
+]
+
+fn unquoted(text: Str) -> Text {
+  // A Markdown link, [title](path)
+  if text.starts_with("[") and text.strip_suffix(")")?.cut_text("](") is some((_, some(target))) {
+    return target
+  }
+
+  for (opening, closing) in quote_pairs {
+    if text.strip_prefix(opening)?.strip_suffix(closing) is some(inner) { return inner }
+  }
+
+  // Whoever selected the text may have caught only one of the quotes.
+  unicode.trim_where(text, c => c is '"' | '\'' | '`' | '“' | '”' | '‘' | '’' | '<' | '>')
+}
+
+// A URL that names another machine becomes //server/share/…
+fn url_path(text: Str) -> Text {
+  (scheme, some(rest)) = text.cut(':') else return text
+  if not ["file", "smb", "cifs", "afp", "nfs"].has(scheme.lower_ascii()) { return text }
+
+  if rest.starts_with("///") { return rest[2..] }
+  if rest.starts_with("//localhost/") { rest.trim_prefix("//localhost") } else { rest }
+}
+
+// A percent sign that doesn't begin an escape stays as it is.
+fn percent_decoded(text: Str) -> Text {
+  system.decode_file_name(system.raw_name_bytes(text).percent_decode_lenient())
+}
+
+const shell_specials = ascii_set(" !\"#$&'()*,;<>?[]\{|}~`")
+
+// Turns a\ b into a b. If any backslash escapes nothing special, they're all Windows slashes.
+fn shell_unescaped(text: Str) -> Text {
+  parts = text.split('\\').list()
+  are_escapes = parts[1..].all(part => part.get(0) is some(first) and shell_specials.has(first))
+  if are_escapes { parts.join("") } else { text }
+}

@@ -1,0 +1,41 @@
+// Returns why the pasted text can be read as that path, or none if it can't.
+fn reasons_for(pasted: Str, path: Str) -> List<Reason>? {
+  reading = try readings(pasted).filter(each => each.path == path).first()
+  reading.corrections.flat_map(correction => correction.reasons)
+}
+
+test reasons_for {
+  "a/b", "a/b"                         => []
+  " a/b\u{a0}\r\n", "a/b"              => [:outer_space]
+  "\u{202a}a/b", "a/b"                 => [:outer_space]
+  "a/lo\nng", "a/long"                 => [:line_break]
+  "> a/two \r\n> words", "a/two words" => [:line_break]
+  "a/b.pdf.", "a/b.pdf"                => [:punctuation]
+  `"a/b"`, "a/b"                       => [:quotes]
+  `a/b"`, "a/b"                        => [:quotes]
+  "“a/b,”", "a/b"                      => [:quotes, :punctuation]
+  "('a/b (2)').", "a/b (2)"            => [:punctuation, :quotes, :quotes]
+  "[the plan](a/b (2))", "a/b (2)"     => [:quotes]
+  "FILE:///a/b", "/a/b"                => [:url]
+  "file://localhost/a", "/a"           => [:url]
+  "smb://server/a", "//server/a"       => [:url]
+  "https://server/a", "//server/a"     => none
+  "caf%C3%A9%20+100%", "café +100%"    => [:percent]
+  "a%2520b", "a b"                     => [:percent, :percent]
+  `a\ b\ \(2\)`, "a b (2)"             => [:shell_escapes]
+  `a\(old)\b`, "a/(old)/b"             => [:slashes]
+  `a\(old)\b`, "a(old)/b"              => none
+  "a.pdf/", "a.pdf"                    => [:final_slash]
+  "<file:///a%5Cb\n%20c>", "/a/b c"    => [:line_break, :quotes, :url, :percent, :slashes]
+  `"50%25"`, "50%25"                   => [:quotes]
+}
+
+expect reasons_for("a%E9", system.decode_file_name(['a', 0xe9])) == [:percent]
+
+test "what was pasted comes first, and no reading is repeated or empty" (pasted: Text) {
+  if pasted.is_empty() { return }
+  all = readings(pasted)
+  expect all[0].path == pasted and all[0].cost == 0
+  expect Set.of(all.map(reading => reading.path)).size == all.size
+  expect all.all(reading => not reading.path.is_empty())
+}

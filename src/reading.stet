@@ -1,0 +1,72 @@
+// A way to read the pasted text, with the corrections that lead to it.
+
+// A reading costs the sum of its reasons, and the cheapest is the best.
+pub table Reason | cost: Cost | explanation: Str {
+  outer_space    | 1          | "removed the space around it"
+  line_break     | 1          | "joined the wrapped lines"
+  punctuation    | 1          | "removed the sentence's punctuation"
+  quotes         | 1          | "removed the quotes or brackets"
+  url            | 1          | "read the URL as a path"
+  percent        | 1          | "decoded the percent escapes"
+  shell_escapes  | 1          | "removed the shell's escapes"
+  slashes        | 1          | "swapped the slashes"
+  final_slash    | 1          | "removed the final slash"
+}
+
+pub type Cost = Int where 1 <= it <= 10
+pub type Reasons = List<Reason> where it.size > 0
+
+// Replaces `removed`, which starts at byte `at` of the text as the earlier corrections left it.
+pub data Correction { reasons: Reasons, at: Size, removed: Text, inserted: Text }
+
+pub type Reading {
+  pub readonly pasted: Text,
+  pub readonly corrections: List<Correction>,
+  pub readonly path: Text,
+  pub readonly cost: Int,
+}
+  // The corrections reproduce the path exactly.
+  claim replayed(@pasted.bytes, @corrections) == some(@path.bytes)
+  // Only what was pasted, uncorrected, costs nothing.
+  claim @cost >= @corrections.size
+  claim if @corrections.is_empty() { @cost == 0 and @path == @pasted }
+
+// What the corrections make of the text, or none if one doesn't find what it says it removes.
+spec fn replayed(pasted: [u8], corrections: [Correction]) -> [u8]? {
+  last = corrections.last() else return pasted
+  text = try replayed(pasted, corrections[..corrections.size - 1])
+  end = last.at + last.removed.size
+  if end > text.size or text[last.at..end] != last.removed.bytes { return none }
+  text[..last.at] + last.inserted.bytes + text[end..]
+}
+
+pub fn Reading.as_pasted(pasted: Str) -> Reading {
+  claim result.pasted == pasted and result.corrections.is_empty()
+
+  Reading { pasted, corrections: [], path: pasted, cost: 0 }
+}
+
+// Replaces the bytes of the path from `at` up to `end`.
+pub fn Reading.corrected(self, reasons: Reasons, at: Size, end: Size, inserted: Str) -> Reading {
+  require at <= end <= @path.size
+  claim result.pasted == @pasted
+
+  correction = Correction { reasons, at, removed: @path[at..end], inserted }
+  Reading {
+    pasted: @pasted,
+    corrections: @corrections + [correction],
+    path: @path[..at] + inserted + @path[end..],
+    cost: @cost + cost_of(reasons),
+  }
+}
+
+// Replaces the whole path.
+pub fn Reading.rewritten(self, reason: Reason, path: Str) -> Reading {
+  @corrected([reason], 0, @path.size, path)
+}
+
+pub fn cost_of(reasons: [Reason]) -> Int {
+  claim result >= reasons.size
+
+  reasons.sum(reason => Int(reason.cost))
+}
