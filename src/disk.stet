@@ -21,6 +21,8 @@ pub data Item {
   mode: Int = 0,
   user: Int = 0,
   group: Int = 0,
+  device: Int = 0,
+  inode: Int = 0,
 }
 
 pub data Link { path: Text, target: Text }
@@ -40,9 +42,15 @@ pub type Stop =
   | behind_link(Link, Stop)  // The link's target stops.
   | failed(path: Text, reason: Text)
 
-// What stopped the path in the end, behind any links.
-pub fn Stop.cause(self) -> Stop {
-  if self is :behind_link(_, stop) { stop.cause() } else { self }
+// The real path of what stopped the walk, or "" if no one thing did.
+pub fn Stop.place(self) -> Text {
+  match self {
+    :absent(folder, name) | :bad_name(folder, name) => join(folder, name)
+    :not_folder(path) | :refuses_lookup(path) | :failed(path, _) => path
+    :refuses_entry(item) | :refuses_reading(item) | :not_document(item) => item.real
+    :behind_link(link, _) => link.path
+    :too_long | :link_loop | :too_many_links => ""
+  }
 }
 
 // Follows a path exactly as it's spelled, from the working folder.
@@ -194,6 +202,8 @@ fn item_of(path: Str, real: Str, metadata: Metadata) -> Item {
     mode: metadata.mode,
     user: metadata.user,
     group: metadata.group,
+    device: metadata.device,
+    inode: metadata.inode,
   }
 }
 

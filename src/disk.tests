@@ -84,7 +84,7 @@ test "a name that's absent from a linked folder isn't the link's fault" {
 
 test "a link into a folder that refuses entry names that folder" {
   make_tree(["a/b/f", "link -> a/b/f", "a = 000"])
-  expect stop_of("link").cause() is :refuses_entry(Item { real: "/share/a", .. })
+  expect stop_of("link") is :behind_link(_, :refuses_entry(Item { real: "/share/a", .. }))
 }
 
 test "a loop is told apart from a long chain" {

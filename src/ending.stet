@@ -1,0 +1,56 @@
+// Where the walk of one reading ended.
+import ./disk { Item, Stop }
+import ./reading { Reading }
+
+pub type Outcome =
+  | opens(Item)
+  | exists(Item, Stop)  // The whole path is there, but what it names doesn't open.
+  | stops(Stop)
+
+pub data Ending {
+  reading: Reading,
+  outcome: Outcome,
+  matched: Int = 0,   // how many of the pasted names were found in the tree
+  unread: Text = "",  // the rest of the path, from the name that led nowhere
+}
+
+// What a stop says about the path.
+pub type Trouble =
+  | dead_end  // Nothing is there.
+  | blocked   // Permission is refused, so nobody can say what's there.
+  | stuck     // A link is broken, or the system can't go on.
+
+pub fn trouble(stop: Stop) -> Trouble {
+  // A refusal is never taken for anything else.
+  claim if stop is :refuses_entry(_) | :refuses_reading(_) | :refuses_lookup(_) {
+    result == :blocked
+  }
+
+  claim if stop is :behind_link(_, behind) { (result == :blocked) == (trouble(behind) == :blocked) }
+
+  // Nor is a broken link or a failing disk taken for a name that isn't there.
+  claim if stop is :behind_link(_, _) | :failed(_, _) { result != :dead_end }
+
+  match stop {
+    :absent(_, _) | :bad_name(_, _) | :too_long | :not_folder(_) => :dead_end
+    :refuses_entry(_) | :refuses_reading(_) | :refuses_lookup(_) => :blocked
+    :not_document(_) | :link_loop | :too_many_links | :failed(_, _) => :stuck
+    :behind_link(_, behind) => if trouble(behind) == :blocked { :blocked } else { :stuck }
+  }
+}
+
+pub fn Ending.cost(self) -> Int { @reading.cost }
+
+// Whether the whole path exists.
+pub fn Ending.is_candidate(self) -> Bool { @outcome is not :stops(_) }
+
+pub fn Ending.is_dead_end(self) -> Bool { @outcome is :stops(stop) and trouble(stop) == :dead_end }
+
+// Two endings have the same place if they reached the same file, or were stopped by the same thing.
+pub fn Ending.place(self) -> Text {
+  match @outcome {
+    // A disk that ignores case gives one file several real paths.
+    :opens(item) | :exists(item, _) => "{item.device}:{item.inode}"
+    :stops(stop) => stop.place()
+  }
+}

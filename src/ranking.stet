@@ -1,0 +1,74 @@
+// Decides which endings to show, in what order, and what they add up to.
+import ./ending { Ending, trouble }
+
+// A runner-up is shown if it costs no more than this above the best candidate.
+pub const margin = 2
+
+pub table Verdict | exit_code: u8 {
+  opens           | 0
+  corrected       | 1
+  blocked         | 3
+  stuck           | 4
+  missing         | 5
+}
+
+pub data Answer {
+  verdict: Verdict,
+  ranked: List<Ending>,  // best first
+}
+
+// Candidates and obstacles are ranked together, so a near miss can't hide a folder that refused the
+// right path. Dead ends are shown only if there's nothing else.
+pub fn judge(endings: [Ending]) -> Answer {
+  require not endings.is_empty()
+
+  ranked = shortlist(endings)
+  if ranked.first() is some(first) { return Answer { verdict: verdict_of(first), ranked } }
+  Answer { verdict: :missing, ranked: furthest_dead_ends(endings) }
+}
+
+fn shortlist(endings: [Ending]) -> List<Ending> {
+  best = endings.filter(ending => ending.is_candidate()).map(ending => ending.cost()).min()
+  near = endings.filter(ending => not ending.is_dead_end() and is_near(ending.cost(), best))
+  in_order(without_detours(near))
+}
+
+// Whether something that costs this much is worth showing beside the best candidate.
+pub fn is_near(cost: Int, best: Int?) -> Bool {
+  if best is some(least) { cost - margin <= least } else { true }
+}
+
+// Leaves out each ending that a cheaper one has reached the same place as.
+fn without_detours(endings: [Ending]) -> List<Ending> {
+  var cheapest = Map<(Bool, Text), Int>()
+  for ending in endings {
+    key = (ending.is_candidate(), ending.place())
+    cheapest[key] = min(cheapest.get(key) else ending.cost(), ending.cost())
+  }
+
+  endings.filter(ending => cheapest.get((ending.is_candidate(), ending.place())) == ending.cost())
+}
+
+// Among equals, those that open come first, and then they go by path.
+fn in_order(endings: [Ending]) -> List<Ending> {
+  endings.sorted_by(ending => (ending.cost(), ending.outcome is not :opens(_), ending.reading.path))
+}
+
+fn verdict_of(best: Ending) -> Verdict {
+  match best.outcome {
+    :opens(_) => if best.reading.corrections.is_empty() { :opens } else { :corrected }
+    :exists(_, stop) | :stops(stop) => if trouble(stop) == :blocked { :blocked } else { :stuck }
+  }
+}
+
+fn furthest_dead_ends(endings: [Ending]) -> List<Ending> {
+  dead_ends = endings.filter(ending => ending.is_dead_end())
+  least = dead_ends.map(shortfall).min()
+  in_order(dead_ends.filter(ending => shortfall(ending) == least))
+}
+
+// Lower is further. Of two that found as many names, the one with less text left over has been
+// cleaned up better, so that the missing name is shown without its quotes or escapes.
+fn shortfall(ending: Ending) -> (Int, Int, Int, Int) {
+  (-ending.matched, ending.unread.size, ending.unread.cut('/').0.size, ending.cost())
+}
