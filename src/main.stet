@@ -2,8 +2,9 @@
 import cli
 import io
 import system
-import ./disk
 import ./report
+import ./search
+import ./tree { Tree }
 
 // Works out what a pasted path meant, and which step stops it from opening.
 data Options {
@@ -13,7 +14,8 @@ data Options {
 
 Options is cli.Cli { tree as "TREE", path as "PATH" }
 
-const usage_error: u8 = 2
+// The exit code when there's no verdict.
+const no_answer: u8 = 2
 
 fn read_pasted(path: cli.Setting?) -> Text {
   if path is some(argument) { return argument.text() }
@@ -23,7 +25,7 @@ fn read_pasted(path: cli.Setting?) -> Text {
 }
 
 fn complain(message: Str) -> u8 {
-  io.report(usage_error, "whyopen: {system.unquoted_line(message)}")
+  io.report(no_answer, "whyopen: {system.unquoted_line(message)}")
 }
 
 fn main() -> u8 {
@@ -32,14 +34,11 @@ fn main() -> u8 {
   pasted = read_pasted(options.path) catch e { return complain("{e}") }
   if pasted.is_empty() { return complain("nothing was pasted") }
 
-  {
-    item = disk.follow(disk.locate(options.tree.text()), pasted)
-    disk.open(item)
-    Console.print(report.opens(item))
-  } catch stop {
-    Console.print(report.explain(stop))
-    return 1
+  tree = Tree.locate(options.tree.text()) catch stop {
+    return complain("can't use that tree. {report.explain(stop).replace("\n", " ")}")
   }
 
-  0
+  answer = search.investigate(tree, pasted)
+  io.write_stdout(report.render(answer)) catch e { return complain("the report was lost: {e}") }
+  answer.verdict.exit_code
 }

@@ -9,16 +9,93 @@ fn with_tree(entries: [Str], scene: fn()) {
   })
 }
 
-test "the path is an argument, or else standard input" with scenarios {
+fn expect_report(pasted: Str, exit_code: Int, report: Str) {
+  expect run_command("/share", input: pasted) == CommandResult { exit_code, stdout: "{report}\n" }
+}
+
+test "a path that's right, as an argument or on standard input" with scenarios {
   with_tree(["a/f"], () => {
-    expect run_command("/share a/f")
-      == CommandResult { stdout: "It opens the file “/share/a/f”.\n" }
-    expect run_command("/share", input: "a/f\n") == run_command("/share a/f")
+    expect run_command("/share a/f") == run_command("/share", input: "a/f\n")
+    expect_report("a/f", 0, """
+      Opens: the path is right as it was pasted.
+
+      1. “a/f”
+         It opens the file “/share/a/f”.
+      """)
+  })
+}
+
+test "each correction is explained, and so is what stopped the pasted path" with scenarios {
+  with_tree(["a/b c"], () => expect_report("<a/b%20c>", 1, """
+    Found: the path opens once it's corrected.
+
+    As pasted: “<a/b%20c>”
+       The folder “/share” has nothing named “<a”.
+
+    1. “a/b c”
+       - removed the quotes or brackets, at 1: “<a/b%20c>” → “a/b%20c”
+       - decoded the percent escapes, at 1: “a/b%20c” → “a/b c”
+       It opens the file “/share/a/b c”.
+    """))
+}
+
+test "equally good candidates share a rank" with scenarios {
+  with_tree(["ab", "a b"], () => expect_report("a\nb", 1, """
+    Found: the path opens once it's corrected.
+
+    As pasted: “a<U+000A>b”
+       The folder “/share” has nothing named “a<U+000A>b”.
+
+    1. (tie) “a b”
+       - joined the wrapped lines, at 1: “a<U+000A>b” → “a b”
+       It opens the file “/share/a b”.
+
+    1. (tie) “ab”
+       - joined the wrapped lines, at 1: “a<U+000A>b” → “ab”
+       It opens the file “/share/ab”.
+    """))
+}
+
+test "blocked, stuck and missing" with scenarios {
+  with_tree(["hr/f", "hr = 000", "old -> 2025/plans"], () => {
+    expect_report("hr/f", 3, """
+      Blocked: permission is refused.
+
+      1. “hr/f”
+         The folder “/share/hr” refuses entry (mode 000, owner 0, group 0).
+      """)
+    expect_report("old/f", 4, """
+      Stuck: something is in the way.
+
+      1. “old/f”
+         The link “/share/old” points to “2025/plans”.
+         The folder “/share” has nothing named “2025”.
+      """)
+    expect_report("new/f", 5, """
+      Missing: no reading of the path leads to anything.
+
+      1. “new/f”
+         The folder “/share” has nothing named “new”.
+      """)
+  })
+}
+
+test "a tree that refuses entry, or is below a folder that does, is blocked" with scenarios {
+  with_tree(["f", "hr/inner/f", "hr = 000"], () => {
+    expect run_command("/share/hr f").exit_code == 3
+    expect run_command("/share/hr/inner f").exit_code == 3
+    expect run_command("/share/hr/inner /share/f").exit_code == 0
   })
 }
 
 test "there has to be a tree and a path" with scenarios {
-  with_tree([], () => {
+  with_tree(["f"], () => {
+    expect run_command("/share/f a").exit_code == 2
+    expect run_command("/share/x a") == CommandResult {
+      exit_code: 2,
+      stderr: "whyopen: can't use that tree. The folder “/share” has nothing named “x”.\n",
+    }
+
     expect run_command("").exit_code == 2
     expect run_command("'' a")
       == CommandResult { exit_code: 2, stderr: "whyopen: the tree's path is empty\n" }

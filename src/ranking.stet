@@ -15,6 +15,7 @@ pub table Verdict | exit_code: u8 {
 pub data Answer {
   verdict: Verdict,
   ranked: List<Ending>,  // best first
+  pasted_stop: Ending?,  // where the uncorrected path stops, unless that's in `ranked`
 }
 
 // Candidates and obstacles are ranked together, so a near miss can't hide a folder that refused the
@@ -22,9 +23,17 @@ pub data Answer {
 pub fn judge(endings: [Ending]) -> Answer {
   require not endings.is_empty()
 
-  ranked = shortlist(endings)
-  if ranked.first() is some(first) { return Answer { verdict: verdict_of(first), ranked } }
-  Answer { verdict: :missing, ranked: furthest_dead_ends(endings) }
+  near = shortlist(endings)
+  verdict = if near.first() is some(best) { verdict_of(best) } else { Verdict.missing }
+  ranked = if near.is_empty() { furthest_dead_ends(endings) } else { near }
+  is_pasted_ranked = ranked.any(ending => ending.cost() == 0)
+  pasted_stop = if is_pasted_ranked {
+    none
+  } else {
+    endings.first_where(ending => ending.cost() == 0)
+  }
+
+  Answer { verdict, ranked, pasted_stop }
 }
 
 fn shortlist(endings: [Ending]) -> List<Ending> {

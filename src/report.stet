@@ -1,9 +1,60 @@
 // Puts what was found into words.
 import system { FileKind }
 import ./disk { Item, Stop }
+import ./ending { Ending, Outcome }
 import ./quoting { quoted }
+import ./ranking { Answer, Verdict }
+import ./reading { Reading }
 
-pub fn opens(item: Item) -> Text { "It opens the {noun(item.kind)} {quoted(item.real)}." }
+pub fn render(answer: Answer) -> Text {
+  var text = "{headline(answer.verdict)}\n"
+  if answer.pasted_stop is some(pasted) { text.add(entry("As pasted:", pasted)) }
+
+  var rank = 1
+  for index, ending in answer.ranked {
+    ties_above = answer.ranked.get(index - 1)?.cost() == ending.cost()
+    ties_below = answer.ranked.get(index + 1)?.cost() == ending.cost()
+    if not ties_above { rank = index + 1 }
+    text.add(entry(if ties_above or ties_below { "{rank}. (tie)" } else { "{rank}." }, ending))
+  }
+
+  text
+}
+
+table headline(verdict: Verdict) -> Str {
+  :opens     => "Opens: the path is right as it was pasted."
+  :corrected => "Found: the path opens once it's corrected."
+  :blocked   => "Blocked: permission is refused."
+  :stuck     => "Stuck: something is in the way."
+  :missing   => "Missing: no reading of the path leads to anything."
+}
+
+fn entry(label: Str, ending: Ending) -> Text {
+  lines = corrections(ending.reading) + outcome(ending.outcome).lines().map(line => Text(line))
+  "\n{label} {quoted(ending.reading.path)}\n" + lines.map(line => "   {line}\n").join("")
+}
+
+// A line for each. Its position counts the characters of the text as the lines above it left it.
+fn corrections(reading: Reading) -> List<Text> {
+  var lines = List<Text>(), text = copy reading.pasted
+  for correction in reading.corrections {
+    before = text[..correction.at]
+    reasons = correction.reasons.map(reason => reason.explanation).join(" and ")
+    change = "{quoted(correction.removed)} → {quoted(correction.inserted)}"
+    lines.push("- {reasons}, at {before.char_count() + 1}: {change}")
+    text = before + correction.inserted + text[correction.at + correction.removed.size..]
+  }
+
+  lines
+}
+
+fn outcome(outcome: Outcome) -> Text {
+  match outcome {
+    :opens(item) => "It opens the {noun(item.kind)} {quoted(item.real)}."
+    :exists(_, stop) => "It exists, but doesn't open.\n{explain(stop)}"
+    :stops(stop) => explain(stop)
+  }
+}
 
 pub fn explain(stop: Stop) -> Text {
   match stop {

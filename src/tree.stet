@@ -1,0 +1,31 @@
+// The shared tree, where relative paths start.
+import ./disk { Item, Stop }
+import ./ending
+
+// A tree below a folder that refuses entry is still a tree. Every path in it is blocked.
+type Top = reached(Item) | blocked(Stop)
+
+pub type Tree { start: Top }
+
+// Fails with a Stop if there's no such folder.
+pub fn Tree.locate(path: Str) -> Tree {
+  top = disk.locate(path) catch stop {
+    if ending.trouble(stop) != :blocked { fail stop }
+    return Tree { start: :blocked(stop) }
+  }
+
+  if top.kind != :folder { fail Stop.not_folder(top.real) }
+  Tree { start: :reached(top) }
+}
+
+pub fn Tree.top(self) -> Item {
+  match @start {
+    :reached(top) => top
+    :blocked(stop) => fail stop
+  }
+}
+
+// Whether the item is the tree's top, or is really below it.
+pub fn Tree.holds(self, item: Item) -> Bool {
+  @start is :reached(top) and "{item.real}/".starts_with("{top.real.trim_suffix("/")}/")
+}
