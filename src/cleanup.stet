@@ -51,6 +51,7 @@ fn cleaned(stage: Reason, text: Str) -> List<Text> {
     :shell_escapes => [shell_unescaped(text)]
     :slashes => [text.replace(`\`, "/")]
     :final_slash => [text.trim_end_chars("/")]
+    else => panic("only the stages are cleanups")
   }
 }
 

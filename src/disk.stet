@@ -172,7 +172,8 @@ pub fn open(item: Item) {
   }
 }
 
-fn entries(folder: Item) -> List<unix.Entry> {
+// Lists a folder, in no particular order.
+pub fn entries(folder: Item) -> List<unix.Entry> {
   FileInfo.forget_causes()
   opened = io.open(system.any_path(folder.path)) catch e { fail read_failure(folder, e.reason) }
   match FileInfo.read_folder(opened.handle) {

@@ -1,4 +1,5 @@
 // Decides which endings to show, in what order, and what they add up to.
+import ./disk { Stop }
 import ./ending { Ending, trouble }
 
 // A runner-up is shown if it costs no more than this above the best candidate.
@@ -10,21 +11,36 @@ pub table Verdict | exit_code: u8 {
   blocked         | 3
   stuck           | 4
   missing         | 5
+  unsure          | 6
 }
+
+// A place that the search couldn't look into. Anything in it would cost at least this much.
+pub data Unsearched { cost: Int, stop: Stop }
 
 pub data Answer {
   verdict: Verdict,
-  ranked: List<Ending>,  // best first
-  pasted_stop: Ending?,  // where the uncorrected path stops, unless that's in `ranked`
+  ranked: List<Ending>,    // best first
+  pasted_stop: Ending?,    // where the uncorrected path stops, unless that's in `ranked`
+  unsearched: List<Stop>,  // the places that could hold something as good as the best
 }
 
 // Candidates and obstacles are ranked together, so a near miss can't hide a folder that refused the
 // right path. Dead ends are shown only if there's nothing else.
-pub fn judge(endings: [Ending]) -> Answer {
+pub fn judge(endings: [Ending], unsearched: [Unsearched]) -> Answer {
   require not endings.is_empty()
 
   near = shortlist(endings)
-  verdict = if near.first() is some(best) { verdict_of(best) } else { Verdict.missing }
+  least = near.first()?.cost()
+  doubts =
+    unsearched.filter(place => place.cost <= (least else place.cost)).map(place => place.stop)
+  verdict: Verdict = if near.first() is some(best) {
+    verdict_of(best)
+  } else if doubts.is_empty() {
+    :missing
+  } else {
+    :unsure
+  }
+
   ranked = if near.is_empty() { furthest_dead_ends(endings) } else { near }
   is_pasted_ranked = ranked.any(ending => ending.cost() == 0)
   pasted_stop = if is_pasted_ranked {
@@ -33,7 +49,7 @@ pub fn judge(endings: [Ending]) -> Answer {
     endings.first_where(ending => ending.cost() == 0)
   }
 
-  Answer { verdict, ranked, pasted_stop }
+  Answer { verdict, ranked, pasted_stop, unsearched: doubts }
 }
 
 fn shortlist(endings: [Ending]) -> List<Ending> {

@@ -13,7 +13,7 @@ fn ended(path: Str, cost: Int, outcome: Outcome, matched: Int = 0) -> Ending {
 }
 
 fn judged(endings: [Ending]) -> Text {
-  answer = judge(endings)
+  answer = judge(endings, [])
   "{answer.verdict.name}: {answer.ranked.map(ending => ending.reading.path).join(" ")}"
 }
 

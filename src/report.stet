@@ -18,6 +18,8 @@ pub fn render(answer: Answer) -> Text {
     text.add(entry(if ties_above or ties_below { "{rank}. (tie)" } else { "{rank}." }, ending))
   }
 
+  if not answer.unsearched.is_empty() { text.add("\nCouldn't be searched:\n") }
+  for stop in answer.unsearched { text.add(indented(explain(stop))) }
   text
 }
 
@@ -27,12 +29,15 @@ table headline(verdict: Verdict) -> Str {
   :blocked   => "Blocked: permission is refused."
   :stuck     => "Stuck: something is in the way."
   :missing   => "Missing: no reading of the path leads to anything."
+  :unsure    => "Not found, but it may be in a place that couldn't be searched."
 }
 
 fn entry(label: Str, ending: Ending) -> Text {
-  lines = corrections(ending.reading) + outcome(ending.outcome).lines().map(line => Text(line))
-  "\n{label} {quoted(ending.reading.path)}\n" + lines.map(line => "   {line}\n").join("")
+  lines = corrections(ending.reading) + [outcome(ending.outcome)]
+  "\n{label} {quoted(ending.reading.path)}\n{indented(lines.join("\n"))}"
 }
+
+fn indented(text: Str) -> Text { text.lines().map(line => "   {line}\n").join("") }
 
 // A line for each. Its position counts the characters of the text as the lines above it left it.
 fn corrections(reading: Reading) -> List<Text> {

@@ -1,22 +1,35 @@
 // Walks each reading through the tree, one folder at a time.
+import unicode
 import ./cleanup
 import ./disk { Item, Stop }
 import ./ending { Ending, Outcome }
-import ./ranking { Answer }
-import ./reading { Reading }
+import ./names
+import ./ranking { Answer, Unsearched }
+import ./reading { Reading, Reasons }
 import ./tree { Tree }
 
 pub fn investigate(tree: Tree, pasted: Str) -> Answer {
   var search = Search { tree }
   for reading in cleanup.readings(pasted) { search.start(reading) }
-  ranking.judge(search.endings.values())
+  ranking.judge(search.endings.values(), search.unsearched.values())
 }
 
 type Search {
   tree: Tree,
-  endings: Map<Text, Ending> = Map(),  // the cheapest for each path
-  best: Int? = none,                   // the cost of the best candidate so far
+  endings: Map<Text, Ending> = Map(),         // the cheapest for each path
+  unsearched: Map<Text, Unsearched> = Map(),  // the cheapest for each place
+  best: Int? = none,                          // the cost of the best candidate so far
+  candidates_reached: Int = 0,
+  visits: Map<Junction, Visit> = Map(),
+  listings: Map<Text, Listing> = Map(),  // by real path
 }
+
+// All that decides where a walk can still go.
+data Junction { folder: Text, unread: Text, is_in_tree: Bool }
+
+data Visit { cost: Int, led_to_candidate: Bool }
+
+data Listing { names_by_key: Map<Text, List<Text>> = Map() }
 
 // A reading that has been followed up to byte `at` of its path.
 data Walk { reading: Reading, at: Size = 0, is_in_tree: Bool, matched: Int = 0 }
@@ -25,15 +38,21 @@ fn Walk.unread(self) -> Str { @reading.path[@at..].trim_start_chars("/") }
 
 fn Walk.next_name(self) -> Str { @unread().cut('/').0 }
 
+fn Walk.name_start(self) -> Size { @reading.path.size - @unread().size }
+
+fn is_dots(name: Str) -> Bool { name == "." or name == ".." }
+
+// Returns the walk with its next name spelled another way.
+fn Walk.respelled(self, reasons: Reasons, name: Str) -> Walk {
+  start = @name_start()
+  Walk { ..self, reading: @reading.corrected(reasons, start, start + @next_name().size, name) }
+}
+
 // Returns the walk after its next name.
 fn Walk.advanced(self) -> Walk {
   name = @next_name()
-  is_match = @is_in_tree and name != "." and name != ".."
-  Walk {
-    ..self,
-    at: @reading.path.size - @unread().size + name.size,
-    matched: @matched + if is_match { 1 } else { 0 },
-  }
+  is_match = @is_in_tree and not is_dots(name)
+  Walk { ..self, at: @name_start() + name.size, matched: @matched + if is_match { 1 } else { 0 } }
 }
 
 fn Search.start(edit self, reading: Reading) {
@@ -55,7 +74,56 @@ fn Search.arrive(edit self, item: Item, walk: Walk) {
   if walk.unread().is_empty() { return @record(walk, final_outcome(item, walk.reading.path)) }
 
   disk.enter(item) catch stop { return @record(walk, :stops(stop)) }
-  @step(item, walk)
+
+  // Links and .. can bring very many walks to one junction. A tie is the only one worth repeating,
+  // and only if there's a candidate at the end of it.
+  junction = Junction { folder: item.real, unread: walk.unread(), is_in_tree: walk.is_in_tree }
+  cost = walk.reading.cost
+  if @visits.get(junction) is some(visit) {
+    if visit.cost < cost or (visit.cost == cost and not visit.led_to_candidate) { return }
+  }
+
+  reached_before = @candidates_reached
+  @branch(item, walk)
+  @visits[junction] = Visit { cost, led_to_candidate: @candidates_reached > reached_before }
+}
+
+// Tries each way on from a folder that has been entered. Outside the tree, nothing is corrected.
+fn Search.branch(edit self, folder: Item, walk: Walk) {
+  // The exact name is asked for and not looked for, since a listing may be refused or leave it out.
+  @step(folder, walk)
+  if not walk.is_in_tree or is_dots(walk.next_name()) { return }
+
+  for respelled in @respellings(folder, walk) {
+    if ranking.is_near(respelled.reading.cost, @best) { @step(folder, respelled) }
+  }
+}
+
+// Returns a walk for each other spelling of the next name that the folder has.
+fn Search.respellings(edit self, folder: Item, walk: Walk) -> List<Walk> {
+  name = walk.next_name()
+  spellings = @spellings(folder, name) catch stop {
+    @note_unsearched(walk.reading.cost + 1, stop)
+
+    // Without a listing, this is the one spelling that can be guessed.
+    [Text(unicode.trim(name))].filter(trimmed => not trimmed.is_empty())
+  }
+
+  spellings.filter_map(real => walk.respelled(try names.difference(name, real), real))
+}
+
+fn Search.spellings(edit self, folder: Item, name: Str) -> List<Text> {
+  listing = @listings.get_or_insert_by(folder.real, () => list(folder))
+  listing.names_by_key.get(names.key(name)) else []
+}
+
+fn list(folder: Item) -> Listing {
+  var listing = Listing {}
+  for name in disk.entries(folder).map(entry => entry.text()).sorted() {
+    listing.names_by_key.get_or_insert(names.key(name), []).push(name)
+  }
+
+  listing
 }
 
 // Looks up the walk's next name, exactly as it's spelled.
@@ -82,8 +150,18 @@ fn final_outcome(item: Item, path: Str) -> Outcome {
 
 fn Search.record(edit self, walk: Walk, outcome: Outcome) {
   ending = Ending { reading: walk.reading, outcome, matched: walk.matched, unread: walk.unread() }
-  if ending.is_candidate() { @best = min(@best else ending.cost(), ending.cost()) }
+  if ending.is_candidate() {
+    @best = min(@best else ending.cost(), ending.cost())
+    @candidates_reached += 1
+  }
+
   if @endings.get(ending.reading.path) is some(known) and known.cost() <= ending.cost() { return }
 
   @endings[walk.reading.path] = ending
+}
+
+fn Search.note_unsearched(edit self, cost: Int, stop: Stop) {
+  if @unsearched.get(stop.place()) is some(known) and known.cost <= cost { return }
+
+  @unsearched[stop.place()] = Unsearched { cost, stop }
 }

@@ -1,0 +1,69 @@
+import system { Disk, FakeDisk, Fs }
+import unix { FileControl, FileInfo }
+import ./trees { make_tree }
+
+with Fs, Disk, FileInfo, FileControl = FakeDisk.new()
+
+// The verdict, the ranked paths, and then each place that couldn't be searched.
+fn found(pasted: Str) -> Text {
+  answer = investigate(Tree.locate("/share"), pasted)
+  paths = answer.ranked.map(ending => ending.reading.path)
+  doubts = answer.unsearched.map(stop => "?{stop.place()}")
+  "{answer.verdict.name}: {(paths + doubts).join(", ")}"
+}
+
+test "each name is respelled as the folder has it" {
+  make_tree(["Benefits /Open Enrollment/Ann's Plan.pdf"])
+  path = "Benefits /Open Enrollment/Ann's Plan.pdf"
+  expect found(`"benefits\open%20enrollment\ann’s plan.PDF"`) == "corrected: {path}"
+  expect found("Bene\nfits/Open\nEnrollment/Ann's Plan.pdf") == "corrected: {path}"
+  expect found("/share/Benefits/Open Enrollment") == "corrected: /share/Benefits /Open Enrollment"
+}
+
+test "an exact path comes before its twins, and twins that tie are all shown" {
+  make_tree(["plan", "Plan", "plan ", "a%20b", "a b"])
+  expect found("plan") == "opens: plan, plan , Plan"
+  expect found("PLAN") == "corrected: Plan, plan, plan "
+  expect found("a%20b") == "opens: a%20b, a b"
+}
+
+test "an exact folder that leads nowhere doesn't hide its twin" {
+  make_tree(["hr/other", "HR/f"])
+  expect found("hr/f") == "corrected: HR/f"
+}
+
+test "a misspelled folder that refuses entry is blocked" {
+  make_tree(["HR/f", "HR = 000"])
+  expect found("'hr/f'") == "blocked: HR/f"
+}
+
+test "the missing name is the first that no spelling finds" {
+  make_tree(["Benefits/2027/f"])
+  expect found(`"benefits\2027\g"`) == "missing: Benefits/2027/g"
+}
+
+test "in a folder that can't be listed, nothing is called missing" {
+  make_tree(["drop/Plan", "drop/in/f", "drop = 100"])
+  expect found("drop/Plan") == "opens: drop/Plan"
+  expect found("drop/in /f") == "corrected: drop/in/f, ?/share/drop"
+  expect found("drop/plan") == "unsure: drop/plan, ?/share/drop"
+}
+
+test "nothing is corrected outside the tree, unless the tree links there" {
+  make_tree(["../other/File", "linked -> /other", "F"])
+  expect found("/other/File") == "opens: /other/File"
+  expect found("../other/file") == "missing: ../other/file"
+  expect found("linked/file") == "corrected: linked/File"
+  expect found("../share/f") == "corrected: ../share/F"
+}
+
+test "twin links back to one folder don't multiply the work" {
+  make_tree(["AA -> .", "aA -> ."])
+  expect found("aa/".repeat(30) + "x") == "missing: " + "AA/".repeat(30) + "x"
+}
+
+test "a disk that ignores case doesn't show one file twice" {
+  Fs.ignores_case = true
+  make_tree(["Plan"])
+  expect found("plan") == "opens: plan"
+}
