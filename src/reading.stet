@@ -11,6 +11,7 @@ pub table Reason | cost: Cost | explanation: Str {
   shell_escapes  | 1          | "removed the shell's escapes"
   slashes        | 1          | "swapped the slashes"
   final_slash    | 1          | "removed the final slash"
+  other_root     | 2          | "started from the top of the shared tree"
   end_spaces     | 1          | "changed the spaces at the name's ends"
   letter_case    | 2          | "changed the case"
   lookalikes     | 2          | "changed look-alike characters"

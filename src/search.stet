@@ -6,12 +6,25 @@ import ./ending { Ending, Outcome }
 import ./names
 import ./ranking { Answer, Unsearched }
 import ./reading { Reading, Reasons }
+import ./roots
 import ./tree { Tree }
 
 pub fn investigate(tree: Tree, pasted: Str) -> Answer {
   var search = Search { tree }
-  for reading in cleanup.readings(pasted) { search.start(reading) }
+  for reading in starting_readings(tree, pasted) { search.start(reading) }
   ranking.judge(search.endings.values(), search.unsearched.values())
+}
+
+// Returns the readings that don't depend on what's in the tree, cheapest first.
+fn starting_readings(tree: Tree, pasted: Str) -> List<Reading> {
+  cleaned = cleanup.readings(pasted)
+  rerooted = cleaned.flat_map(reading => {
+    roots.ends_of_roots(reading.path, tree.names).map(end => {
+      reading.corrected([:other_root], 0, end, if end == reading.path.size { "." } else { "" })
+    })
+  })
+
+  (cleaned + rerooted).sorted_by(reading => reading.cost)
 }
 
 type Search {

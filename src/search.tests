@@ -67,3 +67,30 @@ test "a disk that ignores case doesn't show one file twice" {
   make_tree(["Plan"])
   expect found("plan") == "opens: plan"
 }
+
+test "another computer's way to the tree is replaced by its top" {
+  make_tree(["Benefits/plan 1"])
+  pasted = each(
+    `S:\Benefits\plan 1`,
+    `\\files\dept\Benefits\plan 1`,
+    "file:///S:/Benefits/plan%201",
+    "smb://files/dept/Benefits/plan%201",
+    "/Volumes/dept/Benefits/plan 1",
+    "/Benefits/plan 1",
+    "/old/home/Share/Benefits/plan 1",
+  )
+  expect found(pasted) == "corrected: Benefits/plan 1"
+}
+
+test "a root by itself is the tree, and what's missing below one is named" {
+  make_tree(["Benefits/"])
+  expect found(`S:\`) == "corrected: ."
+  expect found(`S:\Pensions\f`) == "missing: Pensions/f"
+  expect found("/share/Pensions/f") == "missing: /share/Pensions/f"
+}
+
+test "an absolute path that exists comes before the same path in the tree" {
+  make_tree(["../other/f", "other/f"])
+  expect found("/other/f") == "opens: /other/f, other/f"
+  expect found("/share/other/f") == "opens: /share/other/f"
+}

@@ -5,17 +5,25 @@ import ./ending
 // A tree below a folder that refuses entry is still a tree. Every path in it is blocked.
 type Top = reached(Item) | blocked(Stop)
 
-pub type Tree { start: Top }
+pub type Tree {
+  start: Top,
+  pub readonly names: List<Text>,  // of the top folder, both as it was given and as it really is
+}
 
 // Fails with a Stop if there's no such folder.
 pub fn Tree.locate(path: Str) -> Tree {
   top = disk.locate(path) catch stop {
     if ending.trouble(stop) != :blocked { fail stop }
-    return Tree { start: :blocked(stop) }
+    return Tree { start: :blocked(stop), names: [last_name(path)] }
   }
 
   if top.kind != :folder { fail Stop.not_folder(top.real) }
-  Tree { start: :reached(top) }
+  Tree { start: :reached(top), names: [last_name(path), last_name(top.real)] }
+}
+
+fn last_name(path: Str) -> Text {
+  (before, name) = path.trim_end_chars("/").cut_last('/')
+  name else before
 }
 
 pub fn Tree.top(self) -> Item {

@@ -1,0 +1,44 @@
+// Recognizes the way that someone else's computer reaches the top of the shared tree.
+import ./names
+
+// Returns where each such beginning ends in the path. `tree_names` are what the top folder is
+// called here.
+pub fn ends_of_roots(path: Str, tree_names: [Text]) -> List<Int> {
+  parts = named_parts(path)
+  keys = parts.map(part => names.key(part.name))
+
+  // How many names the beginning has
+  var counts = List<Int>()
+  if path.starts_with("//") {
+    counts.extend([1, 2])  // a server, or one of its shares
+  } else if path.starts_with("/") {
+    counts.push(0)
+    if keys.first() is some(first) and mount_folders.has(first) { counts.push(2) }
+  }
+
+  if parts.first() is some(first) and is_drive(first.name) { counts.push(1) }
+
+  tree_keys = tree_names.map(name => names.key(name))
+  if keys.find_where(key => tree_keys.has(key)) is some(index) { counts.push(index + 1) }
+  if keys.find_last_where(key => tree_keys.has(key)) is some(index) { counts.push(index + 1) }
+
+  possible = Set.of(counts.filter(count => count <= parts.size)).keys().sorted()
+  possible.map(count => parts.get(count)?.start else path.size)
+}
+
+// Where Linux and macOS mount a share
+const mount_folders: List<Text> = ["mnt", "media", "volumes"]
+
+fn is_drive(name: Str) -> Bool { name.bytes is [letter, ':'] and letter.is_letter() }
+
+data Part { name: Text, start: Int }
+
+fn named_parts(path: Str) -> List<Part> {
+  var parts = List<Part>(), start = 0
+  for name in path.split('/') {
+    if not name.is_empty() { parts.push(Part { name, start }) }
+    start += name.size + 1
+  }
+
+  parts
+}
