@@ -39,6 +39,17 @@ pub fn trouble(stop: Stop) -> Trouble {
   }
 }
 
+// Whether there may be something behind the stop that couldn't be seen.
+pub fn hides_contents(stop: Stop) -> Bool {
+  claim if trouble(stop) == :blocked { result }
+
+  match stop {
+    :behind_link(_, behind) => hides_contents(behind)
+    :failed(_, _) => true
+    else => trouble(stop) == :blocked
+  }
+}
+
 pub fn Ending.cost(self) -> Int { @reading.cost }
 
 // Whether the whole path exists.

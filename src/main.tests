@@ -56,7 +56,7 @@ test "equally good candidates share a rank" with scenarios {
     """))
 }
 
-test "blocked, stuck and missing" with scenarios {
+test "blocked, stuck and unsure" with scenarios {
   with_tree(["hr/f", "hr = 000", "old -> 2025/plans"], () => {
     expect_report("hr/f", 3, """
       Blocked: permission is refused.
@@ -71,13 +71,25 @@ test "blocked, stuck and missing" with scenarios {
          The link “/share/old” points to “2025/plans”.
          The folder “/share” has nothing named “2025”.
       """)
-    expect_report("new/f", 5, """
-      Missing: no reading of the path leads to anything.
+    expect_report("new/f", 6, """
+      Not found, but it may be in a place that couldn't be searched.
 
       1. “new/f”
          The folder “/share” has nothing named “new”.
+
+      Couldn't be searched:
+         The folder “/share/hr” refuses entry (mode 000, owner 0, group 0).
       """)
   })
+}
+
+test "missing" with scenarios {
+  with_tree(["hr/g"], () => expect_report("new/f", 5, """
+    Missing: no reading of the path leads to anything.
+
+    1. “new/f”
+       The folder “/share” has nothing named “new”.
+    """))
 }
 
 test "a tree that refuses entry, or is below a folder that does, is blocked" with scenarios {

@@ -92,8 +92,11 @@ fn furthest_dead_ends(endings: [Ending]) -> List<Ending> {
   in_order(dead_ends.filter(ending => shortfall(ending) == least))
 }
 
-// Lower is further. Of two that found as many names, the one with less text left over has been
+// Of two that got as far, the one with less text left over has been
 // cleaned up better, so that the missing name is shown without its quotes or escapes.
-fn shortfall(ending: Ending) -> (Int, Int, Int, Int) {
-  (-ending.matched, ending.unread.size, ending.unread.cut('/').0.size, ending.cost())
+fn shortfall(ending: Ending) -> ((Int, Int), Int, Int, Int) {
+  (distance(ending), ending.unread.size, ending.unread.cut('/').0.size, ending.cost())
 }
+
+// Lower is further: more of the pasted names were found, or as many with fewer guesses.
+fn distance(ending: Ending) -> (Int, Int) { (-ending.matched, ending.reading.level_changes()) }

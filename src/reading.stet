@@ -16,6 +16,8 @@ pub table Reason | cost: Cost | explanation: Str {
   letter_case    | 2          | "changed the case"
   lookalikes     | 2          | "changed look-alike characters"
   inner_spaces   | 2          | "changed the spaces in the name"
+  skipped_level  | 10         | "put in a level that was skipped"
+  added_level    | 10         | "took out a level that was added"
 }
 
 pub type Cost = Int where 1 <= it <= 10
@@ -68,6 +70,10 @@ pub fn Reading.corrected(self, reasons: Reasons, at: Size, end: Size, inserted: 
 // Replaces the whole path.
 pub fn Reading.rewritten(self, reason: Reason, path: Str) -> Reading {
   @corrected([reason], 0, @path.size, path)
+}
+
+pub fn Reading.level_changes(self) -> Int {
+  @corrections.count(correction => correction.reasons[0] is :skipped_level | :added_level)
 }
 
 pub fn cost_of(reasons: [Reason]) -> Int {

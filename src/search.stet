@@ -5,13 +5,20 @@ import ./disk { Item, Stop }
 import ./ending { Ending, Outcome }
 import ./names
 import ./ranking { Answer, Unsearched }
-import ./reading { Reading, Reasons }
+import ./reading { Reading, Reason }
 import ./roots
 import ./tree { Tree }
+import ./walk { Levels, Walk, is_dots }
 
 pub fn investigate(tree: Tree, pasted: Str) -> Answer {
   var search = Search { tree }
-  for reading in starting_readings(tree, pasted) { search.start(reading) }
+  readings = starting_readings(tree, pasted)
+
+  // Guessing a level lists many folders, and a candidate from the first round usually rules it out.
+  for levels in [Levels.fixed(), Levels.free()] {
+    for reading in readings { search.start(reading, levels) }
+  }
+
   ranking.judge(search.endings.values(), search.unsearched.values())
 }
 
@@ -38,41 +45,17 @@ type Search {
 }
 
 // All that decides where a walk can still go.
-data Junction { folder: Text, unread: Text, is_in_tree: Bool }
+data Junction { folder: Text, unread: Text, is_in_tree: Bool, levels: Levels }
 
 data Visit { cost: Int, led_to_candidate: Bool }
 
-data Listing { names_by_key: Map<Text, List<Text>> = Map() }
+data Listing { names_by_key: Map<Text, List<Text>> = Map(), possible_folders: List<Text> = [] }
 
-// A reading that has been followed up to byte `at` of its path.
-data Walk { reading: Reading, at: Size = 0, is_in_tree: Bool, matched: Int = 0 }
-
-fn Walk.unread(self) -> Str { @reading.path[@at..].trim_start_chars("/") }
-
-fn Walk.next_name(self) -> Str { @unread().cut('/').0 }
-
-fn Walk.name_start(self) -> Size { @reading.path.size - @unread().size }
-
-fn is_dots(name: Str) -> Bool { name == "." or name == ".." }
-
-// Returns the walk with its next name spelled another way.
-fn Walk.respelled(self, reasons: Reasons, name: Str) -> Walk {
-  start = @name_start()
-  Walk { ..self, reading: @reading.corrected(reasons, start, start + @next_name().size, name) }
-}
-
-// Returns the walk after its next name.
-fn Walk.advanced(self) -> Walk {
-  name = @next_name()
-  is_match = @is_in_tree and not is_dots(name)
-  Walk { ..self, at: @name_start() + name.size, matched: @matched + if is_match { 1 } else { 0 } }
-}
-
-fn Search.start(edit self, reading: Reading) {
+fn Search.start(edit self, reading: Reading, levels: Levels) {
   if not ranking.is_near(reading.cost, @best) { return }
 
   is_absolute = reading.path.starts_with("/")
-  walk = Walk { reading, is_in_tree: not is_absolute }
+  walk = Walk { reading, levels, is_in_tree: not is_absolute }
   if reading.path.size > disk.max_path_bytes { return @record(walk, :stops(:too_long)) }
 
   top = (if is_absolute { disk.root() } else { @tree.top() }) catch stop {
@@ -87,28 +70,74 @@ fn Search.arrive(edit self, item: Item, walk: Walk) {
   if walk.unread().is_empty() { return @record(walk, final_outcome(item, walk.reading.path)) }
 
   disk.enter(item) catch stop { return @record(walk, :stops(stop)) }
+  @pass_through(item, walk)
+}
 
+// Carries on from a folder that has been entered, unless a walk as good has been this way.
+fn Search.pass_through(edit self, folder: Item, walk: Walk) {
   // Links and .. can bring very many walks to one junction. A tie is the only one worth repeating,
   // and only if there's a candidate at the end of it.
-  junction = Junction { folder: item.real, unread: walk.unread(), is_in_tree: walk.is_in_tree }
+  junction = Junction {
+    folder: folder.real,
+    unread: walk.unread(),
+    is_in_tree: walk.is_in_tree,
+    levels: walk.levels,
+  }
+
   cost = walk.reading.cost
   if @visits.get(junction) is some(visit) {
     if visit.cost < cost or (visit.cost == cost and not visit.led_to_candidate) { return }
   }
 
   reached_before = @candidates_reached
-  @branch(item, walk)
+  @branch(folder, walk)
   @visits[junction] = Visit { cost, led_to_candidate: @candidates_reached > reached_before }
 }
 
 // Tries each way on from a folder that has been entered. Outside the tree, nothing is corrected.
 fn Search.branch(edit self, folder: Item, walk: Walk) {
+  // Every folder has . and .., so they can't confirm a guess.
+  if is_dots(walk.next_name()) and walk.is_unconfirmed() { return }
+
   // The exact name is asked for and not looked for, since a listing may be refused or leave it out.
   @step(folder, walk)
   if not walk.is_in_tree or is_dots(walk.next_name()) { return }
 
-  for respelled in @respellings(folder, walk) {
+  respellings = @respellings(folder, walk)
+  for respelled in respellings {
     if ranking.is_near(respelled.reading.cost, @best) { @step(folder, respelled) }
+  }
+
+  // To call a blocked folder an added level would be to say that it isn't the one that was meant.
+  if walk.may_drop_level() and @can_afford(walk, :added_level) {
+    is_blocked = ([walk] + respellings).any(each => is_refused(folder, each.next_name()))
+    if not is_blocked { @pass_through(folder, walk.without_level()) }
+  }
+
+  if walk.levels.may_insert and @can_afford(walk, :skipped_level) { @insert_levels(folder, walk) }
+}
+
+fn Search.can_afford(self, walk: Walk, reason: Reason) -> Bool {
+  ranking.is_near(walk.reading.cost + reason.cost, @best)
+}
+
+fn is_refused(folder: Item, name: Str) -> Bool {
+  disk.enter(disk.child(folder, name)) catch stop { return ending.trouble(stop) == :blocked }
+  false
+}
+
+// Tries each subfolder as a level that the path skipped.
+fn Search.insert_levels(edit self, folder: Item, walk: Walk) {
+  cost = walk.reading.cost + Reason.skipped_level.cost
+  subfolders = @possible_folders(folder) catch stop { return @note_unsearched(cost, stop) }
+  for name in subfolders {
+    {
+      subfolder = disk.child(folder, name)
+      disk.enter(subfolder)
+      @pass_through(subfolder, walk.with_level(name))
+    } catch stop {
+      @note_unsearched(cost, stop)
+    }
   }
 }
 
@@ -130,10 +159,16 @@ fn Search.spellings(edit self, folder: Item, name: Str) -> List<Text> {
   listing.names_by_key.get(names.key(name)) else []
 }
 
+fn Search.possible_folders(edit self, folder: Item) -> List<Text> {
+  @listings.get_or_insert_by(folder.real, () => list(folder)).possible_folders
+}
+
 fn list(folder: Item) -> Listing {
   var listing = Listing {}
-  for name in disk.entries(folder).map(entry => entry.text()).sorted() {
+  for entry in disk.entries(folder).sorted_by(entry => entry.name[..]) {
+    name = entry.text()
     listing.names_by_key.get_or_insert(names.key(name), []).push(name)
+    if entry.kind is :folder | :link | :unknown { listing.possible_folders.push(name) }
   }
 
   listing
@@ -143,10 +178,11 @@ fn list(folder: Item) -> Listing {
 fn Search.step(edit self, folder: Item, walk: Walk) {
   name = walk.next_name()
   child = disk.child(folder, name) catch stop {
-    return @record(
-      if ending.trouble(stop) == :dead_end { walk } else { walk.advanced() },
-      :stops(stop),
-    )
+    if ending.trouble(stop) != :dead_end { return @record(walk.advanced(), :stops(stop)) }
+
+    // A guessed level that the next name doesn't bear out says nothing about the path.
+    if not walk.is_unconfirmed() { @record(walk, :stops(stop)) }
+    return
   }
 
   // A folder that the tree links to counts as part of it.
@@ -174,6 +210,7 @@ fn Search.record(edit self, walk: Walk, outcome: Outcome) {
 }
 
 fn Search.note_unsearched(edit self, cost: Int, stop: Stop) {
+  if not ending.hides_contents(stop) { return }
   if @unsearched.get(stop.place()) is some(known) and known.cost <= cost { return }
 
   @unsearched[stop.place()] = Unsearched { cost, stop }

@@ -94,3 +94,56 @@ test "an absolute path that exists comes before the same path in the tree" {
   expect found("/other/f") == "opens: /other/f, other/f"
   expect found("/share/other/f") == "opens: /share/other/f"
 }
+
+test "a level may have been skipped, added or renamed" {
+  make_tree(["Benefits/2027/plan"])
+  pasted = each("Benefits/plan", "2027/plan", "benefits/2027/final/PLAN", "Benefits/2026/plan")
+  expect found(pasted) == "corrected: Benefits/2027/plan"
+}
+
+test "no more than one level is put in or taken out, and never the last" {
+  make_tree(["a/b/c/f"])
+  expect found("a/f") == "missing: a/f"
+  expect found("a/x/y/b/c/f") == "missing: a/x/y/b/c/f"
+  expect found("a/b/c/g") == "missing: a/b/c/g"
+}
+
+test "every folder that could be the skipped one is shown, and a link counts" {
+  make_tree(["2026/plan", "2027/plan", "Current -> 2027", "Broken -> gone"])
+  expect found("plan") == "corrected: 2026/plan, 2027/plan, Current/plan"
+}
+
+test "a change of spelling beats a change of level" {
+  make_tree(["A/B/F", "a/old/b/f"])
+  expect found("a/b/f") == "corrected: A/B/F"
+}
+
+test "a blocked folder that could be the skipped one is reported" {
+  make_tree(["open/g", "hr/f", "hr = 000"])
+  expect found("f") == "unsure: f, ?/share/hr"
+  expect found("g") == "corrected: open/g, ?/share/hr"
+  expect found("open/G") == "corrected: open/g"
+}
+
+test "a blocked folder isn't swapped for a colleague's" {
+  make_tree(["staff/ann/claim", "staff/bob/claim", "staff/claim", "staff/ann = 000"])
+  expect found(each("staff/ann/claim", "Staff/ANN/claim")) == "blocked: staff/ann/claim"
+}
+
+test "a broken link comes before the file that it may have meant" {
+  make_tree(["2027/plan", "Current -> 2026"])
+  expect found("Current/plan") == "stuck: Current/plan, 2027/plan"
+}
+
+test "a guess is only blamed if it got further" {
+  make_tree(["a/b/", "a/c/"])
+  expect found("a/b/c/x") == "missing: a/b/c/x"
+  expect found("b/x") == "missing: a/b/x"
+}
+
+test "a folder that fails to be listed isn't taken for an empty one" {
+  make_tree(["F"])
+  FileInfo.read_folder.answer_next(:failed(:other))
+  FileInfo.read_folder.answer_next(:failed(:other))
+  expect found("f") == "unsure: f, ?/share"
+}

@@ -1,0 +1,79 @@
+// A reading that has been followed part of the way, and the corrections that can be made there.
+import ./reading { Reading, Reasons }
+
+pub data Walk {
+  reading: Reading,
+  levels: Levels,
+  is_in_tree: Bool,
+  at: Size = 0,      // how many bytes of the path have been followed
+  matched: Int = 0,  // how many of the pasted names were found in the tree
+}
+
+// A walk may drop one level and insert one. The two together are a folder that was renamed.
+pub data Levels {
+  may_drop: Bool,
+  may_insert: Bool,
+  is_unconfirmed: Bool = false,  // no pasted name has been found since the last of those
+}
+
+pub fn Levels.fixed() -> Levels { Levels { may_drop: false, may_insert: false } }
+
+pub fn Levels.free() -> Levels { Levels { may_drop: true, may_insert: true } }
+
+pub fn is_dots(name: Str) -> Bool { name == "." or name == ".." }
+
+// The rest of the path, from its next name.
+pub fn Walk.unread(self) -> Str { @reading.path[@at..].trim_start_chars("/") }
+
+pub fn Walk.next_name(self) -> Str { @unread().cut('/').0 }
+
+fn Walk.name_start(self) -> Size { @reading.path.size - @unread().size }
+
+fn Walk.name_end(self) -> Size { @name_start() + @next_name().size }
+
+fn Walk.after_name(self) -> Str { @reading.path[@name_end()..].trim_start_chars("/") }
+
+pub fn Walk.is_unconfirmed(self) -> Bool { @levels.is_unconfirmed }
+
+// Returns the walk once its next name has been found.
+pub fn Walk.advanced(self) -> Walk {
+  is_match = @is_in_tree and not is_dots(@next_name())
+  Walk {
+    ..self,
+    levels: Levels { ..@levels, is_unconfirmed: false },
+    at: @name_end(),
+    matched: @matched + if is_match { 1 } else { 0 },
+  }
+}
+
+// Returns the walk with its next name spelled another way.
+pub fn Walk.respelled(self, reasons: Reasons, name: Str) -> Walk {
+  Walk { ..self, reading: @reading.corrected(reasons, @name_start(), @name_end(), name) }
+}
+
+// The last name is never dropped, or every missing file would be "corrected" to its folder.
+// Inserting and then dropping would only repeat dropping and then inserting.
+pub fn Walk.may_drop_level(self) -> Bool {
+  @levels.may_drop and not @is_unconfirmed() and not @after_name().is_empty()
+}
+
+// Returns the walk with its next name taken out.
+pub fn Walk.without_level(self) -> Walk {
+  end = @reading.path.size - @after_name().size
+  Walk {
+    ..self,
+    reading: @reading.corrected([:added_level], @name_start(), end, ""),
+    levels: Levels { ..@levels, may_drop: false, is_unconfirmed: true },
+  }
+}
+
+// Returns the walk once it has entered a folder that the path didn't name.
+pub fn Walk.with_level(self, name: Str) -> Walk {
+  start = @name_start()
+  Walk {
+    ..self,
+    reading: @reading.corrected([:skipped_level], start, start, "{name}/"),
+    levels: Levels { ..@levels, may_insert: false, is_unconfirmed: true },
+    at: start + name.size,
+  }
+}
