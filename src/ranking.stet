@@ -1,6 +1,6 @@
 // Decides which endings to show, in what order, and what they add up to.
 import ./disk { Stop }
-import ./ending { Ending, trouble }
+import ./ending { Ending, hides_contents, trouble }
 
 // A runner-up is shown if it costs no more than this above the best candidate.
 pub const margin = 2
@@ -29,33 +29,56 @@ pub data Answer {
 pub fn judge(endings: [Ending], unsearched: [Unsearched]) -> Answer {
   require not endings.is_empty()
 
-  near = shortlist(endings)
-  least = near.first()?.cost()
-  doubts =
-    unsearched.filter(place => place.cost <= (least else place.cost)).map(place => place.stop)
-  verdict: Verdict = if near.first() is some(best) {
-    verdict_of(best)
-  } else if doubts.is_empty() {
-    :missing
-  } else {
-    :unsure
+  furthest = furthest_dead_ends(endings)
+  leads = shortlist(endings.filter(ending => is_lead(ending, furthest)))
+  sidetracks = endings.filter(ending => is_sidetrack(ending, furthest)).filter_map(as_unsearched)
+  places = unsearched + sidetracks
+
+  best = leads.first() else return Answer {
+    verdict: if places.is_empty() { :missing } else { :unsure },
+    ranked: furthest,
+    pasted_stop: pasted_stop(endings, furthest),
+    unsearched: distinct_stops(places),
   }
 
-  ranked = if near.is_empty() { furthest_dead_ends(endings) } else { near }
-  is_pasted_ranked = ranked.any(ending => ending.cost() == 0)
-  pasted_stop = if is_pasted_ranked {
-    none
-  } else {
-    endings.first_where(ending => ending.cost() == 0)
+  Answer {
+    verdict: verdict_of(best),
+    ranked: leads,
+    pasted_stop: pasted_stop(endings, leads),
+    unsearched: distinct_stops(places.filter(place => place.cost <= best.cost())),
   }
-
-  Answer { verdict, ranked, pasted_stop, unsearched: doubts }
 }
 
-fn shortlist(endings: [Ending]) -> List<Ending> {
-  best = endings.filter(ending => ending.is_candidate()).map(ending => ending.cost()).min()
-  near = endings.filter(ending => not ending.is_dead_end() and is_near(ending.cost(), best))
-  in_order(without_detours(near))
+fn is_lead(ending: Ending, furthest: [Ending]) -> Bool {
+  not ending.is_dead_end() and not is_sidetrack(ending, furthest)
+}
+
+// An obstacle isn't what stops the path if a likelier reading got further without meeting it.
+fn is_sidetrack(ending: Ending, furthest: [Ending]) -> Bool {
+  if ending.is_candidate() or ending.is_dead_end() { return false }
+
+  dead_end = furthest.first() else return false
+  dead_end.cost() < ending.cost() and distance(dead_end) < distance(ending)
+}
+
+fn as_unsearched(ending: Ending) -> Unsearched? {
+  :stops(stop) = ending.outcome else return none
+  if hides_contents(stop) { Unsearched { cost: ending.cost(), stop } } else { none }
+}
+
+fn distinct_stops(places: [Unsearched]) -> List<Stop> {
+  Map.of(places, place => (place.stop.place(), place.stop)).values()
+}
+
+fn pasted_stop(endings: [Ending], ranked: [Ending]) -> Ending? {
+  if ranked.any(ending => ending.cost() == 0) { return none }
+
+  endings.first_where(ending => ending.cost() == 0)
+}
+
+fn shortlist(leads: [Ending]) -> List<Ending> {
+  best = leads.filter(ending => ending.is_candidate()).map(ending => ending.cost()).min()
+  in_order(without_detours(leads.filter(ending => is_near(ending.cost(), best))))
 }
 
 // Whether something that costs this much is worth showing beside the best candidate.
@@ -92,8 +115,8 @@ fn furthest_dead_ends(endings: [Ending]) -> List<Ending> {
   in_order(dead_ends.filter(ending => shortfall(ending) == least))
 }
 
-// Of two that got as far, the one with less text left over has been
-// cleaned up better, so that the missing name is shown without its quotes or escapes.
+// Of two that got as far, the one with less text left over has been cleaned up better, so that the
+// missing name is shown without its quotes or escapes.
 fn shortfall(ending: Ending) -> ((Int, Int), Int, Int, Int) {
   (distance(ending), ending.unread.size, ending.unread.cut('/').0.size, ending.cost())
 }

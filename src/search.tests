@@ -147,3 +147,14 @@ test "a folder that fails to be listed isn't taken for an empty one" {
   FileInfo.read_folder.answer_next(:failed(:other))
   expect found("f") == "unsure: f, ?/share"
 }
+
+test "a blocked folder off to the side isn't blamed for a file that's gone" {
+  make_tree(["ann/private/", "bob/private/", "bob/private = 000"])
+  expect found("ann/private/f") == "unsure: ann/private/f, ?/share/bob/private"
+  expect found("private/f") == "blocked: bob/private/f"
+}
+
+test "nor is a broken link" {
+  make_tree(["ann/latest/", "bob/latest -> gone"])
+  expect found("ann/latest/f") == "missing: ann/latest/f"
+}
