@@ -1,0 +1,143 @@
+#!/usr/bin/env python3
+"""Runs the built program, $PROGRAM, on a real tree, and checks its reports against the kernel."""
+import errno
+import os
+import random
+import re
+import subprocess
+import sys
+import urllib.parse
+
+# Modes don't bind root, so root runs this again without the capabilities that override them.
+if os.geteuid() == 0 and "--bound" not in sys.argv:
+    drop = "-dac_override,-dac_read_search"
+    os.execvp("setpriv", ["setpriv", f"--bounding-set={drop}", f"--inh-caps={drop}",
+                          sys.executable, __file__, "--bound"])
+
+OPENS, CORRECTED, BLOCKED, STUCK, MISSING, UNSURE = 0, 1, 3, 4, 5, 6
+TREE = os.path.realpath("share")
+FILES = [
+    "Benefits/2026/Plan Summary.pdf",
+    "Benefits/2027/Plan Summary.pdf",
+    "Benefits/2027/Open Enrollment /Ann's “final” rates (100%).xlsx",
+    "Forms/caf\udce9 \x1b[2J<U+0041>.txt",
+    "Forms/Résumé.doc",
+    "Forms/secret",
+    "HR/Claims/march.pdf",
+    "Listed/f",
+    "Drop/Plan",
+]
+LINKS = {"Current": "Benefits/2027", "Old": "Benefits/2025", "Claims": "HR/Claims", "Loop": "Loop"}
+MODES = {"HR": 0o000, "Listed": 0o400, "Drop": 0o100, "Forms/secret": 0o200}
+
+
+def unescape(shown):
+    def character(match):
+        return chr(int(match[1], 16)) if match[1] else chr(0xDC00 + int(match[2], 16))
+    return re.sub(r"<U\+([0-9A-F]+)>|<0x([0-9A-F]{2})>", character, shown)
+
+
+def check_entry(pasted, path, details):
+    """The printed corrections give the printed path, and the kernel agrees about what's there."""
+    text = pasted
+    for at, removed, inserted in re.findall(r"^   - .*?, at (\d+): “(.*?)” → “(.*?)”$", details, re.M):
+        start, removed = int(at) - 1, unescape(removed)
+        assert text[start:].startswith(removed), (pasted, details)
+        text = text[:start] + unescape(inserted) + text[start + len(removed):]
+    assert text == path, (pasted, path, text)
+
+    try:
+        os.close(os.open(os.path.join(TREE, path), os.O_RDONLY | os.O_NONBLOCK))
+        error = None
+    except OSError as failure:
+        error = failure.errno
+    if "It opens" in details:
+        assert error is None, (pasted, details)
+    elif "It exists" in details:
+        assert os.path.exists(os.path.join(TREE, path)), (pasted, details)
+    else:
+        assert error is not None, (pasted, details)
+        assert (error == errno.EACCES) == ("refuses" in details), (pasted, details)
+
+
+def ask(pasted):
+    """Returns the exit code, the ranked paths and the report."""
+    run = subprocess.run([os.environ["PROGRAM"], "share", "--", pasted], capture_output=True, timeout=60)
+    report = run.stdout.decode()
+    assert not run.stderr and not re.search(r"[\x00-\x09\x0b-\x1f]", report), run
+    paths = []
+    for label, shown, details in re.findall(r"^(\S.*?) “(.*)”\n((?:   .*\n)+)", report, re.M):
+        check_entry(pasted, unescape(shown), details)
+        if label != "As pasted:":
+            paths.append(unescape(shown))
+    return run.returncode, paths, report
+
+
+def expect(pasted, code, paths, phrase=""):
+    got = ask(pasted)
+    assert got[:2] == (code, paths) and phrase in got[2], (pasted, got)
+
+
+def mangled(path, chance):
+    """What might become of a path in a message."""
+    changes = [
+        str.upper,
+        lambda text: text.replace(" /", "/"),
+        lambda text: "S:\\" + text.replace("/", "\\"),
+        lambda text: urllib.parse.quote(os.fsencode(text)),
+        lambda text: text[:9] + "\r\n> " + text[9:],
+        lambda text: f"<{text}>",
+        lambda text: f" {text}. ",
+    ]
+    for change in changes:
+        if chance.random() < 0.4:
+            path = change(path)
+    return path
+
+
+def snapshot():
+    stats = (os.lstat(os.path.join(TREE, name)) for name in [".", "Benefits", *FILES[:6], *MODES])
+    return [(stat.st_mtime_ns, stat.st_ctime_ns) for stat in stats]
+
+
+def check_all():
+    before = snapshot()
+    for path in FILES[:5]:
+        expect(path, OPENS, [path])
+    expect("Benefits/Plan Summary.pdf", CORRECTED, FILES[:2], "1. (tie)")
+    expect("current/plan summary.pdf", CORRECTED, ["Current/Plan Summary.pdf"], f"{TREE}/Benefits/2027")
+    expect("HR/Claims/march.pdf", BLOCKED, ["HR/Claims/march.pdf"], f"“{TREE}/HR” refuses entry")
+    expect("hr\\nothing", BLOCKED, ["HR/nothing"])
+    expect("Claims/march.pdf", BLOCKED, ["Claims/march.pdf"], f"“{TREE}/HR” refuses entry")
+    expect("Listed/f", BLOCKED, ["Listed/f"], "mode 400")
+    expect("Forms/secret", BLOCKED, ["Forms/secret"], "refuses to be read")
+    expect("Drop/Plan", OPENS, ["Drop/Plan"])
+    expect("Drop/plan", UNSURE, ["Drop/plan"], f"“{TREE}/Drop” refuses to be read")
+    expect("Old/x", STUCK, ["Old/x"], "nothing named “2025”")
+    expect("Loop/x", STUCK, ["Loop/x"], "already being followed")
+    expect("pipe", STUCK, ["pipe"], "is a pipe")
+    expect("/no such folder/x/y", UNSURE, ["/no such folder/x/y"])
+
+    chance = random.Random(1)
+    for _ in range(200):
+        path = chance.choice(FILES[:5])
+        pasted = mangled(path, chance)
+        code, paths, report = ask(pasted)
+        assert code in (OPENS, CORRECTED) and paths[0] == path, report
+    assert snapshot() == before
+
+
+for name in FILES:
+    os.makedirs(os.path.dirname(f"{TREE}/{name}"), exist_ok=True)
+    open(f"{TREE}/{name}", "w").close()
+for name, target in LINKS.items():
+    os.symlink(target, f"{TREE}/{name}")
+os.mkfifo(f"{TREE}/pipe")
+try:
+    for name, mode in MODES.items():
+        os.chmod(f"{TREE}/{name}", mode)
+    check_all()
+finally:
+    for name in MODES:
+        os.chmod(f"{TREE}/{name}", 0o700)
+expect("Benefits/2027/Dental.pdf", MISSING, ["Benefits/2027/Dental.pdf"])
