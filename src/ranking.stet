@@ -111,6 +111,16 @@ fn verdict_of(best: Ending) -> Verdict {
 
 fn furthest_dead_ends(endings: [Ending]) -> List<Ending> {
   dead_ends = endings.filter(ending => ending.is_dead_end())
+  furthest = with_least_shortfall(dead_ends)
+
+  // If several guessed levels get equally far, as in a folder for each employee, none is likely.
+  is_ambiguous = furthest.size > 1 and furthest[0].reading.level_changes() > 0
+  if not is_ambiguous { return furthest }
+
+  with_least_shortfall(dead_ends.filter(ending => ending.reading.level_changes() == 0))
+}
+
+fn with_least_shortfall(dead_ends: [Ending]) -> List<Ending> {
   least = dead_ends.map(shortfall).min()
   in_order(dead_ends.filter(ending => shortfall(ending) == least))
 }

@@ -158,3 +158,8 @@ test "nor is a broken link" {
   make_tree(["ann/latest/", "bob/latest -> gone"])
   expect found("ann/latest/f") == "missing: ann/latest/f"
 }
+
+test "a missing folder isn't explained by listing its neighbors" {
+  make_tree(["staff/ann/claims/", "staff/bob/claims/"])
+  expect found("Staff/cy/claims/f") == "missing: staff/cy/claims/f"
+}
