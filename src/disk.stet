@@ -217,6 +217,6 @@ fn failure(path: Str, e: FsError) -> Stop {
   :failed(path, if FileInfo.take_cause(e) is some(cause) { "{cause}" } else { "{e}" })
 }
 
-fn join(folder: Str, name: Str) -> Text {
+pub fn join(folder: Str, name: Str) -> Text {
   if folder.ends_with("/") { "{folder}{name}" } else { "{folder}/{name}" }
 }

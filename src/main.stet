@@ -2,6 +2,7 @@
 import cli
 import io
 import system
+import ./disk
 import ./report
 import ./search
 import ./tree { Tree }
@@ -17,11 +18,26 @@ Options is cli.Cli { tree as "TREE", path as "PATH" }
 // The exit code when there's no verdict.
 const no_answer: u8 = 2
 
-fn read_pasted(path: cli.Setting?) -> Text {
-  if path is some(argument) { return argument.text() }
+// The longest path, percent-encoded twice, is five times as long. The rest allows for wrapping.
+// Anything longer isn't a path, and listing its readings could take gigabytes.
+const max_pasted_bytes = 8 * (disk.max_path_bytes + 1)
 
-  // The last line ending only ends the input. Any others are part of what was pasted.
-  system.decode_file_name(io.read_stdin()).trim_suffix("\n")
+type TooLong {}
+
+fn read_pasted(path: cli.Setting?) -> Text {
+  bytes = if path is some(argument) {
+    argument.setting().exact_bytes()
+  } else {
+    // The last line ending only ends the input. Any others are part of what was pasted.
+    input = io.read_stdin(max_pasted_bytes + 1) catch io.Error { reason: :too_large, .. } {
+      fail TooLong {}
+    }
+
+    copy (input.strip_suffix("\n") else input[..])
+  }
+
+  if bytes.size > max_pasted_bytes { fail TooLong {} }
+  system.decode_file_name(bytes)
 }
 
 fn complain(message: Str) -> u8 {
@@ -31,7 +47,13 @@ fn complain(message: Str) -> u8 {
 fn main() -> u8 {
   options = cli.read<Options>("whyopen") catch e { return cli.report(e) }
   if options.tree.text().is_empty() { return complain("the tree's path is empty") }
-  pasted = read_pasted(options.path) catch e { return complain("{e}") }
+  pasted = read_pasted(options.path) catch e {
+    return match e {
+      TooLong(_) => complain("what was pasted is over {max_pasted_bytes} bytes, so it isn't a path")
+      io.Error(cause) => complain("{cause}")
+    }
+  }
+
   if pasted.is_empty() { return complain("nothing was pasted") }
 
   tree = Tree.locate(options.tree.text()) catch stop {

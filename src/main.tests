@@ -115,3 +115,18 @@ test "there has to be a tree and a path" with scenarios {
       == CommandResult { exit_code: 2, stderr: "whyopen: nothing was pasted\n" }
   })
 }
+
+test "the longest paste is read, and a longer one is refused" with scenarios {
+  with_tree(["f"], () => {
+    longest = "f".pad_end(32768)
+    refusal = CommandResult {
+      exit_code: 2,
+      stderr: "whyopen: what was pasted is over 32768 bytes, so it isn't a path\n",
+    }
+
+    expect run_command("/share", input: "{longest}\n").exit_code == 1
+    expect run_command("/share", input: "{longest} ") == refusal
+    expect run_command("/share", input: "{longest} \n") == refusal
+    expect run_command("/share '{longest} '") == refusal
+  })
+}

@@ -28,7 +28,8 @@ pub data Correction { reasons: Reasons, at: Size, removed: Text, inserted: Text 
 
 pub type Reading {
   pub readonly pasted: Text,
-  pub readonly corrections: List<Correction>,
+  // shared with the readings that follow from it
+  pub readonly corrections: List<Frozen<Correction>>,
   pub readonly path: Text,
   pub readonly cost: Int,
 }
@@ -39,7 +40,7 @@ pub type Reading {
   claim if @corrections.is_empty() { @cost == 0 and @path == @pasted }
 
 // What the corrections make of the text, or none if one doesn't find what it says it removes.
-spec fn replayed(pasted: [u8], corrections: [Correction]) -> [u8]? {
+spec fn replayed(pasted: [u8], corrections: [Frozen<Correction>]) -> [u8]? {
   last = corrections.last() else return pasted
   text = try replayed(pasted, corrections[..corrections.size - 1])
   end = last.at + last.removed.size
@@ -61,7 +62,7 @@ pub fn Reading.corrected(self, reasons: Reasons, at: Size, end: Size, inserted: 
   correction = Correction { reasons, at, removed: @path[at..end], inserted }
   Reading {
     pasted: @pasted,
-    corrections: @corrections + [correction],
+    corrections: @corrections + [Frozen.of(correction)],
     path: @path[..at] + inserted + @path[end..],
     cost: @cost + cost_of(reasons),
   }

@@ -3,7 +3,7 @@ test "each correction applies to what the earlier ones left" {
   expect reading.path == "é/b"
   expect reading.cost == 2
   expect reading.corrections == [
-    Correction { reasons: [:quotes], at: 0, removed: `'é\b'`, inserted: `é\b` },
-    Correction { reasons: [:slashes], at: 2, removed: `\`, inserted: "/" },
+    Frozen.of(Correction { reasons: [:quotes], at: 0, removed: `'é\b'`, inserted: `é\b` }),
+    Frozen.of(Correction { reasons: [:slashes], at: 2, removed: `\`, inserted: "/" }),
   ]
 }

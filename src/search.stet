@@ -130,7 +130,12 @@ fn is_refused(folder: Item, name: Str) -> Bool {
 fn Search.insert_levels(edit self, folder: Item, walk: Walk) {
   cost = walk.reading.cost + Reason.skipped_level.cost
   subfolders = @possible_folders(folder) catch stop { return @note_unsearched(cost, stop) }
+  wanted = names.key(walk.next_name())
   for name in subfolders {
+    // Many readings may try the same subfolders, and each question is slow on a file server.
+    place = disk.join(folder.real, name)
+    if @listings.get(place) is some(listing) and not listing.names_by_key.has(wanted) { continue }
+
     {
       subfolder = disk.child(folder, name)
       disk.enter(subfolder)

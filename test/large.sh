@@ -1,0 +1,34 @@
+#!/bin/sh
+# Runs the built program, $PROGRAM, on a wide tree, the deepest path and the longest paste.
+set -eu
+
+# Saves the report in the file out, and checks the exit code.
+ask() {
+  code=0
+  printf '%s' "$2" | "$PROGRAM" share > out || code=$?
+  [ "$code" = "$1" ] || { echo "expected exit code $1, but got $code: $(head -c 500 out)"; exit 1; }
+}
+
+expect_lines() {
+  count=$(grep -c -- "$2" out) || true
+  [ "$count" = "$1" ] || { echo "expected $1 lines with '$2', but got $count"; exit 1; }
+}
+
+repeat() { yes "$2" | head -n "$1" | tr -d '\n'; }
+
+trap 'rm -rf share' EXIT
+seq 5000 | sed 's|.*|share/Staff/Person&/Claims|' | xargs mkdir -p
+mkdir -p "share/$(repeat 2040 d/)"
+
+ask 1 'staff\claims'
+expect_lines 5000 '^1\. (tie) '
+
+ask 5 ' "S:\staff\No%20body\Claims\x.pdf". '
+expect_lines 1 'nothing named “No body”'
+
+ask 1 "$(repeat 2040 D/)"
+expect_lines 2040 'changed the case'
+
+ask 5 " \"'file:///share/a%2520
+$(repeat 16350 x/)b\\ c/ '.\". "
+expect_lines 2 "over Linux's limit"
