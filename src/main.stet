@@ -45,6 +45,9 @@ fn complain(message: Str) -> u8 {
 }
 
 fn main() -> u8 {
+  // Asking changes nothing.
+  claim never uses files except [files.read]
+
   options = cli.read<Options>("whyopen") catch e { return cli.report(e) }
   if options.tree.text().is_empty() { return complain("the tree's path is empty") }
   pasted = read_pasted(options.path) catch e {

@@ -27,7 +27,34 @@ pub data Answer {
 // Candidates and obstacles are ranked together, so a near miss can't hide a folder that refused the
 // right path. Dead ends are shown only if there's nothing else.
 pub fn judge(endings: [Ending], unsearched: [Unsearched]) -> Answer {
-  require not endings.is_empty()
+  // If what was pasted exists, or meets an obstacle, nothing that was corrected comes before it.
+  claim every ending in endings {
+    if ending.reading.corrections.is_empty() and not ending.is_dead_end() {
+      result.ranked.has(ending) and result.ranked[0].reading.corrections.is_empty()
+    }
+  }
+
+  // Every candidate that no other beats is shown.
+  claim every ending in endings {
+    if is_best(ending, endings) { result.ranked.has(ending) }
+  }
+
+  // Nothing is made up, and the cheaper comes first.
+  claim every shown in result.ranked { endings.has(shown) }
+  claim is_by_cost(result.ranked)
+
+  // Nobody is told that a file is missing if it was found, or if anything on the way was refused.
+  claim if result.verdict == :missing {
+    unsearched.is_empty()
+      and every ending in endings { not ending.is_candidate() and not is_refused(ending) }
+  }
+
+  claim if result.ranked.first() is some(first) and is_refused(first) { result.verdict == :blocked }
+
+  // Nobody is told that a path opens unless it did.
+  claim if result.verdict is :opens | :corrected {
+    result.ranked.first()?.outcome is some(:opens(_))
+  }
 
   furthest = furthest_dead_ends(endings)
   leads = shortlist(endings.filter(ending => is_lead(ending, furthest)))
@@ -47,6 +74,22 @@ pub fn judge(endings: [Ending], unsearched: [Unsearched]) -> Answer {
     pasted_stop: pasted_stop(endings, leads),
     unsearched: distinct_stops(places.filter(place => place.cost <= best.cost())),
   }
+}
+
+spec fn is_best(ending: Ending, endings: [Ending]) -> Bool {
+  ending.outcome is not :stops(_) and every other in endings {
+    other.outcome is :stops(_) or ending.reading.cost <= other.reading.cost
+  }
+}
+
+spec fn is_by_cost(endings: [Ending]) -> Bool {
+  every later in 0..endings.size {
+    every earlier in 0..later { endings[earlier].reading.cost <= endings[later].reading.cost }
+  }
+}
+
+spec fn is_refused(ending: Ending) -> Bool {
+  ending.outcome is :stops(stop) | :exists(_, stop) and trouble(stop) == :blocked
 }
 
 fn is_lead(ending: Ending, furthest: [Ending]) -> Bool {
@@ -77,8 +120,18 @@ fn pasted_stop(endings: [Ending], ranked: [Ending]) -> Ending? {
 }
 
 fn shortlist(leads: [Ending]) -> List<Ending> {
+  claim every shown in result { leads.has(shown) }
+  claim is_by_cost(result)
+  claim every lead in leads {
+    if lead.reading.cost == 0 or is_best(lead, leads) { result.has(lead) }
+  }
+
+  claim result.is_empty() == leads.is_empty()
+
   best = leads.filter(ending => ending.is_candidate()).map(ending => ending.cost()).min()
-  in_order(without_detours(leads.filter(ending => is_near(ending.cost(), best))))
+  kept = without_detours(leads.filter(ending => is_near(ending.cost(), best)))
+  prove if leads.min_by(lead => lead.reading.cost) is some(cheapest) { kept.has(cheapest) }
+  in_order(kept)
 }
 
 // Whether something that costs this much is worth showing beside the best candidate.
@@ -88,17 +141,36 @@ pub fn is_near(cost: Int, best: Int?) -> Bool {
 
 // Leaves out each ending that a cheaper one has reached the same place as.
 fn without_detours(endings: [Ending]) -> List<Ending> {
+  claim every kept in result { endings.has(kept) }
+  claim every ending in endings {
+    result.has(ending) or any other in endings {
+      other.reading.cost < ending.reading.cost and other.is_candidate() == ending.is_candidate()
+    }
+  }
+
   var cheapest = Map<(Bool, Text), Int>()
   for ending in endings {
+    invariant every reached, cost in cheapest {
+      any other in endings {
+        other.reading.cost == cost and other.is_candidate() == reached.0
+      }
+    }
+
     key = (ending.is_candidate(), ending.place())
     cheapest[key] = min(cheapest.get(key) else ending.cost(), ending.cost())
   }
 
-  endings.filter(ending => cheapest.get((ending.is_candidate(), ending.place())) == ending.cost())
+  endings.filter(ending => {
+    not (cheapest.get((ending.is_candidate(), ending.place())) is some(cost)
+      and cost < ending.cost())
+  })
 }
 
 // Among equals, those that open come first, and then they go by path.
 fn in_order(endings: [Ending]) -> List<Ending> {
+  claim is_permutation(result, endings)
+  claim is_by_cost(result)
+
   endings.sorted_by(ending => (ending.cost(), ending.outcome is not :opens(_), ending.reading.path))
 }
 
@@ -110,6 +182,9 @@ fn verdict_of(best: Ending) -> Verdict {
 }
 
 fn furthest_dead_ends(endings: [Ending]) -> List<Ending> {
+  claim every shown in result { endings.has(shown) and shown.is_dead_end() }
+  claim is_by_cost(result)
+
   dead_ends = endings.filter(ending => ending.is_dead_end())
   furthest = with_least_shortfall(dead_ends)
 
@@ -121,6 +196,9 @@ fn furthest_dead_ends(endings: [Ending]) -> List<Ending> {
 }
 
 fn with_least_shortfall(dead_ends: [Ending]) -> List<Ending> {
+  claim every shown in result { dead_ends.has(shown) }
+  claim is_by_cost(result)
+
   least = dead_ends.map(shortfall).min()
   in_order(dead_ends.filter(ending => shortfall(ending) == least))
 }
