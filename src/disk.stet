@@ -100,7 +100,11 @@ pub fn child(folder: Item, name: Str) -> Item { child_behind([], folder, name) }
 fn child_behind(links: [Link], folder: Item, name: Str) -> Item {
   path = join(folder.path, name)
   place = join(folder.real, name)
-  if path.size > max_path_bytes { fail Stop.too_long }
+
+  // The tree's own path can take a short enough one over the limit, and the name may well be there.
+  if path.size > max_path_bytes {
+    fail Stop.failed(place, "with the tree's path before it, it's over {max_path_bytes} bytes")
+  }
 
   metadata = stat(path, follow: false) catch e {
     fail match e {

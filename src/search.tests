@@ -163,3 +163,9 @@ test "a missing folder isn't explained by listing its neighbors" {
   make_tree(["staff/ann/claims/", "staff/bob/claims/"])
   expect found("Staff/cy/claims/f") == "missing: staff/cy/claims/f"
 }
+
+test "a path that's only too long with the tree's before it isn't called missing" {
+  make_tree(["f"])
+  pasted = "./".repeat(2047) + "f"
+  expect found(pasted) == "stuck: {pasted}"
+}
