@@ -78,7 +78,7 @@ test "blocked, stuck and unsure" with scenarios {
          The folder “/share” has nothing named “new”.
 
       Couldn't be searched:
-         The folder “/share/hr” refuses entry (mode 000, owner 0, group 0).
+         - Blocked: The folder “/share/hr” refuses entry (mode 000, owner 0, group 0).
       """)
   })
 }

@@ -1,7 +1,7 @@
 // Puts what was found into words.
 import system { FileKind }
 import ./disk { Item, Stop }
-import ./ending { Ending, Outcome }
+import ./ending { Ending, Outcome, trouble }
 import ./quoting { quoted }
 import ./ranking { Answer, Verdict }
 import ./reading { Reading }
@@ -19,7 +19,7 @@ pub fn render(answer: Answer) -> Text {
   }
 
   if not answer.unsearched.is_empty() { text.add("\nCouldn't be searched:\n") }
-  for stop in answer.unsearched { text.add(indented(explain(stop))) }
+  for stop in answer.unsearched { text.add(indented(unsearched_place(stop))) }
   text
 }
 
@@ -35,6 +35,11 @@ table headline(verdict: Verdict) -> Str {
 fn entry(label: Str, ending: Ending) -> Text {
   lines = corrections(ending.reading) + [outcome(ending.outcome)]
   "\n{label} {quoted(ending.reading.path)}\n{indented(lines.join("\n"))}"
+}
+
+fn unsearched_place(stop: Stop) -> Text {
+  label = if trouble(stop) == :blocked { "Blocked" } else { "Failed" }
+  "- {label}: {explain(stop).replace("\n", "\n  ")}"
 }
 
 fn indented(text: Str) -> Text { text.lines().map(line => "   {line}\n").join("") }
