@@ -12,3 +12,18 @@
 5. What I'm told opens does open, and where I'm told that a path stops is where Linux stops.
 6. Asking changes nothing in the tree.
 7. No name, however odd, can hide a character from me or take over my terminal.
+
+## Other rules
+- An absolute path, `..` or a link is followed wherever it leads. Names and levels are corrected only inside the tree, and in folders that it links to. A link's target is never corrected.
+- Misspelled letters aren't corrected, and accents count: `resume` isn't `résumé`. Nor is an `https:` link read as a path.
+- The last name is never taken for an added level, and nor is a folder that refuses entry. A skipped level has to be followed by a name that was pasted.
+- A renamed folder can match any of its neighbors, so `Staff/Cy/claim.pdf` may offer `Staff/Ann/claim.pdf`. Both changes of level are shown.
+- A path's beginning, up to a folder with the tree's own name, counts as another computer's way to the tree. So does a lone `/`.
+- Obstacles are ranked with the candidates, by what it cost to reach them, and the first gives the verdict. One isn't blamed if a cheaper reading got further without meeting it. If it's a refusal, it's then a place that couldn't be searched.
+- A place that couldn't be searched is listed only if something in it could be as good as the first result.
+- A folder that can be entered but not listed is passed through by exact names. A name that isn't in it is never called missing.
+- A costlier way to a file that's already shown is left out. Equally good ways to one file are all shown.
+- If nothing is found, the reading that found most of the pasted names is shown. A guessed level isn't shown if another guess got as far.
+- A file "opens" if it can be opened for reading, which is really tried. Its contents aren't read. A folder has to allow both entry and listing. Pipes, sockets and devices are never opened.
+- Owners and groups are shown as numbers.
+- One final line feed on standard input isn't part of the path. An empty paste is refused, and so is one over 32,768 bytes, which is eight times Linux's limit on a path.
