@@ -41,7 +41,10 @@ fn without(differences: [Reason], name: Str) -> Text {
 // marks, and accents that are stored apart from their letters.
 fn with_plain_characters(name: Str) -> Text {
   var plain = ""
-  for character in unicode.nfkc(name).chars {
+
+  // Accents are taken apart, since whether one would join its letter depends on what's between
+  // them.
+  for character in unicode.nfkd(name).chars {
     match character {
       '‘' | '’' => plain.push('\'')
       '“' | '”' => plain.push('"')

@@ -16,6 +16,9 @@ test reasons {
   "ann’s", "Ann's "                     => [:lookalikes, :letter_case, :end_spaces]
 }
 
+expect key("e\u{301}") == key("E \u{301}")
+expect key("é") == key("e\u{200b}\u{301}")
+
 test "the quick key is the same as the full one" (name: Text) {
   expect key(name) == without([:lookalikes, :letter_case, :inner_spaces], name)
 }
