@@ -6,7 +6,7 @@ fn file(inode: Int) -> Item { Item { path: "f", real: "/f", kind: :file, inode }
 
 const locked = Item { path: "d", real: "/d", kind: :folder }
 
-fn ended(path: Str, cost: Int, outcome: Outcome, matched: Int = 0) -> Ending {
+fn ended(path: Str, cost: u8, outcome: Outcome, matched: Int = 0) -> Ending {
   var reading = Reading.as_pasted(path)
   for _ in 0..cost { reading = reading.rewritten(:quotes, path) }
   Ending { reading, outcome, matched, unread: path }

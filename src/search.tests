@@ -169,3 +169,27 @@ test "a path that's only too long with the tree's before it isn't called missing
   pasted = "./".repeat(2047) + "f"
   expect found(pasted) == "stuck: {pasted}"
 }
+
+test "a file isn't a folder, but a slash after it is forgiven" {
+  make_tree(["plan"])
+  expect found("plan/") == "corrected: plan"
+  expect found("plan/x") == "missing: plan/x"
+}
+
+test ".. doesn't bear out a guessed level" {
+  make_tree(["a/", "f"])
+  expect found("x/../share/g") == "missing: g"
+  expect found("x/./f") == "missing: x/./f"
+}
+
+test "a link into a blocked folder is blocked, and not broken" {
+  make_tree(["hr/claims/f", "first -> second", "second -> hr/claims", "hr = 000"])
+  expect found("FIRST/f") == "blocked: first/f"
+}
+
+test "a chain of more links than Linux follows is stuck" {
+  links = List.filled_by(90, index => "link{index} -> link{index + 1}")
+  make_tree(links.map(link => link[..]) + ["link90"])
+  expect found("link50") == "opens: link50"
+  expect found(each("link49", "link0")).starts_with("stuck")
+}
