@@ -55,7 +55,12 @@ pub fn Ending.cost(self) -> Int { @reading.cost }
 // Whether the whole path exists.
 pub fn Ending.is_candidate(self) -> Bool { @outcome is not :stops(_) }
 
-pub fn Ending.is_dead_end(self) -> Bool { @outcome is :stops(stop) and trouble(stop) == :dead_end }
+pub fn Ending.is_dead_end(self) -> Bool {
+  // The ranking's claims excuse dead ends, so nothing else may pass for one.
+  claim result == (@outcome is :stops(:absent(_, _) | :bad_name(_, _) | :too_long | :not_folder(_)))
+
+  @outcome is :stops(stop) and trouble(stop) == :dead_end
+}
 
 // Two endings have the same place if they reached the same file, or were stopped by the same thing.
 pub fn Ending.place(self) -> Text {

@@ -49,11 +49,18 @@ pub fn judge(endings: [Ending], unsearched: [Unsearched]) -> Answer {
       and every ending in endings { not ending.is_candidate() and not is_refused(ending) }
   }
 
-  claim if result.ranked.first() is some(first) and is_refused(first) { result.verdict == :blocked }
+  claim verdict_fits(result)
 
   // Nobody is told that a path opens unless it did.
   claim if result.verdict is :opens | :corrected {
     result.ranked.first()?.outcome is some(:opens(_))
+  }
+
+  // Nobody is sent to clear an obstacle when a path that's at least as likely opens.
+  claim every ending in endings {
+    if ending.outcome is :opens(_) and not is_outranked(ending.reading.cost, result) {
+      result.verdict == if ending.reading.corrections.is_empty() { :opens } else { :corrected }
+    }
   }
 
   furthest = furthest_dead_ends(endings)
@@ -76,6 +83,25 @@ pub fn judge(endings: [Ending], unsearched: [Unsearched]) -> Answer {
   }
 }
 
+// The verdict says what became of the first in the ranking.
+pub spec fn verdict_fits(answer: Answer) -> Bool {
+  not_found: Verdict = if answer.unsearched.is_empty() { :missing } else { :unsure }
+  first = answer.ranked.first() else return answer.verdict == not_found
+  match answer.verdict {
+    :opens => first.outcome is :opens(_) and first.reading.corrections.is_empty()
+    :corrected => first.outcome is :opens(_) and not first.reading.corrections.is_empty()
+    :blocked => is_refused(first)
+    :stuck => first.outcome is not :opens(_) and not is_refused(first) and not first.is_dead_end()
+    :missing | :unsure => answer.verdict == not_found
+      and every shown in answer.ranked { shown.is_dead_end() }
+  }
+}
+
+// Whether the answer begins with a candidate or an obstacle that costs less than this.
+pub spec fn is_outranked(cost: Int, answer: Answer) -> Bool {
+  answer.ranked.first() is some(first) and not first.is_dead_end() and first.reading.cost < cost
+}
+
 spec fn is_best(ending: Ending, endings: [Ending]) -> Bool {
   ending.outcome is not :stops(_) and every other in endings {
     other.outcome is :stops(_) or ending.reading.cost <= other.reading.cost
@@ -85,6 +111,15 @@ spec fn is_best(ending: Ending, endings: [Ending]) -> Bool {
 spec fn is_by_cost(endings: [Ending]) -> Bool {
   every later in 0..endings.size {
     every earlier in 0..later { endings[earlier].reading.cost <= endings[later].reading.cost }
+  }
+}
+
+// If one that opens is as cheap as the first, then the first opens.
+spec fn opening_wins_tie(endings: [Ending]) -> Bool {
+  every ending in endings {
+    if ending.outcome is :opens(_) and ending.reading.cost <= endings[0].reading.cost {
+      endings[0].outcome is :opens(_)
+    }
   }
 }
 
@@ -121,12 +156,15 @@ fn pasted_stop(endings: [Ending], ranked: [Ending]) -> Ending? {
 
 fn shortlist(leads: [Ending]) -> List<Ending> {
   claim every shown in result { leads.has(shown) }
-  claim is_by_cost(result)
+  claim is_by_cost(result) and opening_wins_tie(result)
   claim every lead in leads {
     if lead.reading.cost == 0 or is_best(lead, leads) { result.has(lead) }
   }
 
   claim result.is_empty() == leads.is_empty()
+  claim every lead in leads {
+    result.has(lead) or result[0].reading.cost < lead.reading.cost
+  }
 
   best = leads.filter(ending => ending.is_candidate()).map(ending => ending.cost()).min()
   kept = without_detours(leads.filter(ending => is_near(ending.cost(), best)))
@@ -169,7 +207,7 @@ fn without_detours(endings: [Ending]) -> List<Ending> {
 // Among equals, those that open come first, and then they go by path.
 fn in_order(endings: [Ending]) -> List<Ending> {
   claim is_permutation(result, endings)
-  claim is_by_cost(result)
+  claim is_by_cost(result) and opening_wins_tie(result)
 
   endings.sorted_by(ending => (ending.cost(), ending.outcome is not :opens(_), ending.reading.path))
 }

@@ -27,6 +27,11 @@ test "what was pasted comes first, even if only another path opens" {
   expect judged([other, ended("z", 0, :stops(:absent("/", "z")))]) == "corrected: a"
 }
 
+test "a path that opens wins a tie with an obstacle, and isn't said to open as pasted" {
+  obstacle = each(Outcome.stops(:refuses_entry(locked)), Outcome.stops(:link_loop))
+  expect judged([ended("a", 1, obstacle), ended("z", 1, :opens(file(1)))]) == "corrected: z a"
+}
+
 test "ties are all shown, even two ways to one file" {
   endings = [
     ended("c", 2, :opens(file(1))),
