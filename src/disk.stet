@@ -44,6 +44,11 @@ pub type Stop =
 
 // The real path of what stopped the walk, or "" if no one thing did.
 pub fn Stop.place(self) -> Text {
+  // Only one refusal is reported for each place, so two folders or links must never share one.
+  claim if self is :refuses_entry(item) | :refuses_reading(item) { result == item.real }
+  claim if self is :refuses_lookup(path) { result == path }
+  claim if self is :behind_link(link, _) { result == link.path }
+
   match self {
     :absent(folder, name) | :bad_name(folder, name) => join(folder, name)
     :not_folder(path) | :refuses_lookup(path) | :failed(path, _) => path

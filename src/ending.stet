@@ -62,11 +62,15 @@ pub fn Ending.is_dead_end(self) -> Bool {
   @outcome is :stops(stop) and trouble(stop) == :dead_end
 }
 
-// Two endings have the same place if they reached the same file, or were stopped by the same thing.
-pub fn Ending.place(self) -> Text {
+// Two endings have the same place if they reached the same file, or were stopped in the same way by
+// the same thing. A disk that ignores case gives one file several real paths.
+pub type Place = file(device: Int, inode: Int) | obstacle(Trouble, path: Text)
+
+pub fn Ending.place(self) -> Place {
   match @outcome {
-    // A disk that ignores case gives one file several real paths.
-    :opens(item) | :exists(item, _) => "{item.device}:{item.inode}"
-    :stops(stop) => stop.place()
+    :opens(item) | :exists(item, _) => :file(item.device, item.inode)
+    :stops(stop) => place_of(stop)
   }
 }
+
+pub fn place_of(stop: Stop) -> Place { :obstacle(trouble(stop), stop.place()) }

@@ -1,6 +1,6 @@
 // Decides which endings to show, in what order, and what they add up to.
-import ./disk { Stop }
-import ./ending { Ending, hides_contents, trouble }
+import ./disk { Item, Stop }
+import ./ending { Ending, Place, hides_contents, place_of, trouble }
 
 // A runner-up is shown if it costs no more than this above the best candidate.
 pub const margin = 2
@@ -39,6 +39,9 @@ pub fn judge(endings: [Ending], unsearched: [Unsearched]) -> Answer {
     if is_best(ending, endings) { result.ranked.has(ending) }
   }
 
+  // So is every file that costs at most 2 more, by that path or a cheaper one.
+  claim shows_runners_up(result.ranked, endings)
+
   // Nothing is made up, and the cheaper comes first.
   claim every shown in result.ranked { endings.has(shown) }
   claim is_by_cost(result.ranked)
@@ -47,6 +50,19 @@ pub fn judge(endings: [Ending], unsearched: [Unsearched]) -> Answer {
   claim if result.verdict == :missing {
     unsearched.is_empty()
       and every ending in endings { not ending.is_candidate() and not is_refused(ending) }
+  }
+
+  // Every refusal is named, however it was reached, unless something likelier heads the answer.
+  claim every ending in endings {
+    if ending.outcome is :stops(stop) and trouble(stop) == :blocked {
+      names_refusal(result, stop) or is_outranked(ending.reading.cost, result)
+    }
+  }
+
+  claim every place in unsearched {
+    if trouble(place.stop) == :blocked {
+      names_refusal(result, place.stop) or is_outranked(place.cost, result)
+    }
   }
 
   claim verdict_fits(result)
@@ -64,22 +80,21 @@ pub fn judge(endings: [Ending], unsearched: [Unsearched]) -> Answer {
   }
 
   furthest = furthest_dead_ends(endings)
-  leads = shortlist(endings.filter(ending => is_lead(ending, furthest)))
-  sidetracks = endings.filter(ending => is_sidetrack(ending, furthest)).filter_map(as_unsearched)
-  places = unsearched + sidetracks
+  leads = ranked_leads(endings, furthest)
+  places = unsearched + sidetracks(endings, furthest)
 
   best = leads.first() else return Answer {
     verdict: if places.is_empty() { :missing } else { :unsure },
     ranked: furthest,
     pasted_stop: pasted_stop(endings, furthest),
-    unsearched: distinct_stops(places),
+    unsearched: worth_listing(places, none),
   }
 
   Answer {
     verdict: verdict_of(best),
     ranked: leads,
     pasted_stop: pasted_stop(endings, leads),
-    unsearched: distinct_stops(places.filter(place => place.cost <= best.cost())),
+    unsearched: worth_listing(places, best.cost()),
   }
 }
 
@@ -108,6 +123,44 @@ spec fn is_best(ending: Ending, endings: [Ending]) -> Bool {
   }
 }
 
+spec fn shows_runners_up(ranked: [Ending], endings: [Ending]) -> Bool {
+  opaque
+  every ending in endings {
+    if ending.outcome is :opens(item) | :exists(item, _) and is_close(ending, endings) {
+      any shown in ranked {
+        reaches(shown, item) and shown.reading.cost <= ending.reading.cost
+      }
+    }
+  }
+}
+
+spec fn is_close(ending: Ending, endings: [Ending]) -> Bool {
+  every other in endings {
+    other.outcome is :stops(_) or ending.reading.cost <= other.reading.cost + 2
+  }
+}
+
+spec fn reaches(ending: Ending, file: Item) -> Bool {
+  ending.outcome is :opens(item) | :exists(item, _)
+    and item.device == file.device
+    and item.inode == file.inode
+}
+
+spec fn names_refusal(answer: Answer, refusal: Stop) -> Bool {
+  lists_refusal(answer.unsearched, refusal) or any shown in answer.ranked {
+    shown.outcome is :stops(stop) and is_same_refusal(stop, refusal)
+  }
+}
+
+spec fn lists_refusal(stops: [Stop], refusal: Stop) -> Bool {
+  opaque
+  any stop in stops { is_same_refusal(stop, refusal) }
+}
+
+spec fn is_same_refusal(stop: Stop, refusal: Stop) -> Bool {
+  trouble(stop) == :blocked and stop.place() == refusal.place()
+}
+
 spec fn is_by_cost(endings: [Ending]) -> Bool {
   every later in 0..endings.size {
     every earlier in 0..later { endings[earlier].reading.cost <= endings[later].reading.cost }
@@ -127,6 +180,33 @@ spec fn is_refused(ending: Ending) -> Bool {
   ending.outcome is :stops(stop) | :exists(_, stop) and trouble(stop) == :blocked
 }
 
+fn ranked_leads(endings: [Ending], furthest: [Ending]) -> List<Ending> {
+  claim every shown in result { endings.has(shown) and not shown.is_dead_end() }
+  claim is_by_cost(result) and opening_wins_tie(result)
+  claim every ending in endings {
+    if is_best(ending, endings) { result.has(ending) }
+  }
+
+  claim shows_runners_up(result, endings)
+  claim every ending in endings {
+    if is_lead(ending, furthest) {
+      result.size > 0 and (result.has(ending) or result[0].reading.cost < ending.reading.cost)
+    }
+  }
+
+  shortlist(endings.filter(ending => is_lead(ending, furthest)))
+}
+
+fn sidetracks(endings: [Ending], furthest: [Ending]) -> List<Unsearched> {
+  claim every ending in endings {
+    if ending.outcome is :stops(stop) and trouble(stop) == :blocked {
+      is_lead(ending, furthest) or result.has(Unsearched { cost: ending.reading.cost, stop })
+    }
+  }
+
+  endings.filter(ending => is_sidetrack(ending, furthest)).filter_map(as_unsearched)
+}
+
 fn is_lead(ending: Ending, furthest: [Ending]) -> Bool {
   not ending.is_dead_end() and not is_sidetrack(ending, furthest)
 }
@@ -144,8 +224,39 @@ fn as_unsearched(ending: Ending) -> Unsearched? {
   if hides_contents(stop) { Unsearched { cost: ending.cost(), stop } } else { none }
 }
 
+// Returns one stop for each place that could hold something as good as the first in the ranking.
+fn worth_listing(places: [Unsearched], first_cost: Int?) -> List<Stop> {
+  claim if first_cost is none { result.is_empty() == places.is_empty() }
+  claim every place in places {
+    if trouble(place.stop) == :blocked {
+      lists_refusal(result, place.stop) or (first_cost is some(cost) and cost < place.cost)
+    }
+  }
+
+  near = places.filter(place => not (first_cost is some(cost) and cost < place.cost))
+  distinct_stops(near)
+}
+
 fn distinct_stops(places: [Unsearched]) -> List<Stop> {
-  Map.of(places, place => (place.stop.place(), place.stop)).values()
+  claim result.is_empty() == places.is_empty()
+  claim every place in places {
+    if trouble(place.stop) == :blocked { lists_refusal(result, place.stop) }
+  }
+
+  var by_place = Map<Place, Stop>()
+  for at, place in places {
+    invariant by_place.is_empty() == (at == 0)
+    invariant every done in places[..at] {
+      if trouble(done.stop) == :blocked {
+        by_place.get(:obstacle(:blocked, done.stop.place())) is some(stop)
+          and is_same_refusal(stop, done.stop)
+      }
+    }
+
+    by_place[place_of(place.stop)] = place.stop
+  }
+
+  by_place.values()
 }
 
 fn pasted_stop(endings: [Ending], ranked: [Ending]) -> Ending? {
@@ -161,6 +272,10 @@ fn shortlist(leads: [Ending]) -> List<Ending> {
     if lead.reading.cost == 0 or is_best(lead, leads) { result.has(lead) }
   }
 
+  claim every lead in leads {
+    if is_close(lead, leads) { covers(result, lead) }
+  }
+
   claim result.is_empty() == leads.is_empty()
   claim every lead in leads {
     result.has(lead) or result[0].reading.cost < lead.reading.cost
@@ -170,6 +285,13 @@ fn shortlist(leads: [Ending]) -> List<Ending> {
   kept = without_detours(leads.filter(ending => is_near(ending.cost(), best)))
   prove if leads.min_by(lead => lead.reading.cost) is some(cheapest) { kept.has(cheapest) }
   in_order(kept)
+}
+
+// Whether one of those that are kept has the same place, and costs no more.
+spec fn covers(kept: [Ending], ending: Ending) -> Bool {
+  any other in kept {
+    other.place() == ending.place() and other.reading.cost <= ending.reading.cost
+  }
 }
 
 // Whether something that costs this much is worth showing beside the best candidate.
@@ -186,22 +308,23 @@ fn without_detours(endings: [Ending]) -> List<Ending> {
     }
   }
 
-  var cheapest = Map<(Bool, Text), Int>()
-  for ending in endings {
-    invariant every reached, cost in cheapest {
-      any other in endings {
-        other.reading.cost == cost and other.is_candidate() == reached.0
-      }
+  claim every ending in endings { covers(result, ending) }
+
+  var cheapest = Map<Place, Int>()
+  for at, ending in endings {
+    invariant every place, cost in cheapest {
+      any other in endings { other.reading.cost == cost and other.place() == place }
     }
 
-    key = (ending.is_candidate(), ending.place())
-    cheapest[key] = min(cheapest.get(key) else ending.cost(), ending.cost())
+    invariant every done in endings[..at] {
+      cheapest.get(done.place()) is some(cost) and cost <= done.reading.cost
+    }
+
+    place = ending.place()
+    cheapest[place] = min(cheapest.get(place) else ending.cost(), ending.cost())
   }
 
-  endings.filter(ending => {
-    not (cheapest.get((ending.is_candidate(), ending.place())) is some(cost)
-      and cost < ending.cost())
-  })
+  endings.filter(ending => cheapest.get(ending.place()) == ending.cost())
 }
 
 // Among equals, those that open come first, and then they go by path.

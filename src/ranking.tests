@@ -55,6 +55,18 @@ test "the best candidate is shown however much cheaper an obstacle is" {
     == "blocked: b a"
 }
 
+test "a failure at a folder doesn't hide that it also refused entry" {
+  refusal = Stop.refuses_entry(locked)
+  failure = Stop.failed("/d", "stale")
+  expect judged([ended("a", 1, :stops(failure)), ended("b", 2, :stops(refusal))]) == "stuck: a b"
+}
+
+test "nor does it among the places that couldn't be searched" {
+  refusal = Unsearched { cost: 1, stop: :refuses_entry(locked) }
+  failure = Unsearched { cost: 1, stop: :failed("/d", "stale") }
+  expect judge([], each([refusal, failure], [failure, refusal])).unsearched.has(refusal.stop)
+}
+
 test "the dead end that found most names is shown, and then the cleanest" {
   nothing = Outcome.stops(:absent("/", "x"))
   expect judged([ended("a", 0, nothing), ended("longer", 3, nothing, matched: 1)])

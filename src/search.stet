@@ -2,7 +2,7 @@
 import unicode
 import ./cleanup
 import ./disk { Item, Stop }
-import ./ending { Ending, Outcome }
+import ./ending { Ending, Outcome, Place }
 import ./names
 import ./ranking { Answer, Unsearched }
 import ./reading { Reading, Reason }
@@ -36,9 +36,9 @@ fn starting_readings(tree: Tree, pasted: Str) -> List<Reading> {
 
 type Search {
   tree: Tree,
-  endings: Map<Text, Ending> = Map(),         // the cheapest for each path
-  unsearched: Map<Text, Unsearched> = Map(),  // the cheapest for each place
-  best: Int? = none,                          // the cost of the best candidate so far
+  endings: Map<Text, Ending> = Map(),          // the cheapest for each path
+  unsearched: Map<Place, Unsearched> = Map(),  // the cheapest for each place
+  best: Int? = none,                           // the cost of the best candidate so far
   candidates_reached: Int = 0,
   visits: Map<Junction, Visit> = Map(),
   listings: Map<Text, Listing> = Map(),  // by real path
@@ -216,7 +216,9 @@ fn Search.record(edit self, walk: Walk, outcome: Outcome) {
 
 fn Search.note_unsearched(edit self, cost: Int, stop: Stop) {
   if not ending.hides_contents(stop) { return }
-  if @unsearched.get(stop.place()) is some(known) and known.cost <= cost { return }
 
-  @unsearched[stop.place()] = Unsearched { cost, stop }
+  place = ending.place_of(stop)
+  if @unsearched.get(place) is some(known) and known.cost <= cost { return }
+
+  @unsearched[place] = Unsearched { cost, stop }
 }

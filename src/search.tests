@@ -148,6 +148,14 @@ test "a folder that fails to be listed isn't taken for an empty one" {
   expect found("f") == "unsure: f, ?/share"
 }
 
+test "a folder that fails once and then refuses to be listed is reported as blocked" {
+  make_tree(["F"])
+  FileInfo.read_folder.answer_next(:failed(:other))
+  FileInfo.read_folder.answer_next(:failed(:denied))
+  answer = investigate(Tree.locate("/share"), "f")
+  expect answer.unsearched is [:failed("/share", _), :refuses_reading(_)]
+}
+
 test "a blocked folder off to the side isn't blamed for a file that's gone" {
   make_tree(["ann/private/", "bob/private/", "bob/private = 000"])
   expect found("ann/private/f") == "unsure: ann/private/f, ?/share/bob/private"
