@@ -24,10 +24,19 @@ const stages: List<Reason> = [
 // Returns every plausible reading, cheapest first. Each cleanup is tried both ways, since a real
 // name may have a quote, a percent sign or a backslash in it.
 pub fn readings(pasted: Str) -> List<Reading> {
+  claim every reading in result { reading.pasted == pasted }
+  claim any reading in result { reading.cost == 0 }
+
   var by_path = Map.of_pairs([(Text(pasted), Reading.as_pasted(pasted))])
   for stage in stages {
+    invariant are_readings_of(by_path, pasted)
+
     for earlier in by_path.values() {
+      invariant are_readings_of(by_path, pasted)
+
       for path in cleaned(stage, earlier.path) {
+        invariant are_readings_of(by_path, pasted)
+
         if path.is_empty() { continue }
         if by_path.get(path) is some(known) and known.cost <= earlier.cost + stage.cost { continue }
         by_path[path] = earlier.rewritten(stage, path)
@@ -36,6 +45,13 @@ pub fn readings(pasted: Str) -> List<Reading> {
   }
 
   by_path.values().sorted_by(reading => reading.cost)
+}
+
+// They all start from the paste, and one is the paste itself.
+spec fn are_readings_of(by_path: Map<Text, Reading>, pasted: Str) -> Bool {
+  by_path.get(pasted) is some(first)
+    and first.cost == 0
+    and every _, reading in by_path { reading.pasted == pasted }
 }
 
 // Returns what the cleanup could make of the text, which may be just the same text.

@@ -34,6 +34,8 @@ pub fn judge(endings: [Ending], unsearched: [Unsearched]) -> Answer {
     }
   }
 
+  claim if any ending in endings { ending.reading.corrections.is_empty() } { keeps_pasted(result) }
+
   // Every candidate that no other beats is shown.
   claim every ending in endings {
     if is_best(ending, endings) { result.ranked.has(ending) }
@@ -44,6 +46,7 @@ pub fn judge(endings: [Ending], unsearched: [Unsearched]) -> Answer {
 
   // Nothing is made up, and the cheaper comes first.
   claim every shown in result.ranked { endings.has(shown) }
+  claim if result.pasted_stop is some(shown) { endings.has(shown) }
   claim is_by_cost(result.ranked)
 
   // Nobody is told that a file is missing if it was found, or if anything on the way was refused.
@@ -95,6 +98,15 @@ pub fn judge(endings: [Ending], unsearched: [Unsearched]) -> Answer {
     ranked: leads,
     pasted_stop: pasted_stop(endings, leads),
     unsearched: worth_listing(places, best.cost()),
+  }
+}
+
+// The uncorrected path ranks first, or else it leads nowhere and the answer says where it stops.
+pub spec fn keeps_pasted(answer: Answer) -> Bool {
+  if answer.pasted_stop is some(pasted) {
+    pasted.reading.corrections.is_empty() and pasted.is_dead_end()
+  } else {
+    answer.ranked.first() is some(first) and first.reading.corrections.is_empty()
   }
 }
 

@@ -11,19 +11,29 @@ import ./tree { Tree }
 import ./walk { Levels, Walk, is_dots }
 
 pub fn investigate(tree: Tree, pasted: Str) -> Answer {
-  var search = Search { tree }
+  // Every reading in the answer starts from what was pasted.
+  claim every shown in result.ranked { shown.reading.pasted == pasted }
+  claim if result.pasted_stop is some(shown) { shown.reading.pasted == pasted }
+
+  // Whatever is on the disk, the paste is walked just as it is, and the answer says how that ended.
+  claim ranking.keeps_pasted(result)
+  claim ranking.verdict_fits(result)
+
+  var search = Search { tree, pasted }
   readings = starting_readings(tree, pasted)
 
   // Guessing a level lists many folders, and a candidate from the first round usually rules it out.
-  for levels in [Levels.fixed(), Levels.free()] {
-    for reading in readings { search.start(reading, levels) }
-  }
+  search.start_each(readings, Levels.fixed())
+  search.start_each(readings, Levels.free())
 
   ranking.judge(search.endings.values(), search.unsearched.values())
 }
 
 // Returns the readings that don't depend on what's in the tree, cheapest first.
 fn starting_readings(tree: Tree, pasted: Str) -> List<Reading> {
+  claim every reading in result { reading.pasted == pasted }
+  claim result.size > 0 and result[0].cost == 0
+
   cleaned = cleanup.readings(pasted)
   rerooted = cleaned.flat_map(reading => {
     roots.ends_of_roots(reading.path, tree.names).map(end => {
@@ -36,12 +46,30 @@ fn starting_readings(tree: Tree, pasted: Str) -> List<Reading> {
 
 type Search {
   tree: Tree,
+  pasted: Text,
   endings: Map<Text, Ending> = Map(),          // the cheapest for each path
   unsearched: Map<Place, Unsearched> = Map(),  // the cheapest for each place
   best: Int? = none,                           // the cost of the best candidate so far
   candidates_reached: Int = 0,
   visits: Map<Junction, Visit> = Map(),
   listings: Map<Text, Listing> = Map(),  // by real path
+}
+  claim every _, ending in @endings { ending.reading.pasted == @pasted }
+
+spec fn Search.has_uncorrected(self) -> Bool {
+  @endings.get(@pasted) is some(ending) and ending.reading.cost == 0
+}
+
+spec fn Search.is_new(self) -> Bool { @best is none and @visits.is_empty() }
+
+// No later walk can displace the uncorrected one.
+spec fn Search.follows(self, earlier: Search) -> Bool {
+  @pasted == earlier.pasted and (@has_uncorrected() or not earlier.has_uncorrected())
+}
+
+// The uncorrected walk goes first, so there's nothing yet for a shortcut to prefer to it.
+spec fn Search.is_first_walk(self, walk: Walk) -> Bool {
+  walk.reading.cost == 0 and not walk.levels.is_unconfirmed and @visits.is_empty()
 }
 
 // All that decides where a walk can still go.
@@ -51,7 +79,28 @@ data Visit { cost: Int, led_to_candidate: Bool }
 
 data Listing { names_by_key: Map<Text, List<Text>> = Map(), possible_folders: List<Text> = [] }
 
+fn Search.start_each(edit self, readings: [Reading], levels: Levels) {
+  proved require not levels.is_unconfirmed, every reading in readings { reading.pasted == @pasted }
+  claim @follows(old self)
+  claim if (old self).is_new() and readings.size > 0 and readings[0].cost == 0 {
+    @has_uncorrected()
+  }
+
+  for at, reading in readings {
+    invariant @follows(old self)
+    invariant if (old self).is_new() and readings.size > 0 and readings[0].cost == 0 {
+      if at == 0 { @is_new() } else { @has_uncorrected() }
+    }
+
+    @start(reading, levels)
+  }
+}
+
 fn Search.start(edit self, reading: Reading, levels: Levels) {
+  proved require reading.pasted == @pasted and not levels.is_unconfirmed
+  claim @follows(old self)
+  claim if (old self).is_new() and reading.cost == 0 { @has_uncorrected() }
+
   if not ranking.is_near(reading.cost, @best) { return }
 
   is_absolute = reading.path.starts_with("/")
@@ -67,6 +116,10 @@ fn Search.start(edit self, reading: Reading, levels: Levels) {
 
 // Carries on from an item that the walk has reached.
 fn Search.arrive(edit self, item: Item, walk: Walk) {
+  proved require walk.reading.pasted == @pasted
+  claim @follows(old self)
+  claim if (old self).is_first_walk(walk) { @has_uncorrected() }
+
   if walk.unread().is_empty() { return @record(walk, final_outcome(item, walk.reading.path)) }
 
   disk.enter(item) catch stop { return @record(walk, :stops(stop)) }
@@ -75,6 +128,10 @@ fn Search.arrive(edit self, item: Item, walk: Walk) {
 
 // Carries on from a folder that has been entered, unless a walk as good has been this way.
 fn Search.pass_through(edit self, folder: Item, walk: Walk) {
+  proved require walk.reading.pasted == @pasted
+  claim @follows(old self)
+  claim if (old self).is_first_walk(walk) { @has_uncorrected() }
+
   // Links and .. can bring very many walks to one junction. A tie is the only one worth repeating,
   // and only if there's a candidate at the end of it.
   junction = Junction {
@@ -96,6 +153,10 @@ fn Search.pass_through(edit self, folder: Item, walk: Walk) {
 
 // Tries each way on from a folder that has been entered. Outside the tree, nothing is corrected.
 fn Search.branch(edit self, folder: Item, walk: Walk) {
+  proved require walk.reading.pasted == @pasted
+  claim @follows(old self)
+  claim if (old self).is_first_walk(walk) { @has_uncorrected() }
+
   // Every folder has . and .., so they can't confirm a guess.
   if is_dots(walk.next_name()) and walk.is_unconfirmed() { return }
 
@@ -128,6 +189,9 @@ fn is_refused(folder: Item, name: Str) -> Bool {
 
 // Tries each subfolder as a level that the path skipped.
 fn Search.insert_levels(edit self, folder: Item, walk: Walk) {
+  proved require walk.reading.pasted == @pasted
+  claim @follows(old self)
+
   cost = walk.reading.cost + Reason.skipped_level.cost
   subfolders = @possible_folders(folder) catch stop { return @note_unsearched(cost, stop) }
   wanted = names.key(walk.next_name())
@@ -148,6 +212,9 @@ fn Search.insert_levels(edit self, folder: Item, walk: Walk) {
 
 // Returns a walk for each other spelling of the next name that the folder has.
 fn Search.respellings(edit self, folder: Item, walk: Walk) -> List<Walk> {
+  claim @follows(old self)
+  claim every respelled in result { respelled.reading.pasted == walk.reading.pasted }
+
   name = walk.next_name()
   spellings = @spellings(folder, name) catch stop {
     @note_unsearched(walk.reading.cost + 1, stop)
@@ -181,6 +248,10 @@ fn list(folder: Item) -> Listing {
 
 // Looks up the walk's next name, exactly as it's spelled.
 fn Search.step(edit self, folder: Item, walk: Walk) {
+  proved require walk.reading.pasted == @pasted
+  claim @follows(old self)
+  claim if (old self).is_first_walk(walk) { @has_uncorrected() }
+
   name = walk.next_name()
   child = disk.child(folder, name) catch stop {
     if ending.trouble(stop) != :dead_end { return @record(walk.advanced(), :stops(stop)) }
@@ -203,6 +274,10 @@ fn final_outcome(item: Item, path: Str) -> Outcome {
 }
 
 fn Search.record(edit self, walk: Walk, outcome: Outcome) {
+  proved require walk.reading.pasted == @pasted
+  claim @follows(old self)
+  claim if walk.reading.cost == 0 { @has_uncorrected() }
+
   ending = Ending { reading: walk.reading, outcome, matched: walk.matched, unread: walk.unread() }
   if ending.is_candidate() {
     @best = min(@best else ending.cost(), ending.cost())
