@@ -48,6 +48,16 @@ fn main() -> u8 {
   // Asking changes nothing.
   claim never uses files except [files.read]
 
+  // The search is given the paste as it was read, and its answer is what's printed and returned.
+  claim before search.investigate(_, asked) { last read_pasted returned text and text == asked }
+  claim before io.write_stdout(printed) {
+    last search.investigate returned found and printed == report.render(found).bytes
+  }
+
+  claim every search.investigate returned found {
+    result == if io.write_stdout returned _ { found.verdict.exit_code } else { 2 }
+  }
+
   options = cli.read<Options>("whyopen") catch e { return cli.report(e) }
   if options.tree.text().is_empty() { return complain("the tree's path is empty") }
   pasted = read_pasted(options.path) catch e {

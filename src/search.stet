@@ -19,6 +19,9 @@ pub fn investigate(tree: Tree, pasted: Str) -> Answer {
   claim ranking.keeps_pasted(result)
   claim ranking.verdict_fits(result)
 
+  // Nothing is done to the answer after it's judged, so all of the ranking's claims hold of it.
+  claim last ranking.judge returned judged and identical(result, judged)
+
   var search = Search { tree, pasted }
   readings = starting_readings(tree, pasted)
 
@@ -267,6 +270,9 @@ fn Search.step(edit self, folder: Item, walk: Walk) {
 }
 
 fn final_outcome(item: Item, path: Str) -> Outcome {
+  // Opening is really tried.
+  claim if result is :opens(opened) { disk.open(opened) returned _ }
+
   if path.ends_with("/") and item.kind != :folder { return :stops(:not_folder(item.real)) }
 
   disk.open(item) catch stop { return :exists(item, stop) }
