@@ -25,5 +25,6 @@
 - A costlier way to a file that's already shown is left out. Equally good ways to one file are all shown.
 - If nothing is found, the reading that found most of the pasted names is shown. A guessed level isn't shown if another guess got as far.
 - A file "opens" if it can be opened for reading, which is really tried. Its contents aren't read. A folder has to allow both entry and listing. Pipes, sockets and devices are never opened.
+- Control, formatting, private-use, unassigned and blank characters are spelled out, apart from a plain space. So is an accent that has no character of the name to sit on, or that's a repeat or a third one on its character.
 - Owners and groups are shown as numbers.
 - One final line feed on standard input isn't part of the path. An empty paste is refused, and so is one over 32,768 bytes, which is eight times Linux's limit on a path.
