@@ -1,0 +1,200 @@
+// A slow search, written from README.md and NOTES.md, that shares no code with the real one. It
+// remembers nothing and rules nothing out by cost, and it always asks the disk about a whole path.
+// It only knows the names below, and the kinds of paste that shortcuts.tests makes from them.
+import io
+import system
+import unix { FileInfo }
+
+// The later ones are what an uncleaned paste has in it, so several readings can get somewhere.
+pub const names: List<Text> = ["a", "A", "a ", "b", "share", "S:", `"a`, `a"`, "a%20", `a\ `, `a\b`]
+
+pub type Finding =
+  | exists(inode: Int, opens: Bool)
+  | refused(place: Text)
+  | broken_link
+  | unsearched(place: Text)
+
+pub data End { path: Text, cost: Int, finding: Finding }
+
+// Returns every end but the dead ones, for the tree at /share.
+pub fn ends(pasted: Str) -> List<End> {
+  starts(pasted).flat_map(((path, cost)) => {
+    ends_from(Position { done: "", rest: path, cost, is_in_tree: not path.starts_with("/") })
+  })
+}
+
+type Cleanup = spaces | punctuation | quotes | url | percent | shell | slashes | final_slash
+
+const cleanups: List<Cleanup> = [
+  :spaces,
+  :punctuation,
+  :quotes,
+  :punctuation,
+  :quotes,
+  :spaces,
+  :url,
+  :percent,
+  :shell,
+  :slashes,
+  :final_slash,
+]
+
+fn cleaned(cleanup: Cleanup, text: Str) -> Text {
+  match cleanup {
+    :spaces => text.trim()
+    :punctuation => text.trim_end_chars(ascii_set(".:"))
+    :quotes => text.strip_prefix(`"`)?.strip_suffix(`"`) else text.trim_chars(`"`)
+    :url => text.trim_prefix("smb:")
+    :percent => text.replace("%20", " ")
+    :shell => if text.count(`\`) == text.count(`\ `) { text.replace(`\`, "") } else { text }
+    :slashes => text.replace(`\`, "/")
+    :final_slash => text.trim_end_chars("/")
+  }
+}
+
+fn starts(pasted: Str) -> List<(Text, Int)> {
+  var all: List<(Text, Int)> = [(Text(pasted), 0)]
+  for cleanup in cleanups {
+    for (text, cost) in copy all {
+      path = cleaned(cleanup, text)
+      if path != text and path != "" { all.push_unique((path, cost + 1)) }
+    }
+  }
+
+  all + all.flat_map(((path, cost)) => without_roots(path).map(rest => (rest, cost + 2)))
+}
+
+fn without_roots(path: Str) -> List<Text> {
+  parts = path.split('/').filter(part => part != "")
+  var rests = List<Text>(), rest = path.trim_start_chars("/")
+  for count in 0..=parts.size {
+    is_root = (if path.starts_with("//") {
+      count is 1 | 2
+    } else {
+      path.starts_with("/") and count == 0
+    })
+      or (count == 1 and parts[0] == "S:")
+      or parts.find_where(part => key(part) == "share") == count - 1
+      or parts.find_last_where(part => key(part) == "share") == count - 1
+    if is_root {
+      rests.push(if rest == "" { "." } else { rest })
+    }
+
+    rest = (rest.cut('/').1 else "").trim_start_chars("/")
+  }
+
+  rests
+}
+
+fn key(name: Str) -> Text { name.lower_ascii().replace(" ", "") }
+
+fn respelling_cost(pasted: Str, real: Str) -> Int {
+  (a, b) = (pasted.lower_ascii(), real.lower_ascii())
+  spaces = if a == b { 0 } else if a.trim() == b.trim() { 1 } else { 2 }
+  spaces + if pasted.replace(" ", "") == real.replace(" ", "") { 0 } else { 2 }
+}
+
+data Position {
+  done: Text,
+  rest: Text,
+  cost: Int,
+  is_in_tree: Bool,
+  may_drop: Bool = true,
+  may_insert: Bool = true,
+  has_just_guessed: Bool = false,
+}
+
+fn Position.end(self, finding: Finding, extra_cost: Int = 0) -> End {
+  End { path: @done + @rest, cost: @cost + extra_cost, finding }
+}
+
+fn ends_from(at: Position) -> List<End> {
+  if at.rest.strip_prefix("/") is some(rest) {
+    return ends_from(Position { ..at, done: at.done + "/", rest })
+  }
+
+  if at.rest == "" {
+    :ok(item) = lookup(at.done) else return []
+    opens = can_read(at.done) and (item.kind == :file or lookup("{at.done}/.") is :ok(_))
+    return [at.end(:exists(item.inode, opens))]
+  }
+
+  name = at.rest.cut('/').0
+  after = at.rest[name.size..]
+  if not at.is_in_tree or name is "." | ".." {
+    return if at.has_just_guessed { [] } else { step(at) }
+  }
+
+  can_list = can_read("{at.done}.")
+  var spellings = if can_list {
+    names.filter(real => key(real) == key(name))
+  } else {
+    [Text(name.trim())]
+  }
+
+  spellings.push_unique(Text(name))
+  spellings.retain(real => real != "")
+  var all = spellings.flat_map(real => {
+    step(Position { ..at, rest: real + after, cost: at.cost + respelling_cost(name, real) })
+  })
+
+  if not can_list { all.push(at.end(:unsearched(real_path("{at.done}.")), 1)) }
+
+  guess = Position { ..at, cost: at.cost + 10, has_just_guessed: true }
+  below = after.trim_start_chars("/")
+  if at.may_drop
+      and not at.has_just_guessed
+      and below != ""
+      and spellings.all(real => refuser(at.done, real) is none) {
+    all.extend(ends_from(Position { ..guess, rest: below, may_drop: false }))
+  }
+
+  if at.may_insert and can_list {
+    for level in names {
+      if refuser(at.done, level) is some(place) {
+        all.push(guess.end(:unsearched(place)))
+      } else if lookup("{at.done}{level}/.") is :ok(_) {
+        all.extend(ends_from(Position { ..guess, done: "{at.done}{level}/", may_insert: false }))
+      }
+    }
+  }
+
+  all
+}
+
+// Follows the next name as it's spelled.
+fn step(at: Position) -> List<End> {
+  name = at.rest.cut('/').0
+  (done, rest) = (at.done + name, at.rest[name.size..])
+  is_last = rest.trim_chars("/") == ""
+  match lookup(if is_last { done } else { "{done}/." }) {
+    :ok(_) => {
+      is_in_tree = "{real_path(done)}/".starts_with("/share/") or (at.is_in_tree and name != "..")
+      ends_from(Position { ..at, done, rest, is_in_tree, has_just_guessed: false })
+    }
+    :failed(:denied) => [at.end(:refused(refuser(at.done, name) else panic("it was refused")))]
+    :failed(_) => {
+      is_broken =
+        lookup(done) is :failed(_) and FileInfo.stat(:path(on_disk(done)), false) is :ok(_)
+      if is_broken { [at.end(:broken_link)] } else { [] }
+    }
+  }
+}
+
+// Returns the link or the folder to blame, if going into the name is refused.
+fn refuser(folder: Str, name: Str) -> Text? {
+  if lookup("{folder}{name}/.") is not :failed(:denied) { return none }
+  if lookup("{folder}{name}") is :ok(_) { return real_path("{folder}{name}") }
+
+  "{real_path("{folder}.")}/{name}"
+}
+
+fn on_disk(path: Str) -> Path {
+  system.any_path(if path.starts_with("/") { path } else { "/share/{path}" })
+}
+
+fn lookup(path: Str) -> FileInfo.stat { FileInfo.stat(:path(on_disk(path)), true) }
+
+fn can_read(path: Str) -> Bool { lookup(path) is :ok(item) and (item.mode & 0o400) != 0 }
+
+fn real_path(path: Str) -> Text { io.real_path(on_disk(path)) }

@@ -1,0 +1,167 @@
+// The search skips folders that it has passed, and readings that cost too much. These tests check
+// that it loses nothing by that, on messy pastes and on trees with links and locked folders.
+import random
+import system { Disk, FakeDisk, Fs }
+import unix { FileControl, FileInfo }
+import ./ending { trouble }
+import ./plain_search { End, names }
+import ./ranking { Answer }
+import ./search { investigate }
+import ./tree { Tree }
+import ./trees { make_tree }
+
+with Fs, Disk, FileInfo, FileControl = FakeDisk.new()
+
+// Its cost, whether it fails to open, and its path, which is the order that they're ranked by.
+type Candidate = (Int, Bool, Text)
+
+// The best, and the runners-up, without any costlier way to the same file.
+fn expected_candidates(ends: [End]) -> List<Candidate> {
+  existing = ends.filter(end => end.finding is :exists(_, _))
+  var expected = List<Candidate>()
+  for end in existing {
+    :exists(inode, opens) = end.finding else continue
+    is_beaten = existing.any(other => {
+      other.cost + 2 < end.cost
+        or (other.cost < end.cost and other.finding is :exists(same, _) and same == inode)
+    })
+
+    if not is_beaten { expected.push_unique((end.cost, not opens, end.path)) }
+  }
+
+  expected.sorted()
+}
+
+fn named_refusals(answer: Answer) -> List<Text> {
+  stops = answer.ranked.filter_map(shown => if shown.outcome is :stops(stop) { stop } else { none })
+  (stops + answer.unsearched).filter(stop => trouble(stop) == :blocked).map(stop => stop.place())
+}
+
+fn refusals(ends: [End]) -> List<Text> {
+  ends.filter_map(end => if end.finding is :refused(place) | :unsearched(place) {
+    place
+  } else {
+    none
+  })
+}
+
+// Returns the ways in which the answer differs from the plain search's.
+fn differences(pasted: Str) -> List<Text> {
+  answer = investigate(Tree.locate("/share"), pasted)
+  ends = plain_search.ends(pasted)
+  var found = List<Text>()
+
+  candidates: List<Candidate> = answer.ranked
+    .filter(shown => shown.is_candidate())
+    .map(shown => (shown.cost(), shown.outcome is not :opens(_), shown.reading.path))
+  expected = expected_candidates(ends)
+  if candidates != expected { found.push("it ranks {candidates} and not {expected}") }
+
+  leads = answer.ranked.filter(shown => not shown.is_dead_end())
+  for shown in leads {
+    :stops(stop) = shown.outcome else continue
+    finding: plain_search.Finding = if trouble(stop) == :blocked {
+      :refused(stop.place())
+    } else {
+      :broken_link
+    }
+
+    end = End { path: shown.reading.path, cost: shown.cost(), finding }
+    if not ends.has(end) { found.push("it makes up {end}") }
+  }
+
+  named = named_refusals(answer)
+  as_good_as_first = ends.filter(end => leads.all(lead => end.cost <= lead.cost()))
+  for place in refusals(as_good_as_first) {
+    if not named.has(place) { found.push_unique("it doesn't say that {place} is blocked") }
+  }
+
+  for place in named {
+    if not refusals(ends).has(place) { found.push("it says that {place} is blocked") }
+  }
+
+  found
+}
+
+fn pick(edit rng: random.Rng, choices: [Text]) -> Text { choices[rng.below(choices.size)] }
+
+// Most names are the plain ones, so that paths often overlap.
+fn drawn_name(edit rng: random.Rng) -> Text {
+  count = if rng.chance(0.7) { 4 } else { names.size }
+  pick(edit rng, names[..count])
+}
+
+fn drawn_path(edit rng: random.Rng) -> Text {
+  List.filled_by(rng.between(1, 3), _ => drawn_name(edit rng)).join("/")
+}
+
+// Returns lines for make_tree.
+fn drawn_tree(edit rng: random.Rng, paths: [Text]) -> List<Text> {
+  entries = paths.map(path => match rng.below(6) {
+    0 | 1 => path
+    2 | 3 => "{path}/"
+    4 => "{path} -> {pick(edit rng, [".", "..", "/share", "a", "b"])}"
+    else => "{path} -> /share/{pick(edit rng, paths)}"
+  })
+
+  entries + List.filled_by(rng.below(3), _ => {
+    parts = pick(edit rng, paths).split('/').map(part => Text(part))
+    "{parts[..rng.between(1, parts.size)].join("/")} = {pick(edit rng, ["000", "400", "100"])}"
+  })
+}
+
+const roots: List<Text> = ["/", "/share/", "S:/", "//a/b/", "smb://a/share/", "share/", "../share/"]
+
+// What might become of the path in a message
+fn drawn_paste(edit rng: random.Rng, path: Str) -> Text {
+  var parts =
+    path.split('/').map(part => if rng.chance(0.3) { drawn_name(edit rng) } else { Text(part) })
+  if parts.size > 1 and rng.chance(0.2) { _ = parts.remove(rng.below(parts.size)) }
+  if rng.chance(0.3) {
+    extra = pick(edit rng, ["a", "b", "..", "a/..", "b/..", ".", ""])
+    parts.insert(rng.between(0, parts.size), extra)
+  }
+
+  var text = parts.join("/")
+  if rng.chance(0.4) { text = pick(edit rng, roots) + text }
+  if rng.chance(0.3) { text = text.replace("/", `\`) }
+  if rng.chance(0.5) { text = text.replace(" ", pick(edit rng, ["%20", `\ `])) }
+  if rng.chance(0.3) { text = "\"{text}\"" }
+  text
+}
+
+test "candidates, runners-up and refusals are those of a search with no shortcuts" (seed: u64) {
+  set_time_limit(120s)
+  var rng = random.new(seed)
+  paths = List.filled_by(rng.between(3, 14), _ => drawn_path(edit rng))
+
+  // An entry is left out if its name is taken, or is below a file, a broken link or a lock.
+  var tree = List<Text>()
+  make_tree([])
+  for line in drawn_tree(edit rng, paths) {
+    make_tree([line]) catch _ { continue }
+    tree.push(line)
+  }
+
+  for path in paths {
+    pasted = drawn_paste(edit rng, path)
+    expect differences(pasted).map(difference => "for {pasted} in {tree}, {difference}") == []
+  }
+}
+
+test "cleaned readings that meet in one folder" {
+  make_tree([
+    "a/a ",
+    "a/A",
+    "a/b/a",
+    `"a -> a`,
+    `a/a" -> A`,
+    "S: -> .",
+    `a\b -> a/b`,
+    "share -> a/..",
+  ])
+  make_tree([each("a/b = 700", "a/b = 000", "a = 100")])
+  pasted =
+    each(`"a/a"`, `"a/b/a`, `a\b/A`, `S:\a\a%20`, `share/a/a\ `, `"S:/a/b/../a"`, "//a/share/a")
+  expect differences(pasted) == []
+}
