@@ -57,6 +57,16 @@ test "nothing is corrected outside the tree, unless the tree links there" {
   expect found("../share/f") == "corrected: ../share/F"
 }
 
+test "a folder that was passed from outside the tree is searched again through its link" {
+  make_tree(["../other/File", "other -> /other"])
+  expect found("/other/file") == "corrected: other/File"
+}
+
+test "a cheaper way into a folder is followed, though a costlier one found no file there" {
+  make_tree(["A/hr/f", "a  -> A", "A/hr = 000"])
+  expect found("a/hr/f") == "blocked: a /hr/f"
+}
+
 test "twin links back to one folder don't multiply the work" {
   make_tree(["AA -> .", "aA -> ."])
   expect found("aa/".repeat(30) + "x") == "missing: " + "AA/".repeat(30) + "x"
