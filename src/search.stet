@@ -90,7 +90,6 @@ fn Search.start_each(edit self, readings: [Reading], levels: Levels) {
   }
 
   for at, reading in readings {
-    invariant @follows(old self)
     invariant if (old self).is_new() and readings.size > 0 and readings[0].cost == 0 {
       if at == 0 { @is_new() } else { @has_uncorrected() }
     }
