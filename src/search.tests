@@ -60,6 +60,9 @@ test "nothing is corrected outside the tree, unless the tree links there" {
 test "a folder that was passed from outside the tree is searched again through its link" {
   make_tree(["../other/File", "other -> /other"])
   expect found("/other/file") == "corrected: other/File"
+
+  // It takes a root and a change of case. A renamed folder would give the same path for far more.
+  expect investigate(Tree.locate("/share"), "/other/file").ranked[0].cost() == 4
 }
 
 test "a cheaper way into a folder is followed, though a costlier one found no file there" {
