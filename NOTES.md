@@ -3,6 +3,7 @@
 ## Open questions
 - **Where does a relative path start?** The spec doesn't say. It starts at the top of the shared tree, and not in the working folder.
 - **Does a broken link "exist"?** It's reported as the place where progress stops. If it's named exactly as pasted, it still ranks first.
+- **Is there a limit on ties?** The spec says that all are shown, so there's none. If two links differ only in case and both lead back to their own folder, each pasted name that matches both equally doubles the ties. Twelve give 4,096, and a few dozen would run out of memory.
 
 ## What must always hold
 1. If what I pasted exists exactly as I pasted it, that comes first.
@@ -20,6 +21,7 @@
 - A renamed folder can match any of its neighbors, so `Staff/Cy/claim.pdf` may offer `Staff/Ann/claim.pdf`. Both changes of level are shown.
 - A path's beginning, up to a folder with the tree's own name, counts as another computer's way to the tree. So does a lone `/`.
 - Obstacles are ranked with the candidates, by what it cost to reach them, and the first gives the verdict. One isn't blamed if a cheaper reading got further without meeting it. If it's a refusal, it's then a place that couldn't be searched.
+- If a place both fails and refuses, the failure never stands in for the refusal.
 - A place that couldn't be searched is listed only if something in it could be as good as the first result.
 - A folder that can be entered but not listed is passed through by exact names. A name that isn't in it is never called missing.
 - A costlier way to a file that's already shown is left out. Equally good ways to one file are all shown.
