@@ -102,6 +102,12 @@ test "a root by itself is the tree, and what's missing below one is named" {
   expect found("/share/Pensions/f") == "missing: /share/Pensions/f"
 }
 
+test "a file's name isn't taken for the name of a share" {
+  make_tree(["Forms/w4.pdf"])
+  expect found("file://Forms/w4.pdf") == "corrected: Forms/w4.pdf"
+  expect found(each("/media/gone.pdf", `\\files\gone.pdf`)) == "missing: gone.pdf"
+}
+
 test "an absolute path that exists comes before the same path in the tree" {
   make_tree(["../other/f", "other/f"])
   expect found("/other/f") == "opens: /other/f, other/f"
