@@ -108,6 +108,25 @@ test "a file's name isn't taken for the name of a share" {
   expect found(each("/media/gone.pdf", `\\files\gone.pdf`)) == "missing: gone.pdf"
 }
 
+table Beginning | text: Str {
+  slash         | "/"
+  server        | `\\files\`
+  url           | "smb://"
+  mount         | "/Volumes/"
+  drive         | `S:\`
+  tree          | "share/"
+  folder        | "a/"
+  stranger      | "x/"
+}
+
+type Beginnings = List<Beginning> where it.size <= 4
+
+test "however a path begins, nothing is offered for a name that's nowhere" (start: Beginnings) {
+  make_tree(["a/a/f", "f"])
+  pasted = start.map(beginning => beginning.text).join("") + "gone"
+  expect found(pasted).starts_with("missing")
+}
+
 test "an absolute path that exists comes before the same path in the tree" {
   make_tree(["../other/f", "other/f"])
   expect found("/other/f") == "opens: /other/f, other/f"
