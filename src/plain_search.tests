@@ -69,7 +69,7 @@ fn without_roots(path: Str) -> List<Text> {
   var rests = List<Text>(), rest = path.trim_start_chars("/")
   for count in 0..=parts.size {
     is_root = (if path.starts_with("//") {
-      count is 1 | 2
+      count is 1 | 2 and count < parts.size
     } else {
       path.starts_with("/") and count == 0
     })

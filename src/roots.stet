@@ -16,13 +16,16 @@ pub fn ends_of_roots(path: Str, tree_names: [Text]) -> List<Int> {
     if keys.first() is some(first) and mount_folders.has(first) { counts.push(2) }
   }
 
+  // Those are only told by their place. The last name is what was asked for, so it isn't one.
+  counts.retain(count => count == 0 or count < parts.size)
+
   if parts.first() is some(first) and is_drive(first.name) { counts.push(1) }
 
   tree_keys = tree_names.map(name => names.key(name))
   if keys.find_where(key => tree_keys.has(key)) is some(index) { counts.push(index + 1) }
   if keys.find_last_where(key => tree_keys.has(key)) is some(index) { counts.push(index + 1) }
 
-  possible = Set.of(counts.filter(count => count <= parts.size)).keys().sorted()
+  possible = Set.of(counts).keys().sorted()
   possible.map(count => parts.get(count)?.start else path.size)
 }
 

@@ -10,7 +10,8 @@ test rests {
   "S:"                => [""]
   "/S:/a"             => ["S:/a", "a"]
   "//server/dept/a"   => ["dept/a", "a"]
-  "//server"          => [""]
+  "//server"          => []
+  "//server/shared"   => ["shared", ""]
   "/Volumes/Dept/a"   => ["Volumes/Dept/a", "a"]
   "~/work/shared//a"  => ["a"]
   "shared/a/Shared/b" => ["a/Shared/b", "b"]

@@ -105,7 +105,8 @@ test "a root by itself is the tree, and what's missing below one is named" {
 test "a file's name isn't taken for the name of a share" {
   make_tree(["Forms/w4.pdf"])
   expect found("file://Forms/w4.pdf") == "corrected: Forms/w4.pdf"
-  expect found(each("/media/gone.pdf", `\\files\gone.pdf`)) == "missing: gone.pdf"
+  expect found("/media/gone.pdf") == "missing: /media/gone.pdf"
+  expect found(`\\files\gone.pdf`) == "missing: gone.pdf"
 }
 
 table Beginning | text: Str {
