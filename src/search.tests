@@ -128,6 +128,13 @@ test "however a path begins, nothing is offered for a name that's nowhere" (star
   expect found(pasted).starts_with("missing")
 }
 
+test "a subfolder that has the tree's name isn't taken for the tree" {
+  make_tree(["plan", "Staff/Ann/share/plan", "Staff/Bob/share/plan", "Staff/Bob = 000"])
+  expect found(`S:\staff\ann\share\plan`) == "corrected: Staff/Ann/share/plan"
+  expect found(`S:\staff\bob\share\plan`) == "blocked: Staff/Bob/share/plan, plan"
+  expect found("Staff/Ann/share/gone/share") == "missing: Staff/Ann/share/gone/share"
+}
+
 test "an absolute path that exists comes before the same path in the tree" {
   make_tree(["../other/f", "other/f"])
   expect found("/other/f") == "opens: /other/f, other/f"
