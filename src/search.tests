@@ -135,6 +135,29 @@ test "a subfolder that has the tree's name isn't taken for the tree" {
   expect found("Staff/Ann/share/gone/share") == "missing: Staff/Ann/share/gone/share"
 }
 
+table Level | text: Str {
+  tree      | "share"
+  mount     | "media"
+  other     | "a"
+}
+
+type InnerLevels = List<Level> where it.size <= 2
+
+test "a path that's only in the wrong case leads where it was meant to" (inner: InnerLevels) {
+  levels = [Text(each("a", "media"))] + inner.map(level => Text(level.text)) + ["f"]
+  path = levels.join("/")
+
+  // Wherever a beginning could be cut off, there's another file for the rest to lead to.
+  make_tree(List.filled_by(levels.size, at => levels[at..].join("/")).map(file => file[..]))
+  is_locked = each(false, true)
+  if is_locked { make_tree(["{levels[0]} = 000"]) }
+
+  pasted = each("", "./", "/", "S:/", "//files/dept/", "/old/share/") + path.upper_ascii()
+  first = investigate(Tree.locate("/share"), pasted).ranked[0]
+  expect first.reading.path.trim_prefix("./").lower_ascii() == path
+  expect (first.outcome is :stops(:refuses_entry(_))) == is_locked
+}
+
 test "an absolute path that exists comes before the same path in the tree" {
   make_tree(["../other/f", "other/f"])
   expect found("/other/f") == "opens: /other/f, other/f"
