@@ -61,12 +61,13 @@ fn starts(pasted: Str) -> List<(Text, Int)> {
     }
   }
 
-  all + all.flat_map(((path, cost)) => without_roots(path).map(rest => (rest, cost + 2)))
+  all + all.flat_map(((path, cost)) => without_roots(path, cost))
 }
 
-fn without_roots(path: Str) -> List<Text> {
+fn without_roots(path: Str, cost: Int) -> List<(Text, Int)> {
   parts = path.split('/').filter(part => part != "")
-  var rests = List<Text>(), rest = path.trim_start_chars("/")
+  var rests = List<(Text, Int)>(), rest = path.trim_start_chars("/")
+  var could_be_at_top = not path.starts_with("/"), first_own_folder: Int? = none
   for count in 0..=parts.size {
     is_root = (if path.starts_with("//") {
       count is 1 | 2 and count < parts.size
@@ -76,14 +77,28 @@ fn without_roots(path: Str) -> List<Text> {
       or (count == 1 and parts[0] == "S:")
       or parts.find_where(part => key(part) == "share") == count - 1
       or parts.find_last_where(part => key(part) == "share") == count - 1
-    if is_root {
-      rests.push(if rest == "" { "." } else { rest })
+    if is_root and first_own_folder is some(own) and own < count - 1 {
+      if rest != "" { rests.push((rest, cost + 12)) }
+    } else if is_root {
+      rests.push((if rest == "" { "." } else { rest }, cost + 2))
+    }
+
+    if is_root { could_be_at_top = true }
+    if could_be_at_top and parts.get(count) is some(name) and name is not "." | ".." {
+      if may_be_at_top(name) { first_own_folder = first_own_folder else count }
+      could_be_at_top = false
     }
 
     rest = (rest.cut('/').1 else "").trim_start_chars("/")
   }
 
   rests
+}
+
+fn may_be_at_top(name: Str) -> Bool {
+  not can_read(".") or names.any(real => {
+    key(real) == key(name) and FileInfo.stat(:path(on_disk(real)), false) is :ok(_)
+  })
 }
 
 fn key(name: Str) -> Text { name.lower_ascii().replace(" ", "") }

@@ -18,6 +18,7 @@ pub table Reason | cost: Cost | explanation: Str {
   inner_spaces   | 2          | "changed the spaces in the name"
   skipped_level  | 10         | "put in a level that was skipped"
   added_level    | 10         | "took out a level that was added"
+  own_folder     | 10         | "left out a folder that the tree has"
 }
 
 pub type Cost = Int where 1 <= it <= 10
@@ -74,7 +75,9 @@ pub fn Reading.rewritten(self, reason: Reason, path: Str) -> Reading {
 }
 
 pub fn Reading.level_changes(self) -> Int {
-  @corrections.count(correction => correction.reasons[0] is :skipped_level | :added_level)
+  @corrections.count(correction => {
+    correction.reasons.any(reason => reason is :skipped_level | :added_level | :own_folder)
+  })
 }
 
 pub fn cost_of(reasons: [Reason]) -> Int {

@@ -1,9 +1,14 @@
 // Recognizes the way that someone else's computer reaches the top of the shared tree.
 import ./names
+import ./walk { is_dots }
 
-// Returns where each such beginning ends in the path. `tree_names` are what the top folder is
-// called here.
-pub fn ends_of_roots(path: Str, tree_names: [Text]) -> List<Int> {
+pub data Root {
+  end: Int,            // in the path
+  passed: List<Text>,  // its folders that would be at the top of the tree, if it were shorter
+}
+
+// Returns each such beginning of the path. `tree_names` are what the top folder is called here.
+pub fn roots_of(path: Str, tree_names: [Text]) -> List<Root> {
   parts = named_parts(path)
   keys = parts.map(part => names.key(part.name))
 
@@ -26,7 +31,15 @@ pub fn ends_of_roots(path: Str, tree_names: [Text]) -> List<Int> {
   if keys.find_last_where(key => tree_keys.has(key)) is some(index) { counts.push(index + 1) }
 
   possible = Set.of(counts).keys().sorted()
-  possible.map(count => parts.get(count)?.start else path.size)
+  starts = if path.starts_with("/") { copy possible } else { [0] + possible }
+  possible.map(count => {
+    // Its last name stands for the tree itself.
+    above = parts[..max(count - 1, 0)].map(part => part.name)
+    passed = starts
+      .filter(start => start < above.size)
+      .filter_map(start => above[start..].filter(name => not is_dots(name)).first())
+    Root { end: parts.get(count)?.start else path.size, passed }
+  })
 }
 
 // Where Linux and macOS mount a share

@@ -6,7 +6,7 @@ import ./ending { Ending, Outcome, Place }
 import ./names
 import ./ranking { Answer, Unsearched }
 import ./reading { Reading, Reason }
-import ./roots
+import ./roots { Root }
 import ./tree { Tree }
 import ./walk { Levels, Walk, is_dots }
 
@@ -23,28 +23,13 @@ pub fn investigate(tree: Tree, pasted: Str) -> Answer {
   claim last ranking.judge returned judged and identical(result, judged)
 
   var search = Search { tree, pasted }
-  readings = starting_readings(tree, pasted)
+  readings = search.starting_readings()
 
   // Guessing a level lists many folders, and a candidate from the first round usually rules it out.
   search.start_each(readings, Levels.fixed())
   search.start_each(readings, Levels.free())
 
   ranking.judge(search.endings.values(), search.unsearched.values())
-}
-
-// Returns the readings that don't depend on what's in the tree, cheapest first.
-fn starting_readings(tree: Tree, pasted: Str) -> List<Reading> {
-  claim every reading in result { reading.pasted == pasted }
-  claim result.size > 0 and result[0].cost == 0
-
-  cleaned = cleanup.readings(pasted)
-  rerooted = cleaned.flat_map(reading => {
-    roots.ends_of_roots(reading.path, tree.names).map(end => {
-      reading.corrected([:other_root], 0, end, if end == reading.path.size { "." } else { "" })
-    })
-  })
-
-  (cleaned + rerooted).sorted_by(reading => reading.cost)
 }
 
 type Search {
@@ -81,6 +66,45 @@ data Junction { folder: Text, unread: Text, is_in_tree: Bool, levels: Levels }
 data Visit { cost: Int, led_to_candidate: Bool }
 
 data Listing { names_by_key: Map<Text, List<Text>> = Map(), possible_folders: List<Text> = [] }
+
+// Returns the readings that walks start from, cheapest first.
+fn Search.starting_readings(edit self) -> List<Reading> {
+  claim every reading in result { reading.pasted == @pasted }
+  claim result.size > 0 and result[0].cost == 0
+
+  cleaned = cleanup.readings(@pasted)
+  var rerooted = List<Reading>()
+  for reading in cleaned {
+    for root in roots.roots_of(reading.path, @tree.names) {
+      if @without_root(reading, root) is some(shorter) { rerooted.push(shorter) }
+    }
+  }
+
+  (cleaned + rerooted).sorted_by(reading => reading.cost)
+}
+
+// A beginning that goes through one of the tree's own folders is more likely a part of the path.
+// To leave it out is a guess, like an added level, so it can't take the last name.
+fn Search.without_root(edit self, reading: Reading, root: Root) -> Reading? {
+  claim if result is some(shorter) { shorter.pasted == reading.pasted }
+
+  is_whole_path = root.end == reading.path.size
+  if not root.passed.any(name => @may_be_at_top(name)) {
+    return reading.corrected([:other_root], 0, root.end, if is_whole_path { "." } else { "" })
+  }
+
+  if is_whole_path {
+    none
+  } else {
+    reading.corrected([:other_root, :own_folder], 0, root.end, "")
+  }
+}
+
+fn Search.may_be_at_top(edit self, name: Str) -> Bool {
+  top = @tree.top() catch _ { return false }  // Every reading is blocked there.
+  spellings = @spellings(top, name) catch _ { return true }
+  not spellings.is_empty()
+}
 
 fn Search.start_each(edit self, readings: [Reading], levels: Levels) {
   proved require not levels.is_unconfirmed, every reading in readings { reading.pasted == @pasted }

@@ -132,7 +132,9 @@ test "a subfolder that has the tree's name isn't taken for the tree" {
   make_tree(["plan", "Staff/Ann/share/plan", "Staff/Bob/share/plan", "Staff/Bob = 000"])
   expect found(`S:\staff\ann\share\plan`) == "corrected: Staff/Ann/share/plan"
   expect found(`S:\staff\bob\share\plan`) == "blocked: Staff/Bob/share/plan, plan"
-  expect found("Staff/Ann/share/gone/share") == "missing: Staff/Ann/share/gone/share"
+  expect found("Staff/share") == "corrected: Staff/Ann/share, ?/share/Staff/Bob"
+  expect found("Staff/Ann/share/gone/share")
+    == "unsure: Staff/Ann/share/gone/share, ?/share/Staff/Bob"
 }
 
 table Level | text: Str {
