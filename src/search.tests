@@ -160,6 +160,11 @@ test "a path that's only in the wrong case leads where it was meant to" (inner: 
   expect (first.outcome is :stops(:refuses_entry(_))) == is_locked
 }
 
+test "a tree that's given as . isn't named ." {
+  make_tree(["f"])
+  expect investigate(Tree.locate("/share/."), "x/y/./f").verdict == :missing
+}
+
 test "an absolute path that exists comes before the same path in the tree" {
   make_tree(["../other/f", "other/f"])
   expect found("/other/f") == "opens: /other/f, other/f"
