@@ -6,6 +6,7 @@ import unix { FileControl, FileInfo }
 import ./ending { trouble }
 import ./plain_search { End, names }
 import ./ranking { Answer }
+import ./report { render }
 import ./search { investigate }
 import ./tree { Tree }
 import ./trees { make_tree }
@@ -146,6 +147,24 @@ test "candidates, runners-up and refusals are those of a search with no shortcut
   for path in paths {
     pasted = drawn_paste(edit rng, path)
     expect differences(pasted).map(difference => "for {pasted} in {tree}, {difference}") == []
+  }
+}
+
+test "the report doesn't depend on how the tree's own path is spelled" (seed: u64) {
+  set_time_limit(120s)
+  var rng = random.new(seed)
+  paths = List.filled_by(3, _ => drawn_path(edit rng))
+  make_tree(["inner/"])
+  for line in drawn_tree(edit rng, paths) {
+    make_tree([line]) catch _ {}
+  }
+
+  for path in paths {
+    pasted = drawn_paste(edit rng, path)
+    expected = render(investigate(Tree.locate("/share"), pasted))
+    for spelling in ["/share/", "/share/.", "/share/inner/..", "//share/./"] {
+      expect render(investigate(Tree.locate(spelling), pasted)) == expected
+    }
   }
 }
 
