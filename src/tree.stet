@@ -1,6 +1,7 @@
 // The shared tree, where relative paths start.
 import ./disk { Item, Stop }
 import ./ending
+import ./walk { is_dots }
 
 // A tree below a folder that refuses entry is still a tree. Every path in it is blocked.
 type Top = reached(Item) | blocked(Stop)
@@ -14,11 +15,16 @@ pub type Tree {
 pub fn Tree.locate(path: Str) -> Tree {
   top = disk.locate(path) catch stop {
     if ending.trouble(stop) != :blocked { fail stop }
-    return Tree { start: :blocked(stop), names: [last_name(path)] }
+    return Tree { start: :blocked(stop), names: last_names([path]) }
   }
 
   if top.kind != :folder { fail Stop.not_folder(top.real) }
-  Tree { start: :reached(top), names: [last_name(path), last_name(top.real)] }
+  Tree { start: :reached(top), names: last_names([path, top.real]) }
+}
+
+// A path such as . or / doesn't say what its folder is called.
+fn last_names(paths: [Str]) -> List<Text> {
+  paths.map(last_name).filter(name => not name.is_empty() and not is_dots(name))
 }
 
 fn last_name(path: Str) -> Text {
