@@ -248,6 +248,11 @@ test "a missing folder isn't explained by listing its neighbors" {
   expect found("Staff/cy/claims/f") == "missing: staff/cy/claims/f"
 }
 
+test "nor by the one neighbor whose spelling is closest" {
+  make_tree(["staff/ann/claims/", "staff/bob/Claims/"])
+  expect found("staff/cy/claims/f") == "missing: staff/cy/claims/f"
+}
+
 test "a path that's only too long with the tree's before it isn't called missing" {
   make_tree(["f"])
   pasted = "./".repeat(2047) + "f"
