@@ -62,6 +62,12 @@ pub fn Ending.is_dead_end(self) -> Bool {
   @outcome is :stops(stop) and trouble(stop) == :dead_end
 }
 
+// The real path of the last thing that a dead end reached, or none for any other ending.
+pub fn Ending.last_reached(self) -> Str? {
+  :stops(:absent(path, _) | :bad_name(path, _) | :not_folder(path)) = @outcome else return none
+  path
+}
+
 // Two endings have the same place if they reached the same file, or were stopped in the same way by
 // the same thing. A disk that ignores case gives one file several real paths.
 pub type Place = file(device: Int, inode: Int) | obstacle(Trouble, path: Text)

@@ -68,6 +68,11 @@ pub fn judge(endings: [Ending], unsearched: [Unsearched]) -> Answer {
     }
   }
 
+  // Nobody is sent to look in a folder that the path got beyond, or that's one guess among several.
+  claim every shown in result.ranked {
+    if shown.is_dead_end() { is_where_progress_ends(shown, endings) }
+  }
+
   claim verdict_fits(result)
 
   // Nobody is told that a path opens unless it did.
@@ -127,6 +132,16 @@ pub spec fn verdict_fits(answer: Answer) -> Bool {
 // Whether the answer begins with a candidate or an obstacle that costs less than this.
 pub spec fn is_outranked(cost: Int, answer: Answer) -> Bool {
   answer.ranked.first() is some(first) and not first.is_dead_end() and first.reading.cost < cost
+}
+
+spec fn is_where_progress_ends(shown: Ending, endings: [Ending]) -> Bool {
+  every other in endings {
+    if other.is_dead_end() and other.reading.level_changes() == 0 {
+      other.matched <= shown.matched
+    } else if other.is_dead_end() and distance(other) == distance(shown) {
+      other.last_reached() == shown.last_reached()
+    }
+  }
 }
 
 spec fn is_best(ending: Ending, endings: [Ending]) -> Bool {
@@ -356,6 +371,7 @@ fn verdict_of(best: Ending) -> Verdict {
 
 fn furthest_dead_ends(endings: [Ending]) -> List<Ending> {
   claim every shown in result { endings.has(shown) and shown.is_dead_end() }
+  claim every shown in result { is_where_progress_ends(shown, endings) }
   claim is_by_cost(result)
 
   dead_ends = endings.filter(ending => ending.is_dead_end())
