@@ -27,7 +27,7 @@
 - A place that couldn't be searched is listed only if something in it could be as good as the first result.
 - A folder that can be entered but not listed is passed through by exact names. A name that isn't in it is never called missing.
 - A costlier way to a file that's already shown is left out. Equally good ways to one file are all shown.
-- If nothing is found, the reading that found most of the pasted names is shown. A guessed level isn't shown if another guess got as far.
+- If nothing is found, the reading that found most of the pasted names is shown. A guessed level isn't shown if a guess got as far in another folder, whatever it cost.
 - A file "opens" if it can be opened for reading, which is really tried. Its contents aren't read. A folder has to allow both entry and listing. Pipes, sockets and devices are never opened.
 - Control, formatting, private-use, unassigned and blank characters are spelled out, apart from a plain space. So is an accent that has no character of the name to sit on, or that's a repeat or a third one on its character.
 - Owners and groups are shown as numbers.

@@ -378,7 +378,12 @@ fn furthest_dead_ends(endings: [Ending]) -> List<Ending> {
   furthest = with_least_shortfall(dead_ends)
 
   // If several guessed levels get equally far, as in a folder for each employee, none is likely.
-  is_ambiguous = furthest.size > 1 and furthest[0].reading.level_changes() > 0
+  is_ambiguous = furthest.any(shown => {
+    shown.reading.level_changes() > 0 and dead_ends.any(other => {
+      distance(other) == distance(shown) and other.last_reached() != shown.last_reached()
+    })
+  })
+
   if not is_ambiguous { return furthest }
 
   with_least_shortfall(dead_ends.filter(ending => ending.reading.level_changes() == 0))
