@@ -238,6 +238,11 @@ test "a blocked folder off to the side isn't blamed for a file that's gone" {
   expect found("private/f") == "blocked: bob/private/f"
 }
 
+test "nor when a costlier guess gets further still" {
+  make_tree(["ann/private/2027/x/", "bob/private/", "bob/private = 000"])
+  expect found("ann/private/2026/x/f") == "unsure: ann/private/2027/x/f, ?/share/bob/private"
+}
+
 test "nor is a broken link" {
   make_tree(["ann/latest/", "bob/latest -> gone"])
   expect found("ann/latest/f") == "missing: ann/latest/f"
