@@ -68,6 +68,17 @@ pub fn judge(endings: [Ending], unsearched: [Unsearched]) -> Answer {
     }
   }
 
+  // An obstacle is ranked only if no likelier reading got past it, and then it's never passed over.
+  claim every shown in result.ranked {
+    if is_obstacle(shown) { not is_overtaken(shown, endings) }
+  }
+
+  claim every ending in endings {
+    if is_obstacle(ending) and not is_overtaken(ending, endings) {
+      result.ranked.has(ending) or is_outranked(ending.reading.cost, result)
+    }
+  }
+
   // Nobody is sent to look in a folder that the path got beyond, or that's one guess among several.
   claim every shown in result.ranked {
     if shown.is_dead_end() { is_where_progress_ends(shown, endings) }
@@ -132,6 +143,18 @@ pub spec fn verdict_fits(answer: Answer) -> Bool {
 // Whether the answer begins with a candidate or an obstacle that costs less than this.
 pub spec fn is_outranked(cost: Int, answer: Answer) -> Bool {
   answer.ranked.first() is some(first) and not first.is_dead_end() and first.reading.cost < cost
+}
+
+spec fn is_obstacle(ending: Ending) -> Bool {
+  ending.outcome is :stops(_) and not ending.is_dead_end()
+}
+
+spec fn is_overtaken(obstacle: Ending, endings: [Ending]) -> Bool {
+  any other in endings {
+    other.is_dead_end()
+      and other.reading.cost < obstacle.reading.cost
+      and distance(other) < distance(obstacle)
+  }
 }
 
 spec fn is_where_progress_ends(shown: Ending, endings: [Ending]) -> Bool {
