@@ -22,7 +22,7 @@
 - A path's beginning, up to a folder with the tree's own name, counts as another computer's way to the tree. So does a lone `/`.
 - If such a beginning goes through a folder at the top of the tree, or may, since the top can't be listed, leaving it out is a guess like an added level. So in a tree called `Benefits`, `staff/ann/Benefits/plan.pdf` is Ann's plan, and not the one at the top.
 - The last name is never taken for a server's or a share's. So `\\files\dept` by itself is the tree's top only if the tree is called `dept`.
-- Obstacles are ranked with the candidates, by what it cost to reach them, and the first gives the verdict. One isn't blamed if a cheaper reading got further without meeting it. If it's a refusal, it's then a place that couldn't be searched.
+- Obstacles are ranked with the candidates, by what it cost to reach them, and the first gives the verdict. One isn't blamed if any cheaper reading got further without meeting it. If it's a refusal, it's then a place that couldn't be searched.
 - If a place both fails and refuses, the failure never stands in for the refusal.
 - A place that couldn't be searched is listed only if something in it could be as good as the first result.
 - A folder that can be entered but not listed is passed through by exact names. A name that isn't in it is never called missing.

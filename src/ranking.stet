@@ -99,8 +99,9 @@ pub fn judge(endings: [Ending], unsearched: [Unsearched]) -> Answer {
   }
 
   furthest = furthest_dead_ends(endings)
-  leads = ranked_leads(endings, furthest)
-  places = unsearched + sidetracks(endings, furthest)
+  progress = progress_of(endings)
+  leads = ranked_leads(endings, progress)
+  places = unsearched + sidetracks(endings, progress)
 
   best = leads.first() else return Answer {
     verdict: if places.is_empty() { :missing } else { :unsure },
@@ -230,8 +231,9 @@ spec fn is_refused(ending: Ending) -> Bool {
   ending.outcome is :stops(stop) | :exists(_, stop) and trouble(stop) == :blocked
 }
 
-fn ranked_leads(endings: [Ending], furthest: [Ending]) -> List<Ending> {
+fn ranked_leads(endings: [Ending], progress: Progress) -> List<Ending> {
   claim every shown in result { endings.has(shown) and not shown.is_dead_end() }
+  claim every shown in result { is_lead(shown, progress) }
   claim is_by_cost(result) and opening_wins_tie(result)
   claim every ending in endings {
     if is_best(ending, endings) { result.has(ending) }
@@ -239,34 +241,64 @@ fn ranked_leads(endings: [Ending], furthest: [Ending]) -> List<Ending> {
 
   claim shows_runners_up(result, endings)
   claim every ending in endings {
-    if is_lead(ending, furthest) {
+    if is_lead(ending, progress) {
       result.size > 0 and (result.has(ending) or result[0].reading.cost < ending.reading.cost)
     }
   }
 
-  shortlist(endings.filter(ending => is_lead(ending, furthest)))
+  shortlist(endings.filter(ending => is_lead(ending, progress)))
 }
 
-fn sidetracks(endings: [Ending], furthest: [Ending]) -> List<Unsearched> {
+fn sidetracks(endings: [Ending], progress: Progress) -> List<Unsearched> {
   claim every ending in endings {
     if ending.outcome is :stops(stop) and trouble(stop) == :blocked {
-      is_lead(ending, furthest) or result.has(Unsearched { cost: ending.reading.cost, stop })
+      is_lead(ending, progress) or result.has(Unsearched { cost: ending.reading.cost, stop })
     }
   }
 
-  endings.filter(ending => is_sidetrack(ending, furthest)).filter_map(as_unsearched)
+  endings.filter(ending => is_sidetrack(ending, progress)).filter_map(as_unsearched)
 }
 
-fn is_lead(ending: Ending, furthest: [Ending]) -> Bool {
-  not ending.is_dead_end() and not is_sidetrack(ending, furthest)
+fn is_lead(ending: Ending, progress: Progress) -> Bool {
+  not ending.is_dead_end() and not is_sidetrack(ending, progress)
 }
 
 // An obstacle isn't what stops the path if a likelier reading got further without meeting it.
-fn is_sidetrack(ending: Ending, furthest: [Ending]) -> Bool {
+fn is_sidetrack(ending: Ending, progress: Progress) -> Bool {
   if ending.is_candidate() or ending.is_dead_end() { return false }
 
-  dead_end = furthest.first() else return false
-  dead_end.cost() < ending.cost() and distance(dead_end) < distance(ending)
+  progress.any((reached, cost) => cost < ending.cost() and reached < distance(ending))
+}
+
+// The cost of the cheapest dead end at each distance
+type Progress = Map<Distance, Int>
+
+fn progress_of(endings: [Ending]) -> Progress {
+  claim is_progress_of(result, endings)
+
+  var progress = Map<Distance, Int>()
+  for at, ending in endings {
+    invariant is_progress_of(progress, endings[..at])
+
+    if not ending.is_dead_end() { continue }
+    reached = distance(ending)
+    progress[reached] = min(progress.get(reached) else ending.cost(), ending.cost())
+  }
+
+  progress
+}
+
+spec fn is_progress_of(progress: Progress, endings: [Ending]) -> Bool {
+  (every reached, cost in progress {
+    any ending in endings {
+      ending.is_dead_end() and distance(ending) == reached and ending.reading.cost == cost
+    }
+  })
+    and every ending in endings {
+      if ending.is_dead_end() {
+        progress.get(distance(ending)) is some(cost) and cost <= ending.reading.cost
+      }
+    }
 }
 
 fn as_unsearched(ending: Ending) -> Unsearched? {
@@ -414,6 +446,10 @@ fn furthest_dead_ends(endings: [Ending]) -> List<Ending> {
 
 fn with_least_shortfall(dead_ends: [Ending]) -> List<Ending> {
   claim every shown in result { dead_ends.has(shown) }
+  claim every shown in result {
+    every other in dead_ends { distance(shown) <= distance(other) }
+  }
+
   claim is_by_cost(result)
 
   least = dead_ends.map(shortfall).min()
@@ -422,9 +458,11 @@ fn with_least_shortfall(dead_ends: [Ending]) -> List<Ending> {
 
 // Of two that got as far, the one with less text left over has been cleaned up better, so that the
 // missing name is shown without its quotes or escapes.
-fn shortfall(ending: Ending) -> ((Int, Int), Int, Int, Int) {
+fn shortfall(ending: Ending) -> (Distance, Int, Int, Int) {
   (distance(ending), ending.unread.size, ending.unread.cut('/').0.size, ending.cost())
 }
 
 // Lower is further: more of the pasted names were found, or as many with fewer guesses.
-fn distance(ending: Ending) -> (Int, Int) { (-ending.matched, ending.reading.level_changes()) }
+type Distance = (Int, Int)
+
+fn distance(ending: Ending) -> Distance { (-ending.matched, ending.reading.level_changes()) }
