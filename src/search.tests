@@ -287,3 +287,27 @@ test "a chain of more links than Linux follows is stuck" {
   expect found("link50") == "opens: link50"
   expect found(each("link49", "link0")).starts_with("stuck")
 }
+
+// How many bytes of paths a search holds when it's done, apart from the folders' own.
+fn bytes_held(tree: Str, pasted: Str) -> Int {
+  var search = Search { tree: Tree.locate(tree), pasted }
+  readings = search.starting_readings()
+  search.start_each(readings, Levels.fixed())
+  search.start_each(readings, Levels.free())
+  search.endings.keys().sum(path => path.size)
+    + search.visits.keys().sum(junction => junction.unread.size)
+}
+
+// Makes a tree that has the same entries in each person's folder, and returns its path.
+fn staffed(people: Int, entries: [Str]) -> Text {
+  for person in 0..people {
+    for entry in entries { make_tree(["{people}/staff/{person + 10}/{entry}"]) }
+  }
+
+  "/share/{people}"
+}
+
+test "a messy paste isn't kept again for each person who has no such file" {
+  pasted = ` "S:\staff\claims\my%20plan.pdf". `
+  expect bytes_held(staffed(12, ["claims/"]), pasted) == bytes_held(staffed(4, ["claims/"]), pasted)
+}
