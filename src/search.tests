@@ -311,3 +311,22 @@ test "a messy paste isn't kept again for each person who has no such file" {
   pasted = ` "S:\staff\claims\my%20plan.pdf". `
   expect bytes_held(staffed(12, ["claims/"]), pasted) == bytes_held(staffed(4, ["claims/"]), pasted)
 }
+
+test "each further person takes no more memory than what's shown for them" {
+  set_time_limit(120s)
+  entries: List<Str> = each(
+    ["claims/"],
+    ["claims"],
+    ["Claims/x/", "claims/"],
+    ["claims/", "claims = 000"],
+    ["claims -> gone"],
+  )
+
+  (few, more) = (staffed(3, entries), staffed(6, entries))
+  pasted = each(`"staff\claims\x\a%20b".`, "(staff/nobody/claims/a%2520b/). ", "staff/claims/a\nb ")
+  shown = [few[..], more[..]].map(tree => {
+    investigate(Tree.locate(tree), pasted).ranked.sum(ending => ending.reading.path.size)
+  })
+
+  expect bytes_held(more, pasted) - bytes_held(few, pasted) <= shown[1] - shown[0]
+}
