@@ -463,6 +463,6 @@ fn shortfall(ending: Ending) -> (Distance, Int, Int, Int) {
 }
 
 // Lower is further: more of the pasted names were found, or as many with fewer guesses.
-type Distance = (Int, Int)
+pub type Distance = (Int, Int)
 
-fn distance(ending: Ending) -> Distance { (-ending.matched, ending.reading.level_changes()) }
+pub fn distance(ending: Ending) -> Distance { (-ending.matched, ending.reading.level_changes()) }

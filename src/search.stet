@@ -3,6 +3,7 @@ import unicode
 import ./cleanup
 import ./disk { Item, Stop }
 import ./ending { Ending, Outcome, Place }
+import ./guesses { Guesses }
 import ./names
 import ./ranking { Answer, Unsearched }
 import ./reading { Reading, Reason }
@@ -35,12 +36,13 @@ pub fn investigate(tree: Tree, pasted: Str) -> Answer {
 type Search {
   tree: Tree,
   pasted: Text,
-  endings: Map<Text, Ending> = Map(),          // the cheapest for each path
+  endings: Map<Text, Ending> = Map(),          // the cheapest that was admitted, for each path
   unsearched: Map<Place, Unsearched> = Map(),  // the cheapest for each place
   best: Int? = none,                           // the cost of the best candidate so far
   candidates_reached: Int = 0,
-  visits: Map<Junction, Visit> = Map(),
-  listings: Map<Text, Listing> = Map(),  // by real path
+  guesses: Guesses = Guesses.new(),
+  visits: Map<Text, Map<Junction, Visit>> = Map(),  // by the unread part of the path
+  listings: Map<Text, Listing> = Map(),             // by real path
 }
   claim every _, ending in @endings { ending.reading.pasted == @pasted }
 
@@ -60,8 +62,8 @@ spec fn Search.is_first_walk(self, walk: Walk) -> Bool {
   walk.reading.cost == 0 and not walk.levels.is_unconfirmed and @visits.is_empty()
 }
 
-// All that decides where a walk can still go.
-data Junction { folder: Text, unread: Text, is_in_tree: Bool, levels: Levels }
+// With the unread part of its path, this is all that decides where a walk can still go.
+data Junction { folder: Text, is_in_tree: Bool, levels: Levels }
 
 data Visit { cost: Int, led_to_candidate: Bool }
 
@@ -160,21 +162,16 @@ fn Search.pass_through(edit self, folder: Item, walk: Walk) {
 
   // Links and .. can bring very many walks to one junction. A tie is the only one worth repeating,
   // and only if there's a candidate at the end of it.
-  junction = Junction {
-    folder: folder.real,
-    unread: walk.unread(),
-    is_in_tree: walk.is_in_tree,
-    levels: walk.levels,
-  }
-
+  junction = Junction { folder: folder.real, is_in_tree: walk.is_in_tree, levels: walk.levels }
   cost = walk.reading.cost
-  if @visits.get(junction) is some(visit) {
+  if @visits.get(walk.unread())?.get(junction) is some(visit) {
     if visit.cost < cost or (visit.cost == cost and not visit.led_to_candidate) { return }
   }
 
   reached_before = @candidates_reached
   @branch(folder, walk)
-  @visits[junction] = Visit { cost, led_to_candidate: @candidates_reached > reached_before }
+  edit visits = @visits.get_or_insert(walk.unread(), Map())
+  visits[junction] = Visit { cost, led_to_candidate: @candidates_reached > reached_before }
 }
 
 // Tries each way on from a folder that has been entered. Outside the tree, nothing is corrected.
@@ -315,7 +312,7 @@ fn Search.record(edit self, walk: Walk, outcome: Outcome) {
 
   if @endings.get(ending.reading.path) is some(known) and known.cost() <= ending.cost() { return }
 
-  @endings[walk.reading.path] = ending
+  if @guesses.admit(ending) { @endings[walk.reading.path] = ending }
 }
 
 fn Search.note_unsearched(edit self, cost: Int, stop: Stop) {

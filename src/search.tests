@@ -294,8 +294,7 @@ fn bytes_held(tree: Str, pasted: Str) -> Int {
   readings = search.starting_readings()
   search.start_each(readings, Levels.fixed())
   search.start_each(readings, Levels.free())
-  search.endings.keys().sum(path => path.size)
-    + search.visits.keys().sum(junction => junction.unread.size)
+  search.endings.keys().sum(path => path.size) + search.visits.keys().sum(unread => unread.size)
 }
 
 // Makes a tree that has the same entries in each person's folder, and returns its path.
