@@ -264,6 +264,26 @@ test "a path that's only too long with the tree's before it isn't called missing
   expect found(pasted) == "stuck: {pasted}"
 }
 
+// Makes a file whose path in the tree has this many bytes, by way of a link, and returns that path.
+fn make_deep_file(size: Int) -> Text {
+  upper = "{"n".repeat(199)}/".repeat(20)
+  name = "f".repeat(size - upper.size)
+  make_tree([upper, "short -> {upper}", "short/{name}"])
+  upper + name
+}
+
+test "a path over Linux's limit is still walked" {
+  path = make_deep_file(4200)
+  make_tree(["hr/", "hr = 000"])
+  expect found("hr/{path}").starts_with("blocked")
+  expect found(path).starts_with("stuck")
+}
+
+test "spaces that take a paste to Linux's limit aren't an obstacle" {
+  make_tree(["f"])
+  expect found("f".pad_end(4095)) == "corrected: f"
+}
+
 test "a file isn't a folder, but a slash after it is forgiven" {
   make_tree(["plan"])
   expect found("plan/") == "corrected: plan"
