@@ -284,6 +284,21 @@ test "spaces that take a paste to Linux's limit aren't an obstacle" {
   expect found("f".pad_end(4095)) == "corrected: f"
 }
 
+test "at any length, a path is only missing if it isn't there" {
+  set_time_limit(120s)
+  size = each(4080, 4086, 4089, 4095, 4096, 4250)
+  path = make_deep_file(size)
+  make_tree(["f", "hr/", "hr = 000"])
+
+  // With /share/ before it, 4,089 bytes are too many.
+  expect found(path).starts_with(if size < 4089 { "opens" } else { "stuck" })
+  expect found("HR/{path[3..]}").starts_with("blocked")
+  expect found("f".pad_end(size)) == "corrected: f"
+
+  gone = investigate(Tree.locate("/share"), path.replace("ff", "gg"))
+  expect gone.ranked[0].outcome is :stops(:absent(_, name)) and name.starts_with("gg")
+}
+
 test "a file isn't a folder, but a slash after it is forgiven" {
   make_tree(["plan"])
   expect found("plan/") == "corrected: plan"
