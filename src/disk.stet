@@ -31,7 +31,7 @@ pub data Link { path: Text, target: Text }
 pub type Stop =
   | absent(folder: Text, name: Text)
   | bad_name(folder: Text, name: Text)  // too long, or not allowed on that disk
-  | too_long
+  | too_long(Text)                      // The path to it is, though it may well be there.
   | not_folder(Text)
   | refuses_entry(Item)
   | refuses_reading(Item)
@@ -51,10 +51,10 @@ pub fn Stop.place(self) -> Text {
 
   match self {
     :absent(folder, name) | :bad_name(folder, name) => join(folder, name)
-    :not_folder(path) | :refuses_lookup(path) | :failed(path, _) => path
+    :too_long(path) | :not_folder(path) | :refuses_lookup(path) | :failed(path, _) => path
     :refuses_entry(item) | :refuses_reading(item) | :not_document(item) => item.real
     :behind_link(link, _) => link.path
-    :too_long | :link_loop | :too_many_links => ""
+    :link_loop | :too_many_links => ""
   }
 }
 
@@ -69,8 +69,6 @@ pub fn follow(folder: Item, path: Str) -> Item { follow_behind([], folder, path)
 
 // `links` are the ones whose targets are being followed, outermost first.
 fn follow_behind(links: [Link], folder: Item, path: Str) -> Item {
-  if path.size > max_path_bytes { fail Stop.too_long }
-
   var item = if path.starts_with("/") { root() } else { copy folder }
   for name in path.split('/') {
     if name.is_empty() { continue }
@@ -106,9 +104,9 @@ fn child_behind(links: [Link], folder: Item, name: Str) -> Item {
   path = join(folder.path, name)
   place = join(folder.real, name)
 
-  // The tree's own path can take a short enough one over the limit, and the name may well be there.
+  if name.size > max_path_bytes { fail Stop.bad_name(folder.real, name) }
   if path.size > max_path_bytes {
-    fail Stop.failed(place, "with the tree's path before it, it's over {max_path_bytes} bytes")
+    fail if may_have(folder, name) { Stop.too_long(place) } else { Stop.absent(folder.real, name) }
   }
 
   metadata = stat(path, follow: false) catch e {
@@ -126,6 +124,12 @@ fn child_behind(links: [Link], folder: Item, name: Str) -> Item {
     if name == "." or name == ".." { real_path(path) else place } else { place },
     metadata,
   )
+}
+
+// For a path that's too long to ask about, only the folder's listing can say.
+fn may_have(folder: Item, name: Str) -> Bool {
+  listed = entries(folder) catch _ { return true }
+  name is "." | ".." or listed.any(entry => entry.text() == name)
 }
 
 // The kernel follows the link. Only if it can't is the target walked here, to find out why.

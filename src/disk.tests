@@ -27,7 +27,7 @@ test "the first name that isn't there is the one that's reported" {
 test "names and paths that Linux can't hold" {
   make_tree([])
   expect opened(each("x".repeat(256), "a\u{0}b")) fails Stop.bad_name(_, _)
-  expect opened("./".repeat(2048)) fails Stop.too_long
+  expect opened("./".repeat(2048)) fails Stop.too_long(..)
 }
 
 test "a folder that refuses entry stops every path through it" {

@@ -28,13 +28,13 @@ pub fn trouble(stop: Stop) -> Trouble {
 
   claim if stop is :behind_link(_, behind) { (result == :blocked) == (trouble(behind) == :blocked) }
 
-  // Nor is a broken link or a failing disk taken for a name that isn't there.
-  claim if stop is :behind_link(_, _) | :failed(_, _) { result != :dead_end }
+  // Nor is a broken link, a failing disk or a long path taken for a name that isn't there.
+  claim if stop is :behind_link(_, _) | :failed(_, _) | :too_long(_) { result != :dead_end }
 
   match stop {
-    :absent(_, _) | :bad_name(_, _) | :too_long | :not_folder(_) => :dead_end
+    :absent(_, _) | :bad_name(_, _) | :not_folder(_) => :dead_end
     :refuses_entry(_) | :refuses_reading(_) | :refuses_lookup(_) => :blocked
-    :not_document(_) | :link_loop | :too_many_links | :failed(_, _) => :stuck
+    :not_document(_) | :too_long(_) | :link_loop | :too_many_links | :failed(_, _) => :stuck
     :behind_link(_, behind) => if trouble(behind) == :blocked { :blocked } else { :stuck }
   }
 }
@@ -45,7 +45,7 @@ pub fn hides_contents(stop: Stop) -> Bool {
 
   match stop {
     :behind_link(_, behind) => hides_contents(behind)
-    :failed(_, _) => true
+    :failed(_, _) | :too_long(_) => true
     else => trouble(stop) == :blocked
   }
 }
@@ -57,7 +57,7 @@ pub fn Ending.is_candidate(self) -> Bool { @outcome is not :stops(_) }
 
 pub fn Ending.is_dead_end(self) -> Bool {
   // The ranking's claims excuse dead ends, so nothing else may pass for one.
-  claim result == (@outcome is :stops(:absent(_, _) | :bad_name(_, _) | :too_long | :not_folder(_)))
+  claim result == (@outcome is :stops(:absent(_, _) | :bad_name(_, _) | :not_folder(_)))
 
   @outcome is :stops(stop) and trouble(stop) == :dead_end
 }

@@ -70,7 +70,8 @@ pub fn explain(stop: Stop) -> Text {
   match stop {
     :absent(folder, name) => "The folder {quoted(folder)} has nothing named {quoted(name)}."
     :bad_name(folder, name) => "Nothing in {quoted(folder)} can have the name {quoted(name)}."
-    :too_long => "The full path is over Linux's limit of {disk.max_path_bytes} bytes."
+    :too_long(path) =>
+      "The full path to {quoted(path)} is over Linux's limit of {disk.max_path_bytes} bytes."
     :not_folder(path) => "{quoted(path)} isn't a folder, so nothing is inside it."
     :refuses_entry(item) => "The folder {quoted(item.real)} refuses entry ({rights(item)})."
     :refuses_reading(item) =>

@@ -5,6 +5,7 @@ fn stops_at(name: Str) -> List<Stop> {
   [
     :absent(name, name),
     :bad_name(name, name),
+    :too_long(name),
     :not_folder(name),
     :refuses_entry(item),
     :refuses_reading(item),
@@ -32,6 +33,6 @@ test "every part of a report shows an odd name visibly and exactly" (odd: OddNam
 
   expect report.split('\n').all(line => is_all_visible(line))
 
-  // There are 2 for the paste, 4 for each candidate, and 12 for the stops.
-  expect names_in(report) == List.filled(22, bytes_of(odd))
+  // There are 2 for the paste, 4 for each candidate, and 13 for the stops.
+  expect names_in(report) == List.filled(23, bytes_of(odd))
 }

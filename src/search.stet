@@ -1,4 +1,5 @@
 // Walks each reading through the tree, one folder at a time.
+import sha256 { sha256 }
 import unicode
 import ./cleanup
 import ./disk { Item, Stop }
@@ -28,7 +29,10 @@ pub fn investigate(tree: Tree, pasted: Str) -> Answer {
 
   // Guessing a level lists many folders, and a candidate from the first round usually rules it out.
   search.start_each(readings, Levels.fixed())
-  search.start_each(readings, Levels.free())
+
+  // It isn't worth that for a path that's too long to open.
+  short = readings.filter(reading => reading.path.size <= disk.max_path_bytes)
+  search.start_each(short, Levels.free())
 
   ranking.judge(search.endings.values(), search.unsearched.values())
 }
@@ -41,8 +45,8 @@ type Search {
   best: Int? = none,                           // the cost of the best candidate so far
   candidates_reached: Int = 0,
   guesses: Guesses = Guesses.new(),
-  visits: Map<Text, Map<Junction, Visit>> = Map(),  // by the unread part of the path
-  listings: Map<Text, Listing> = Map(),             // by real path
+  visits: Map<Unread, Map<Junction, Visit>> = Map(),
+  listings: Map<Text, Listing> = Map(),  // by real path
 }
   claim every _, ending in @endings { ending.reading.pasted == @pasted }
 
@@ -61,6 +65,9 @@ spec fn Search.follows(self, earlier: Search) -> Bool {
 spec fn Search.is_first_walk(self, walk: Walk) -> Bool {
   walk.reading.cost == 0 and not walk.levels.is_unconfirmed and @visits.is_empty()
 }
+
+// The rest of a walk's path. It's a digest, since a long path has thousands of long tails.
+type Unread = [u8; 32]
 
 // With the unread part of its path, this is all that decides where a walk can still go.
 data Junction { folder: Text, is_in_tree: Bool, levels: Levels }
@@ -133,8 +140,6 @@ fn Search.start(edit self, reading: Reading, levels: Levels) {
 
   is_absolute = reading.path.starts_with("/")
   walk = Walk { reading, levels, is_in_tree: not is_absolute }
-  if reading.path.size > disk.max_path_bytes { return @record(walk, :stops(:too_long)) }
-
   top = (if is_absolute { disk.root() } else { @tree.top() }) catch stop {
     return @record(walk, :stops(stop))
   }
@@ -163,14 +168,15 @@ fn Search.pass_through(edit self, folder: Item, walk: Walk) {
   // Links and .. can bring very many walks to one junction. A tie is the only one worth repeating,
   // and only if there's a candidate at the end of it.
   junction = Junction { folder: folder.real, is_in_tree: walk.is_in_tree, levels: walk.levels }
+  unread = sha256(walk.unread())
   cost = walk.reading.cost
-  if @visits.get(walk.unread())?.get(junction) is some(visit) {
+  if @visits.get(unread)?.get(junction) is some(visit) {
     if visit.cost < cost or (visit.cost == cost and not visit.led_to_candidate) { return }
   }
 
   reached_before = @candidates_reached
   @branch(folder, walk)
-  edit visits = @visits.get_or_insert(walk.unread(), Map())
+  edit visits = @visits.get_or_insert(unread, Map())
   visits[junction] = Visit { cost, led_to_candidate: @candidates_reached > reached_before }
 }
 
@@ -294,6 +300,9 @@ fn final_outcome(item: Item, path: Str) -> Outcome {
   claim if result is :opens(opened) { disk.open(opened) returned _ }
 
   if path.ends_with("/") and item.kind != :folder { return :stops(:not_folder(item.real)) }
+
+  // The walk leaves out repeated slashes, but Linux counts them.
+  if path.size > disk.max_path_bytes { return :stops(:too_long(item.real)) }
 
   disk.open(item) catch stop { return :exists(item, stop) }
   :opens(item)

@@ -31,4 +31,7 @@ expect_lines 2040 'changed the case'
 
 ask 5 " \"'file:///share/a%2520
 $(repeat 16350 x/)b\\ c/ '.\". "
-expect_lines 2 "over Linux's limit"
+expect_lines 2 'has nothing named'
+
+ask 4 "$(repeat 2100 ./)Staff"
+expect_lines 1 "^   The full path to .* is over Linux's limit"
