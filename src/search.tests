@@ -20,6 +20,12 @@ test "each name is respelled as the folder has it" {
   expect found("/share/Benefits/Open Enrollment") == "corrected: /share/Benefits /Open Enrollment"
 }
 
+test "a name keeps its own last mark when a sentence adds another" {
+  make_tree(["Vendors/Acme Inc./", "Employees'"])
+  expect found("Vendors/Acme Inc.,") == "corrected: Vendors/Acme Inc."
+  expect found(`"Employees'`) == "corrected: Employees'"
+}
+
 test "an exact path comes before its twins, and twins that tie are all shown" {
   make_tree(["plan", "Plan", "plan ", "a%20b", "a b"])
   expect found("plan") == "opens: plan, plan , Plan"
