@@ -32,6 +32,14 @@ test reasons_for {
 
 expect reasons_for("a%E9", system.decode_file_name(['a', 0xe9])) == [:percent]
 
+test "a path is still read whole if its own ends look like what's around it" {
+  path = each("a", "'a'", "(a)") + "/" + each("b", "b.", "b?", "b...", "b!?", "b'", "b (2)", "“b”")
+  around = each(("", ""), (`"`, `"`), ("(", ")"), ("<", ">"), (`"`, ""), ("", `"`))
+  ending = each("", ".", ",", "?!", "...")
+  expect reasons_for("{around.0}{path}{around.1}{ending}", path) is not none
+  expect reasons_for("{around.0}{path}{ending}{around.1}", path) is not none
+}
+
 test "what was pasted comes first, and no reading is repeated or empty" (pasted: Text) {
   if pasted.is_empty() { return }
   all = readings(pasted)
