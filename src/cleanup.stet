@@ -2,6 +2,7 @@
 import system
 import unicode
 import ./reading { Reading, Reason }
+import ./walk { is_dots }
 
 // The cleanups, from the outside of the text inward. Those that appear twice can be nested, as in
 // ("a.pdf".) or a link that was encoded again when it was forwarded.
@@ -60,8 +61,8 @@ fn cleaned(stage: Reason, text: Str) -> List<Text> {
     :outer_space => [unicode.trim_where(text, c => c.is_space() or unicode.is_default_ignorable(c))]
     // A line may have been broken at a space, or in the middle of a word.
     :line_break => [unwrapped(text, ""), unwrapped(text, " ")]
-    :punctuation => [text.trim_end_chars(sentence_marks)]
-    :quotes => [unquoted(text)]
+    :punctuation => unpunctuated(text)
+    :quotes => unquoted(text)
     :url => [url_path(text)]
     :percent => [percent_decoded(text)]
     :shell_escapes => [shell_unescaped(text)]
@@ -73,6 +74,22 @@ fn cleaned(stage: Reason, text: Str) -> List<Text> {
 
 const sentence_marks = ascii_set(".,;:!?")
 const reply_marks = ascii_set("> \t")
+
+// The longest that a sentence ends with is ...
+const max_sentence_marks = 3
+
+// The first of the marks may be the name's own, as in "Acme Inc.,". But a/... isn't a/.. and a
+// stop.
+fn unpunctuated(text: Str) -> List<Text> {
+  bare = text.trim_end_chars(sentence_marks)
+  var paths: List<Text> = [bare]
+  for count in 1..=min(text.size - bare.size - 1, max_sentence_marks) {
+    path = text[..text.size - count]
+    if not is_dots(path.split_in(ascii_set(`/\`)).last() else path) { paths.push(path) }
+  }
+
+  paths
+}
 
 // Joins the lines, without their indents or the > that marks a quoted reply.
 fn unwrapped(text: Str, joint: Str) -> Text {
@@ -94,18 +111,26 @@ const quote_pairs: List<(Text, Text)> = [
   ("[", "]"),
 ]
 
-fn unquoted(text: Str) -> Text {
+const lone_quotes: List<Char> = ['"', '\'', '`', '“', '”', '‘', '’', '<', '>']
+
+fn unquoted(text: Str) -> List<Text> {
   // A Markdown link, [title](path)
   if text.starts_with("[") and text.strip_suffix(")")?.cut_text("](") is some((_, some(target))) {
-    return target
+    return [target]
   }
 
   for (opening, closing) in quote_pairs {
-    if text.strip_prefix(opening)?.strip_suffix(closing) is some(inner) { return inner }
+    if text.strip_prefix(opening)?.strip_suffix(closing) is some(inner) { return [inner] }
   }
 
-  // Whoever selected the text may have caught only one of the quotes.
-  unicode.trim_where(text, c => c is '"' | '\'' | '`' | '“' | '”' | '‘' | '’' | '<' | '>')
+  // Whoever selected the text may have caught only one of the quotes. Any others may be the name's.
+  var paths: List<Text> = [unicode.trim_where(text, c => lone_quotes.has(c))]
+  for quote in lone_quotes {
+    paths.push_unique(text.trim_prefix("{quote}"))
+    paths.push_unique(text.trim_suffix("{quote}"))
+  }
+
+  paths
 }
 
 // A URL that names another machine becomes //server/share/…

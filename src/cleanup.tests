@@ -11,6 +11,7 @@ test reasons_for {
   "a/lo\nng", "a/long"                 => [:line_break]
   "> a/two \r\n> words", "a/two words" => [:line_break]
   "a/b.pdf.", "a/b.pdf"                => [:punctuation]
+  "a/...", "a/.."                      => none
   `"a/b"`, "a/b"                       => [:quotes]
   `a/b"`, "a/b"                        => [:quotes]
   "“a/b,”", "a/b"                      => [:quotes, :punctuation]

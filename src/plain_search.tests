@@ -39,16 +39,26 @@ const cleanups: List<Cleanup> = [
   :final_slash,
 ]
 
-fn cleaned(cleanup: Cleanup, text: Str) -> Text {
+fn cleaned(cleanup: Cleanup, text: Str) -> List<Text> {
   match cleanup {
-    :spaces => text.trim()
-    :punctuation => text.trim_end_chars(ascii_set(".:"))
-    :quotes => text.strip_prefix(`"`)?.strip_suffix(`"`) else text.trim_chars(`"`)
-    :url => text.trim_prefix("smb:")
-    :percent => text.replace("%20", " ")
-    :shell => if text.count(`\`) == text.count(`\ `) { text.replace(`\`, "") } else { text }
-    :slashes => text.replace(`\`, "/")
-    :final_slash => text.trim_end_chars("/")
+    :spaces => [text.trim()]
+    :punctuation => {
+      bare = text.trim_end_chars(ascii_set(".:"))
+      partly = [1, 2, 3].map(count => Text(text.first_bytes(max(text.size - count, bare.size))))
+      [Text(bare)] + partly.filter(path => {
+        "/{path}".replace(`\`, "/").cut_last('/').1 is not some("." | "..")
+      })
+    }
+    :quotes => if text.strip_prefix(`"`)?.strip_suffix(`"`) is some(inner) {
+      [inner]
+    } else {
+      [text.trim_chars(`"`), text.trim_prefix(`"`), text.trim_suffix(`"`)]
+    }
+    :url => [text.trim_prefix("smb:")]
+    :percent => [text.replace("%20", " ")]
+    :shell => if text.count(`\`) == text.count(`\ `) { [text.replace(`\`, "")] } else { [] }
+    :slashes => [text.replace(`\`, "/")]
+    :final_slash => [text.trim_end_chars("/")]
   }
 }
 
@@ -56,8 +66,9 @@ fn starts(pasted: Str) -> List<(Text, Int)> {
   var all: List<(Text, Int)> = [(Text(pasted), 0)]
   for cleanup in cleanups {
     for (text, cost) in copy all {
-      path = cleaned(cleanup, text)
-      if path != text and path != "" { all.push_unique((path, cost + 1)) }
+      for path in cleaned(cleanup, text) {
+        if path != text and path != "" { all.push_unique((path, cost + 1)) }
+      }
     }
   }
 
