@@ -170,6 +170,10 @@ fn link_target(path: Str, place: Str) -> Text {
 // Fails unless the item opens: a file for reading, or a folder to be entered and listed. A file's
 // contents aren't read. A pipe or a device isn't opened at all, since that can have effects.
 pub fn open(item: Item) {
+  claim if succeeds {
+    entries returned _ or file_details.open_regular_file returned _
+  }
+
   match item.kind {
     :folder => {
       enter(item)

@@ -41,7 +41,8 @@ pub fn trouble(stop: Stop) -> Trouble {
 
 // Whether there may be something behind the stop that couldn't be seen.
 pub fn hides_contents(stop: Stop) -> Bool {
-  claim if trouble(stop) == :blocked { result }
+  claim if trouble(stop) == :blocked or stop is :failed(_, _) | :too_long(_) { result }
+  claim if trouble(stop) == :dead_end { not result }
 
   match stop {
     :behind_link(_, behind) => hides_contents(behind)

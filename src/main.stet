@@ -58,6 +58,9 @@ fn main() -> u8 {
     result == if io.write_stdout returned _ { found.verdict.exit_code } else { 2 }
   }
 
+  // Nor is there a verdict without a search. Only --help succeeds without one.
+  claim if search.investigate never called { result == 2 or cli.report called }
+
   options = cli.read<Options>("whyopen") catch e { return cli.report(e) }
   if options.tree.text().is_empty() { return complain("the tree's path is empty") }
   pasted = read_pasted(options.path) catch e {

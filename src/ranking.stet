@@ -55,6 +55,11 @@ pub fn judge(endings: [Ending], unsearched: [Unsearched]) -> Answer {
       and every ending in endings { not ending.is_candidate() and not is_refused(ending) }
   }
 
+  // Nor if the system failed on the way, or the path was too long to ask about.
+  claim every ending in endings {
+    if ending.outcome is :stops(:failed(_, _) | :too_long(_)) { result.verdict != :missing }
+  }
+
   // Every refusal is named, however it was reached, unless something likelier heads the answer.
   claim every ending in endings {
     if ending.outcome is :stops(stop) and trouble(stop) == :blocked {
@@ -251,7 +256,7 @@ fn ranked_leads(endings: [Ending], progress: Progress) -> List<Ending> {
 
 fn sidetracks(endings: [Ending], progress: Progress) -> List<Unsearched> {
   claim every ending in endings {
-    if ending.outcome is :stops(stop) and trouble(stop) == :blocked {
+    if ending.outcome is :stops(stop) and hides_contents(stop) {
       is_lead(ending, progress) or result.has(Unsearched { cost: ending.reading.cost, stop })
     }
   }
