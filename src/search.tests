@@ -238,6 +238,15 @@ test "a folder that fails once and then refuses to be listed is reported as bloc
   expect answer.unsearched is [:failed("/share", _), :refuses_reading(_)]
 }
 
+test "a folder that only fails once levels are being guessed isn't taken for searched" {
+  make_tree(["Benefits/2027/plan"])
+  tree = Tree.locate("/share")
+  simulate(replay: "error(FileInfo.stat, 6, failed(other))", () => {
+    answer = investigate(tree, "Benefits/2025/plan")
+    expect answer.verdict == :unsure and answer.unsearched is [:failed("/share/Benefits", _)]
+  })
+}
+
 test "a blocked folder off to the side isn't blamed for a file that's gone" {
   make_tree(["ann/private/", "bob/private/", "bob/private = 000"])
   expect found("ann/private/f") == "unsure: ann/private/f, ?/share/bob/private"
