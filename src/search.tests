@@ -247,6 +247,18 @@ test "a folder that only fails once levels are being guessed isn't taken for sea
   })
 }
 
+test "whatever the disk fails at, a file that's there isn't called missing" {
+  set_time_limit(120s)
+  make_tree(["Benefits/2027/plan", "Benefits/2026/", "Current -> Benefits/2027"])
+  tree = Tree.locate("/share")
+  pasted =
+    each("Current/plan", `"benefits\plan"`, "/share/Benefits/old/2027/PLAN", "Benefits/2025/plan")
+  simulate(() => {
+    answer = investigate(tree, pasted)
+    expect answer.verdict != :missing
+  })
+}
+
 test "a blocked folder off to the side isn't blamed for a file that's gone" {
   make_tree(["ann/private/", "bob/private/", "bob/private = 000"])
   expect found("ann/private/f") == "unsure: ann/private/f, ?/share/bob/private"
