@@ -319,7 +319,14 @@ fn Search.record(edit self, walk: Walk, outcome: Outcome) {
     @candidates_reached += 1
   }
 
-  if @endings.get(ending.reading.path) is some(known) and known.cost() <= ending.cost() { return }
+  if @endings.get(ending.reading.path) is some(known) and known.cost() <= ending.cost() {
+    // A folder that answered before can fail or refuse now, and then its guesses weren't tried.
+    if outcome is :stops(stop) and ending.place() != known.place() {
+      @note_unsearched(ending.cost(), stop)
+    }
+
+    return
+  }
 
   if @guesses.admit(ending) { @endings[walk.reading.path] = ending }
 }
