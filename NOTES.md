@@ -3,7 +3,8 @@
 ## Open questions
 - **Where does a relative path start?** The spec doesn't say. It starts at the top of the shared tree, and not in the working folder.
 - **Does a broken link "exist"?** It's reported as the place where progress stops. If it's named exactly as pasted, it still ranks first.
-- **Is there a limit on ties?** The spec says that all are shown, so there's none. If two links differ only in case and both lead back to their own folder, each pasted name that matches both equally doubles the ties. Twelve give 4,096, and a few dozen would run out of memory.
+- **Is there a limit on ties?** The spec says that all are shown, so there's none. If a folder has both `Forms` and `forms`, each `FORMS/../` in a paste doubles the ties. Sixteen give 65,536 and a report of 75 MB, and two dozen would run out of memory. The alternative is to stop at some number, and say that there are more.
+- **Is `\\files\dept` by itself the tree?** It can't be told from `\\files\gone.pdf`, so the last name is never taken for a server's or a share's, unless it's the tree's own name. The alternative is an option that lists the share's other names.
 
 ## What must always hold
 1. If what I pasted exists exactly as I pasted it, that comes first.
@@ -22,7 +23,6 @@
 - A renamed folder can match any of its neighbors, so `Staff/Cy/claim.pdf` may offer `Staff/Ann/claim.pdf`. Both changes of level are shown.
 - A path's beginning, up to a folder with the tree's own name, counts as another computer's way to the tree. So does a lone `/`.
 - If such a beginning goes through a folder at the top of the tree, or may, since the top can't be listed, leaving it out is a guess like an added level. So in a tree called `Benefits`, `staff/ann/Benefits/plan.pdf` is Ann's plan, and not the one at the top.
-- The last name is never taken for a server's or a share's. So `\\files\dept` by itself is the tree's top only if the tree is called `dept`.
 - Obstacles are ranked with the candidates, by what it cost to reach them, and the first gives the verdict. One isn't blamed if any cheaper reading got further without meeting it. If it's a refusal, it's then a place that couldn't be searched.
 - If a place both fails and refuses, the failure never stands in for the refusal.
 - A place that couldn't be searched is listed only if something in it could be as good as the first result.
