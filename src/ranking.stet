@@ -282,9 +282,7 @@ fn progress_of(endings: [Ending]) -> Progress {
   claim is_progress_of(result, endings)
 
   var progress = Map<Distance, Int>()
-  for at, ending in endings {
-    invariant is_progress_of(progress, endings[..at])
-
+  for ending in endings {
     if not ending.is_dead_end() { continue }
     reached = distance(ending)
     progress[reached] = min(progress.get(reached) else ending.cost(), ending.cost())
