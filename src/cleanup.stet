@@ -75,11 +75,11 @@ fn cleaned(stage: Reason, text: Str) -> List<Text> {
 const sentence_marks = ascii_set(".,;:!?")
 const reply_marks = ascii_set("> \t")
 
-// The longest that a sentence ends with is ...
+// A sentence seldom ends in more marks than an ellipsis has.
 const max_sentence_marks = 3
 
-// The first of the marks may be the name's own, as in "Acme Inc.,". But a/... isn't a/.. and a
-// stop.
+// The first of the marks may be the name's own, as in "Acme Inc.,". Dots alone are never kept, or
+// "a/..." would be read as the folder above a.
 fn unpunctuated(text: Str) -> List<Text> {
   bare = text.trim_end_chars(sentence_marks)
   var paths: List<Text> = [bare]

@@ -31,7 +31,7 @@ pub data Link { path: Text, target: Text }
 pub type Stop =
   | absent(folder: Text, name: Text)
   | bad_name(folder: Text, name: Text)  // too long, or not allowed on that disk
-  | too_long(Text)                      // The path to it is, though it may well be there.
+  | too_long(Text)                      // The name may well be there.
   | not_folder(Text)
   | refuses_entry(Item)
   | refuses_reading(Item)

@@ -73,7 +73,7 @@ pub fn judge(endings: [Ending], unsearched: [Unsearched]) -> Answer {
     }
   }
 
-  // An obstacle is ranked only if no likelier reading got past it, and then it's never passed over.
+  // An obstacle is ranked unless a likelier reading got further, or something likelier comes first.
   claim every shown in result.ranked {
     if is_obstacle(shown) { not is_overtaken(shown, endings) }
   }

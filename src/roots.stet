@@ -21,7 +21,7 @@ pub fn roots_of(path: Str, tree_names: [Text]) -> List<Root> {
     if keys.first() is some(first) and mount_folders.has(first) { counts.push(2) }
   }
 
-  // Those are only told by their place. The last name is what was asked for, so it isn't one.
+  // Any name could pass for a server or a share, so the last one, which was asked for, never does.
   counts.retain(count => count == 0 or count < parts.size)
 
   if parts.first() is some(first) and is_drive(first.name) { counts.push(1) }

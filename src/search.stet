@@ -30,7 +30,7 @@ pub fn investigate(tree: Tree, pasted: Str) -> Answer {
   // Guessing a level lists many folders, and a candidate from the first round usually rules it out.
   search.start_each(readings, Levels.fixed())
 
-  // It isn't worth that for a path that's too long to open.
+  // No level is guessed in a path that's too long to open.
   short = readings.filter(reading => reading.path.size <= disk.max_path_bytes)
   search.start_each(short, Levels.free())
 
