@@ -26,6 +26,21 @@ test "a name keeps its own last mark when a sentence adds another" {
   expect found(`"Employees'`) == "corrected: Employees'"
 }
 
+// The first in the ranking, with the reasons for its corrections.
+fn explained(pasted: Str) -> Text {
+  first = investigate(Tree.locate("/share"), pasted).ranked[0].reading
+  reasons = first.corrections.flat_map(correction => correction.reasons)
+  "{first.path}: {reasons.map(reason => reason.name).join(" ")}"
+}
+
+test "a bracket that has no partner comes off like a lone quote" {
+  make_tree(["Forms/w4.pdf", "Forms/Match (v2)", "Staff/Ann/claim.pdf"])
+  expect explained(`S:\Forms\w4.pdf).`) == "Forms/w4.pdf: punctuation quotes slashes other_root"
+  expect explained("(Staff/Ann/claim.pdf") == "Staff/Ann/claim.pdf: quotes"
+  expect explained(each("Forms/Match (v2))", "(Forms/Match (v2)")) == "Forms/Match (v2): quotes"
+  expect found(each("Forms/Gone (v2)", "(Forms/Gone (v2)")) == "missing: Forms/Gone (v2)"
+}
+
 test "an exact path comes before its twins, and twins that tie are all shown" {
   make_tree(["plan", "Plan", "plan ", "a%20b", "a b"])
   expect found("plan") == "opens: plan, plan , Plan"
