@@ -6,7 +6,8 @@ import system
 import unix { FileInfo }
 
 // The later ones are what an uncleaned paste has in it, so several readings can get somewhere.
-pub const names: List<Text> = ["a", "A", "a ", "b", "share", "S:", `"a`, `a"`, "a%20", `a\ `, `a\b`]
+pub const names: List<Text> =
+  ["a", "A", "a ", "b", "share", "S:", `"a`, `a"`, "a%20", `a\ `, `a\b`] + ["(a", "a)", "a(b)"]
 
 pub type Finding =
   | exists(inode: Int, opens: Bool)
@@ -51,8 +52,10 @@ fn cleaned(cleanup: Cleanup, text: Str) -> List<Text> {
     }
     :quotes => if text.strip_prefix(`"`)?.strip_suffix(`"`) is some(inner) {
       [inner]
+    } else if text.strip_prefix("(")?.strip_suffix(")") is some(inner) {
+      [Text(inner)] + without_lone_marks(text)
     } else {
-      [text.trim_chars(`"`), text.trim_prefix(`"`), text.trim_suffix(`"`)]
+      without_lone_marks(text)
     }
     :url => [text.trim_prefix("smb:")]
     :percent => [text.replace("%20", " ")]
@@ -60,6 +63,25 @@ fn cleaned(cleanup: Cleanup, text: Str) -> List<Text> {
     :slashes => [text.replace(`\`, "/")]
     :final_slash => [text.trim_end_chars("/")]
   }
+}
+
+// Without the first, without the last, without all at both ends, or without just the quotes there.
+fn without_lone_marks(text: Str) -> List<Text> {
+  is_kept = List.filled_by(text.size, at => text[at] != '"' and not is_lone_bracket(text, at))
+  start = is_kept.find(true) else return [text[1..], text[..text.size - 1]]
+  end = (is_kept.find_last_where(kept => kept) else start) + 1
+  [text[min(start, 1)..], text[..max(end, text.size - 1)], text[start..end], text.trim_chars(`"`)]
+}
+
+// It has a partner if it's one end of a stretch that has as many of each.
+fn is_lone_bracket(text: Str, at: Int) -> Bool {
+  stretches = match text[at] {
+    '(' => List.filled_by(text.size - at, size => Text(text[at..at + size + 1]))
+    ')' => List.filled_by(at + 1, start => Text(text[start..at + 1]))
+    else => return false
+  }
+
+  stretches.all(stretch => stretch.count("(") != stretch.count(")"))
 }
 
 fn starts(pasted: Str) -> List<(Text, Int)> {

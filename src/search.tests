@@ -41,6 +41,54 @@ test "a bracket that has no partner comes off like a lone quote" {
   expect found(each("Forms/Gone (v2)", "(Forms/Gone (v2)")) == "missing: Forms/Gone (v2)"
 }
 
+table Paired | text: Str {
+  plain      | "a"
+  round_end  | "a (2)"
+  square_end | "a [2]"
+  whole      | "(a)"
+  both_ends  | "[1] a (2)"
+  nested     | "([1] (a))"
+}
+
+table Stray    | text: Str {
+  open_round   | "("
+  close_round  | ")"
+  open_square  | "["
+  close_square | "]"
+  quote        | `"`
+}
+
+type Strays = List<Stray> where it.size <= 2
+
+test "whatever is caught at a path's ends comes off at once, and the names' pairs stay" (
+  folder: Paired,
+  name: Paired,
+  before: Strays,
+  after: Strays,
+  is_there: Bool,
+) {
+  path = "{folder.text}/{name.text.replace("a", "b")}"
+  make_tree([if is_there { path } else { "{folder.text}/" }])
+  pasted = before.map(stray => stray.text).join("") + path + after.map(stray => stray.text).join("")
+
+  // Those that are each other's partners aren't strays.
+  strays = (before + after).map(stray => stray.text).join("")
+  has_pair = ["()", "[]", `""`].any(pair => strays.cut(pair[0]).1?.has(pair[1]) == true)
+  if strays.is_empty() or has_pair { return }
+
+  expect explained(pasted) == "{path}: quotes"
+  expect found(pasted) == "{if is_there { "corrected" } else { "missing" }}: {path}"
+}
+
+test "a name that really has a stray bracket comes first, and is found inside a pair" {
+  name = each("(a", "a)", "[a", "a]", ")a(", "a (2", "1) a", "(a (2)")
+  make_tree(["a", "a (2)", name])
+  expect found(name).starts_with("opens: {name}")
+  expect explained("<{name}>") == "{name}: quotes"
+  expect investigate(Tree.locate("/share"), "({name})").ranked
+    .any(shown => { shown.reading.path == name and shown.cost() == 1 })
+}
+
 test "an exact path comes before its twins, and twins that tie are all shown" {
   make_tree(["plan", "Plan", "plan ", "a%20b", "a b"])
   expect found("plan") == "opens: plan, plan , Plan"

@@ -128,6 +128,8 @@ fn drawn_paste(edit rng: random.Rng, path: Str) -> Text {
   if rng.chance(0.3) { text = text.replace("/", `\`) }
   if rng.chance(0.5) { text = text.replace(" ", pick(edit rng, ["%20", `\ `])) }
   if rng.chance(0.3) { text = "\"{text}\"" }
+  if rng.chance(0.15) { text = "({text}" }
+  if rng.chance(0.15) { text = "{text})" }
   text
 }
 
