@@ -7,7 +7,7 @@
 - **Is `\\files\dept` by itself the tree?** It can't be told from `\\files\gone.pdf`, so the last name is never taken for a server's or a share's, unless it's the tree's own name. The alternative is an option that lists the share's other names.
 
 ## What must always hold
-1. If what I pasted exists exactly as I pasted it, that comes first.
+1. If what I pasted exists exactly as I pasted it, that comes first, even if it begins or ends with a bracket.
 2. If a folder won't let me in, I'm told that it's blocked, and never that my file is missing.
 3. If several candidates are equally good, I see them all.
 4. Making a candidate's corrections to what I pasted, in order, gives exactly its path.
@@ -17,7 +17,8 @@
 
 ## Other rules
 - An absolute path, `..` or a link is followed wherever it leads. Names and levels are corrected only inside the tree, and in folders that it links to. A link's target is never corrected.
-- A name may end in punctuation or a quote of its own, as `Acme Inc.` does. A round or square bracket is only removed with its partner.
+- A name may end in punctuation, a quote or a bracket of its own, as `Acme Inc.` does.
+- A round or square bracket at either end that has no partner in the paste comes off like a lone quote. A missing name is shown with its own pairs whole.
 - Misspelled letters aren't corrected, and accents count: `resume` isn't `résumé`. Nor is an `https:` link read as a path.
 - The last name is never taken for an added level, and nor is a folder that refuses entry. A skipped level has to be followed by a name that was pasted.
 - A renamed folder can match any of its neighbors, so `Staff/Cy/claim.pdf` may offer `Staff/Ann/claim.pdf`. Both changes of level are shown.

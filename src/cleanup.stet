@@ -1,6 +1,7 @@
 // Undoes what a message does to a path. This looks only at the text, and never at the disk.
 import system
 import unicode
+import ./brackets
 import ./reading { Reading, Reason }
 import ./walk { is_dots }
 
@@ -114,23 +115,49 @@ const quote_pairs: List<(Text, Text)> = [
 const lone_quotes: List<Char> = ['"', '\'', '`', '“', '”', '‘', '’', '<', '>']
 
 fn unquoted(text: Str) -> List<Text> {
-  // A Markdown link, [title](path)
-  if text.starts_with("[") and text.strip_suffix(")")?.cut_text("](") is some((_, some(target))) {
-    return [target]
-  }
-
-  for (opening, closing) in quote_pairs {
-    if text.strip_prefix(opening)?.strip_suffix(closing) is some(inner) { return [inner] }
+  strays = brackets.strays(text)
+  var paths = List<Text>()
+  if enclosed(text) is some(inner) {
+    // The ends of "(a (2)" only look like a pair, unless the name is "a (2".
+    if not strays.has(0) and not strays.has(text.size - 1) { return [inner] }
+    paths.push(inner)
   }
 
   // Whoever selected the text may have caught only one of the quotes. Any others may be the name's.
-  var paths: List<Text> = [unicode.trim_where(text, c => lone_quotes.has(c))]
+  paths.push(unicode.trim_where(text, c => lone_quotes.has(c)))
   for quote in lone_quotes {
     paths.push_unique(text.trim_prefix("{quote}"))
     paths.push_unique(text.trim_suffix("{quote}"))
   }
 
+  // So too with a bracket.
+  if strays.has(0) { paths.push(text[1..]) }
+  if strays.has(text.size - 1) { paths.push(text[..text.size - 1]) }
+  paths.push_unique(without_lone_ends(text, strays))
   paths
+}
+
+// Returns what's inside, if the text begins and ends with quotes or brackets of one kind.
+fn enclosed(text: Str) -> Str? {
+  // A Markdown link, [title](path)
+  if text.starts_with("[") and text.strip_suffix(")")?.cut_text("](") is some((_, some(target))) {
+    return target
+  }
+
+  for (opening, closing) in quote_pairs {
+    if text.strip_prefix(opening)?.strip_suffix(closing) is some(inner) { return inner }
+  }
+
+  none
+}
+
+// Takes all the quotes and stray brackets off both ends.
+fn without_lone_ends(text: Str, strays: Set<Int>) -> Str {
+  kept =
+    unicode.char_indices(text).filter(((at, c)) => not lone_quotes.has(c) and not strays.has(at))
+  (start, _) = kept.first() else return ""
+  (last_at, last) = kept[kept.size - 1]
+  text[start..last_at + last.utf8_size()]
 }
 
 // A URL that names another machine becomes //server/share/…

@@ -17,6 +17,7 @@ test reasons_for {
   "“a/b,”", "a/b"                      => [:quotes, :punctuation]
   "('a/b (2)').", "a/b (2)"            => [:punctuation, :quotes, :quotes]
   "[the plan](a/b (2))", "a/b (2)"     => [:quotes]
+  "[a [b](c)", "a [b](c)"              => [:quotes]
   "FILE:///a/b", "/a/b"                => [:url]
   "file://localhost/a", "/a"           => [:url]
   "smb://server/a", "//server/a"       => [:url]

@@ -1,4 +1,5 @@
 // Decides which endings to show, in what order, and what they add up to.
+import ./brackets
 import ./disk { Item, Stop }
 import ./ending { Ending, Place, hides_contents, place_of, trouble }
 
@@ -460,9 +461,12 @@ fn with_least_shortfall(dead_ends: [Ending]) -> List<Ending> {
 }
 
 // Of two that got as far, the one with less text left over has been cleaned up better, so that the
-// missing name is shown without its quotes or escapes.
-fn shortfall(ending: Ending) -> (Distance, Int, Int, Int) {
-  (distance(ending), ending.unread.size, ending.unread.cut('/').0.size, ending.cost())
+// missing name is shown without its quotes or escapes. A stray bracket counts as a whole pair, so
+// that nothing is gained by taking half of the name's own.
+fn shortfall(ending: Ending) -> (Distance, Int, Int, Int, Int) {
+  strays = brackets.strays(ending.unread).size
+  left_over = ending.unread.size + strays
+  (distance(ending), left_over, strays, ending.unread.cut('/').0.size, ending.cost())
 }
 
 // Lower is further: more of the pasted names were found, or as many with fewer guesses.

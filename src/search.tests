@@ -80,6 +80,13 @@ test "whatever is caught at a path's ends comes off at once, and the names' pair
   expect found(pasted) == "{if is_there { "corrected" } else { "missing" }}: {path}"
 }
 
+test "a missing name keeps its pair, even if that's at the paste's ends or is half encoded" {
+  make_tree([])
+  expect found("(old) Gone (v2)") == "missing: (old) Gone (v2)"
+  expect found(each("Gone%20%28v2)", "Gone%20(v2%29")) == "missing: Gone (v2)"
+  expect found("Gone%28v2") == "missing: Gone(v2"
+}
+
 test "a name that really has a stray bracket comes first, and is found inside a pair" {
   name = each("(a", "a)", "[a", "a]", ")a(", "a (2", "1) a", "(a (2)")
   make_tree(["a", "a (2)", name])
