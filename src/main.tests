@@ -39,6 +39,19 @@ test "each correction is explained, and so is what stopped the pasted path" with
     """))
 }
 
+test "a quoted reply of one line isn't said to have been joined" with scenarios {
+  with_tree(["Forms/w4.pdf"], () => expect_report("> Forms/w4.pdf", 1, """
+    Found: the path opens once it's corrected.
+
+    As pasted: “> Forms/w4.pdf”
+       The folder “/share” has nothing named “> Forms”.
+
+    1. “Forms/w4.pdf”
+       - removed the reply marks, at 1: “> Forms/w4.pdf” → “Forms/w4.pdf”
+       It opens the file “/share/Forms/w4.pdf”.
+    """))
+}
+
 test "equally good candidates share a rank" with scenarios {
   with_tree(["ab", "a b"], () => expect_report("a\nb", 1, """
     Found: the path opens once it's corrected.
