@@ -42,6 +42,33 @@ test "a path is still read whole if its own ends look like what's around it" {
   expect reasons_for("{around.0}{path}{ending}{around.1}", path) is not none
 }
 
+table Piece  | text: Str {
+  word       | "a"
+  mark       | ">"
+  space      | " "
+  tab        | "\t"
+  hard_space | "\u{a0}"
+  line_feed  | "\n"
+  return_key | "\r"
+}
+
+type Pieces = List<Piece> where it.size <= 8
+
+test "what's said of lines, reply marks and space is what was done to them" (pieces: Pieces) {
+  pasted = pieces.map(piece => piece.text).join("")
+  for correction in readings(pasted).flat_map(reading => reading.corrections) {
+    (before, after) = (correction.removed, correction.inserted)
+    lines = before.split_in(ascii_set("\r\n")).filter(line => line.trim() != "")
+    expect correction.reasons is [reason] and reason.cost == 1
+    match correction.reasons[0].explanation {
+      "joined the wrapped lines" => expect lines.size > 1
+      "removed the reply marks" => expect lines.size == 1 and after.count(">") < before.count(">")
+      "removed the space around it" => expect unicode.trim(after) == unicode.trim(before)
+      else => expect correction.reasons == [:quotes]
+    }
+  }
+}
+
 test "what was pasted comes first, and no reading is repeated or empty" (pasted: Text) {
   if pasted.is_empty() { return }
   all = readings(pasted)
