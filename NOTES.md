@@ -19,6 +19,7 @@
 - An absolute path, `..` or a link is followed wherever it leads. Names and levels are corrected only inside the tree, and in folders that it links to. A link's target is never corrected.
 - A name may end in punctuation, a quote or a bracket of its own, as `Acme Inc.` does.
 - A round or square bracket at either end that has no partner in the paste comes off like a lone quote. A missing name is shown with its own pairs whole.
+- Blank lines before or after a paste don't count, so `> Forms/w4.pdf` and a line ending is still one line.
 - Misspelled letters aren't corrected, and accents count: `resume` isn't `résumé`. Nor is an `https:` link read as a path.
 - The last name is never taken for an added level, and nor is a folder that refuses entry. A skipped level has to be followed by a name that was pasted.
 - A renamed folder can match any of its neighbors, so `Staff/Cy/claim.pdf` may offer `Staff/Ann/claim.pdf`. Both changes of level are shown.

@@ -36,12 +36,16 @@ pub fn readings(pasted: Str) -> List<Reading> {
     for earlier in by_path.values() {
       invariant are_readings_of(by_path, pasted)
 
+      reason = if stage == :line_break { unwrapping_reason(earlier.path) } else { stage }
       for path in cleaned(stage, earlier.path) {
         invariant are_readings_of(by_path, pasted)
 
         if path.is_empty() { continue }
-        if by_path.get(path) is some(known) and known.cost <= earlier.cost + stage.cost { continue }
-        by_path[path] = earlier.rewritten(stage, path)
+        if by_path.get(path) is some(known) and known.cost <= earlier.cost + reason.cost {
+          continue
+        }
+
+        by_path[path] = earlier.rewritten(reason, path)
       }
     }
   }
@@ -97,6 +101,13 @@ fn unwrapped(text: Str, joint: Str) -> Text {
   lines =
     text.split_in(ascii_set("\r\n")).map(line => line.trim_start_chars(reply_marks).trim_end())
   lines.filter(line => not line.is_empty()).join(joint)
+}
+
+// Says what unwrapping does to this text. One line has nothing to be joined to.
+fn unwrapping_reason(text: Str) -> Reason {
+  inner = text.trim()
+  if inner.has('\n') or inner.has('\r') { return :line_break }
+  if inner.starts_with(">") { :reply_marks } else { :outer_space }
 }
 
 const quote_pairs: List<(Text, Text)> = [

@@ -10,6 +10,7 @@ test reasons_for {
   "\u{202a}a/b", "a/b"                 => [:outer_space]
   "a/lo\nng", "a/long"                 => [:line_break]
   "> a/two \r\n> words", "a/two words" => [:line_break]
+  "> > a/b \r\n", "a/b"                => [:reply_marks]
   "a/b.pdf.", "a/b.pdf"                => [:punctuation]
   "a/...", "a/.."                      => none
   `"a/b"`, "a/b"                       => [:quotes]

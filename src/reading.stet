@@ -4,6 +4,7 @@
 pub table Reason | cost: Cost | explanation: Str {
   outer_space    | 1          | "removed the space around it"
   line_break     | 1          | "joined the wrapped lines"
+  reply_marks    | 1          | "removed the reply marks"
   punctuation    | 1          | "removed the sentence's punctuation"
   quotes         | 1          | "removed the quotes or brackets"
   url            | 1          | "read the URL as a path"
