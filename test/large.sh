@@ -33,5 +33,9 @@ ask 5 " \"'file:///share/a%2520
 $(repeat 16350 x/)b\\ c/ '.\". "
 expect_lines 2 'has nothing named'
 
+# With share/ before it, that's 4,095 bytes, which is the most that Linux takes.
+touch share/Staff/w4x
+ask 0 "$(repeat 2040 ./)Staff/w4x"
+
 ask 4 "$(repeat 2100 ./)Staff"
 expect_lines 1 "^   The full path to .* is over Linux's limit"
