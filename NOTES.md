@@ -33,6 +33,7 @@
 - If nothing is found, the reading that found most of the pasted names is shown. A guessed level isn't shown if a guess got as far in another folder, whatever it cost.
 - A file "opens" if it can be opened for reading, which is really tried. Its contents aren't read. A folder has to allow both entry and listing. Pipes, sockets and devices are never opened.
 - Control, formatting, private-use, unassigned and blank characters are spelled out, apart from a plain space. So is an accent that has no character of the name to sit on, or that's a repeat or a third one on its character.
-- A path over Linux's limit of 4,095 bytes, counting the tree's path before it, is still walked. It's stuck at the first name past the limit, unless that name is missing or something earlier stops it. No level is guessed in a reading that's over the limit by itself.
+- Linux's limit of 4,095 bytes counts the tree's path as it was given, a slash unless that ends in one, and every byte of the path. A link's target doesn't count.
+- A path over that limit is still walked. It's stuck at the first name past the limit, unless that name is missing or something earlier stops it. No level is guessed in a reading that's over the limit by itself.
 - Owners and groups are shown as numbers.
 - One final line feed on standard input isn't part of the path. An empty paste is refused, and so is one over 32,768 bytes, which is eight times Linux's limit on a path.

@@ -15,7 +15,7 @@ pub const max_links = 40
 
 // A file or a folder that exists.
 pub data Item {
-  path: Text,  // as it was spelled
+  path: Text,  // as it was spelled, without repeated slashes
   real: Text,  // from /, with no links
   kind: FileKind,
   mode: Int = 0,
@@ -60,7 +60,7 @@ pub fn Stop.place(self) -> Text {
 
 // Follows a path exactly as it's spelled, from the working folder.
 pub fn locate(path: Str) -> Item {
-  here = Item { path: ".", real: io.real_path(".") catch _ { "." }, kind: :folder }
+  here = Item { path: "", real: io.real_path(".") catch _ { "." }, kind: :folder }
   follow(here, path)
 }
 
@@ -89,12 +89,16 @@ pub fn root() -> Item {
 pub fn enter(item: Item) {
   if item.kind != :folder { fail Stop.not_folder(item.real) }
 
-  // Looking up "." takes the same right as any other name. Any other failure is left for the name
-  // that is looked up next, which will say more.
-  _ = stat(join(item.path, "."), follow: true) catch e {
-    if e is :denied { fail Stop.refuses_entry(item) }
-    return
+  // Looking up "." takes the same right as any other name, but there may be no room for it. Any
+  // other failure is left for the name that is looked up next, which will say more.
+  inside = join(item.path, ".")
+  is_refused = if inside.size <= max_path_bytes {
+    FileInfo.stat(:path(system.any_path(inside)), true) is :failed(:denied)
+  } else {
+    FileInfo.check_access(system.any_path(item.path), :execute) is :failed(:denied)
   }
+
+  if is_refused { fail Stop.refuses_entry(item) }
 }
 
 // Looks up one name in a folder that has been entered.
@@ -104,10 +108,7 @@ fn child_behind(links: [Link], folder: Item, name: Str) -> Item {
   path = join(folder.path, name)
   place = join(folder.real, name)
 
-  if name.size > max_path_bytes { fail Stop.bad_name(folder.real, name) }
-  if path.size > max_path_bytes {
-    fail if may_have(folder, name) { Stop.too_long(place) } else { Stop.absent(folder.real, name) }
-  }
+  if path.size > max_path_bytes { fail past_limit(folder, name) }
 
   metadata = stat(path, follow: false) catch e {
     fail match e {
@@ -124,6 +125,16 @@ fn child_behind(links: [Link], folder: Item, name: Str) -> Item {
     if name == "." or name == ".." { real_path(path) else place } else { place },
     metadata,
   )
+}
+
+// Why a path stops at the name that takes it over Linux's limit.
+pub fn past_limit(folder: Item, name: Str) -> Stop {
+  if name.size > max_path_bytes { return :bad_name(folder.real, name) }
+  if may_have(folder, name) {
+    :too_long(join(folder.real, name))
+  } else {
+    :absent(folder.real, name)
+  }
 }
 
 // For a path that's too long to ask about, only the folder's listing can say.
@@ -148,8 +159,12 @@ fn through_link(links: [Link], folder: Item, name: Str) -> Item {
     if links.size == max_links { fail Stop.too_many_links }
 
     link = Link { path: place, target: link_target(path, place) }
-    _ = follow_behind(links + [link], folder, link.target) catch stop {
-      fail Stop.behind_link(link, stop)
+
+    // Linux doesn't count a target toward the limit, so that's never what stops one.
+    has_room = join(folder.path, link.target).size <= max_path_bytes
+    start = Item { ..folder, path: if has_room { folder.path } else { folder.real } }
+    _ = follow_behind(links + [link], start, link.target) catch stop {
+      fail Stop.behind_link(link, if stop is :too_long(_) { otherwise } else { stop })
     }
 
     fail Stop.behind_link(link, otherwise)
@@ -170,9 +185,7 @@ fn link_target(path: Str, place: Str) -> Text {
 // Fails unless the item opens: a file for reading, or a folder to be entered and listed. A file's
 // contents aren't read. A pipe or a device isn't opened at all, since that can have effects.
 pub fn open(item: Item) {
-  claim if succeeds {
-    entries returned _ or file_details.open_regular_file returned _
-  }
+  claim if succeeds { entries returned _ or io.open returned _ }
 
   match item.kind {
     :folder => {
@@ -180,10 +193,9 @@ pub fn open(item: Item) {
       _ = entries(item)
     }
     :file => {
+      // file_details.open_regular_file would make the path two bytes longer.
       FileInfo.forget_causes()
-      _ = file_details.open_regular_file(system.any_path(item.path)) catch e {
-        fail read_failure(item, e.reason)
-      }
+      _ = io.open(system.any_path(item.path)) catch e { fail read_failure(item, e.reason) }
     }
     else => fail Stop.not_document(item)
   }
@@ -234,6 +246,7 @@ fn failure(path: Str, e: FsError) -> Stop {
   :failed(path, if FileInfo.take_cause(e) is some(cause) { "{cause}" } else { "{e}" })
 }
 
+// The working folder's path is empty, so that it adds nothing to the length of one below it.
 pub fn join(folder: Str, name: Str) -> Text {
-  if folder.ends_with("/") { "{folder}{name}" } else { "{folder}/{name}" }
+  if folder.is_empty() or folder.ends_with("/") { "{folder}{name}" } else { "{folder}/{name}" }
 }

@@ -153,7 +153,9 @@ fn Search.arrive(edit self, item: Item, walk: Walk) {
   claim @follows(old self)
   claim if (old self).is_first_walk(walk) { @has_uncorrected() }
 
-  if walk.unread().is_empty() { return @record(walk, final_outcome(item, walk.reading.path)) }
+  if walk.unread().is_empty() {
+    return @record(walk, final_outcome(@tree, item, walk.reading.path))
+  }
 
   disk.enter(item) catch stop { return @record(walk, :stops(stop)) }
   @pass_through(item, walk)
@@ -282,7 +284,7 @@ fn Search.step(edit self, folder: Item, walk: Walk) {
   claim if (old self).is_first_walk(walk) { @has_uncorrected() }
 
   name = walk.next_name()
-  child = disk.child(folder, name) catch stop {
+  child = next_item(@tree, folder, walk) catch stop {
     if ending.trouble(stop) != :dead_end { return @record(walk.advanced(), :stops(stop)) }
 
     // A guessed level that the next name doesn't bear out says nothing about the path.
@@ -295,14 +297,20 @@ fn Search.step(edit self, folder: Item, walk: Walk) {
   @arrive(child, Walk { ..walk.advanced(), is_in_tree })
 }
 
-fn final_outcome(item: Item, path: Str) -> Outcome {
+fn next_item(tree: Tree, folder: Item, walk: Walk) -> Item {
+  // The disk is asked without repeated slashes, but Linux counts them.
+  if tree.is_too_long(walk.through_name()) { fail disk.past_limit(folder, walk.next_name()) }
+  disk.child(folder, walk.next_name())
+}
+
+fn final_outcome(tree: Tree, item: Item, path: Str) -> Outcome {
   // Opening is really tried.
   claim if result is :opens(opened) { disk.open(opened) returned _ }
 
   if path.ends_with("/") and item.kind != :folder { return :stops(:not_folder(item.real)) }
 
-  // The walk leaves out repeated slashes, but Linux counts them.
-  if path.size > disk.max_path_bytes { return :stops(:too_long(item.real)) }
+  // Its last name was within the limit, but the slashes after that count too.
+  if tree.is_too_long(path) { return :stops(:too_long(item.real)) }
 
   disk.open(item) catch stop { return :exists(item, stop) }
   :opens(item)

@@ -391,8 +391,9 @@ test "at any length, a path is only missing if it isn't there" {
   expect found(path).starts_with(if size < 4089 { "opens" } else { "stuck" })
   expect found("HR/{path[3..]}").starts_with("blocked")
   expect found("f".pad_end(size)) == "corrected: f"
-  expect found(".".pad_end(size - 1, '/') + "f")
-    .starts_with(if size <= 4095 { "opens" } else { "stuck" })
+  for slashes in [".".pad_end(size - 1, '/') + "f", ".".pad_end(size, '/')] {
+    expect found(slashes).starts_with(if size < 4089 { "opens" } else { "stuck" })
+  }
 
   gone = investigate(Tree.locate("/share"), path.replace("ff", "gg"))
   expect gone.ranked[0].outcome is :stops(:absent(_, name)) and name.starts_with("gg")

@@ -7,6 +7,7 @@ import ./walk { is_dots }
 type Top = reached(Item) | blocked(Stop)
 
 pub type Tree {
+  given: Text,
   start: Top,
   pub readonly names: List<Text>,  // of the top folder, both as it was given and as it really is
 }
@@ -15,11 +16,11 @@ pub type Tree {
 pub fn Tree.locate(path: Str) -> Tree {
   top = disk.locate(path) catch stop {
     if ending.trouble(stop) != :blocked { fail stop }
-    return Tree { start: :blocked(stop), names: last_names([path]) }
+    return Tree { given: path, start: :blocked(stop), names: last_names([path]) }
   }
 
   if top.kind != :folder { fail Stop.not_folder(top.real) }
-  Tree { start: :reached(top), names: last_names([path, top.real]) }
+  Tree { given: path, start: :reached(top), names: last_names([path, top.real]) }
 }
 
 // A path such as . or / doesn't say what its folder is called.
@@ -42,4 +43,10 @@ pub fn Tree.top(self) -> Item {
 // Whether the item is the tree's top, or is really below it.
 pub fn Tree.holds(self, item: Item) -> Bool {
   @start is :reached(top) and "{item.real}/".starts_with("{top.real.trim_suffix("/")}/")
+}
+
+// Whether Linux would refuse the path for its length. A relative one comes after the tree's own.
+pub fn Tree.is_too_long(self, path: Str) -> Bool {
+  before = if path.starts_with("/") { 0 } else { disk.join(@given, "").size }
+  before + path.size > disk.max_path_bytes
 }

@@ -27,6 +27,9 @@ pub fn Walk.unread(self) -> Str { @reading.path[@at..].trim_start_chars("/") }
 
 pub fn Walk.next_name(self) -> Str { @unread().cut('/').0 }
 
+// The path as far as the end of its next name.
+pub fn Walk.through_name(self) -> Str { @reading.path[..@name_end()] }
+
 fn Walk.name_start(self) -> Size { @reading.path.size - @unread().size }
 
 fn Walk.name_end(self) -> Size { @name_start() + @next_name().size }

@@ -19,7 +19,7 @@ SPELLINGS = [TREE, "share", "share/", "./share", "share//", "share/.", "share/..
 
 # Each is 3,900 bytes of a way to a folder: through real ones, or by saying little at length.
 DEEP = ("n" * 194 + "/") * 20
-WAYS = [DEEP, "./" * 1950, "." + "/" * 3899, "real/../" * 487 + ".///"]
+WAYS = [DEEP, "." + "/" * 3899, ("n" * 194 + "/../") * 19 + "./" * 69]
 
 
 def make(kind, name, folder):
