@@ -143,3 +143,12 @@ test "the longest paste is read, and a longer one is refused" with scenarios {
     expect run_command("/share '{longest} '") == refusal
   })
 }
+
+const too_many = "whyopen: over 10000 paths fit what was pasted, which is too many to show\n"
+
+test "too many ties aren't shown" with scenarios {
+  with_tree(["Forms/w4.pdf", "forms/old.pdf"], () => {
+    pasted = "FORMS/../".repeat(each(14, 30)) + "Forms/w4.pdf"
+    expect run_command("/share", input: pasted) == CommandResult { exit_code: 2, stderr: too_many }
+  })
+}
