@@ -3,6 +3,7 @@ import cli
 import io
 import system
 import ./disk
+import ./ranking
 import ./report
 import ./search
 import ./tree { Tree }
@@ -52,6 +53,12 @@ fn main() -> u8 {
   claim before search.investigate(_, asked) { last read_pasted returned text and text == asked }
   claim before io.write_stdout(printed) {
     last search.investigate returned found and printed == report.render(found).bytes
+  }
+
+  // No report lists more than 10,000 paths that exist, unless the paste itself is one.
+  claim before io.write_stdout(_) {
+    last search.investigate returned found
+      and (ranking.candidate_count(found) <= 10_000 or ranking.exists_as_pasted(found))
   }
 
   claim every search.investigate returned found {

@@ -147,6 +147,16 @@ pub spec fn verdict_fits(answer: Answer) -> Bool {
   }
 }
 
+pub spec fn candidate_count(answer: Answer) -> Int {
+  answer.ranked.count(shown => shown.outcome is not :stops(_))
+}
+
+pub spec fn exists_as_pasted(answer: Answer) -> Bool {
+  answer.ranked.first() is some(first)
+    and first.reading.corrections.is_empty()
+    and first.outcome is not :stops(_)
+}
+
 // Whether the answer begins with a candidate or an obstacle that costs less than this.
 pub spec fn is_outranked(cost: Int, answer: Answer) -> Bool {
   answer.ranked.first() is some(first) and not first.is_dead_end() and first.reading.cost < cost
