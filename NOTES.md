@@ -3,13 +3,12 @@
 ## Open questions
 - **Where does a relative path start?** The spec doesn't say. It starts at the top of the shared tree, and not in the working folder.
 - **Does a broken link "exist"?** It's reported as the place where progress stops. If it's named exactly as pasted, it still ranks first.
-- **Is there a limit on ties?** The spec says that all are shown, so there's none. If a folder has both `Forms` and `forms`, each `FORMS/../` in a paste doubles the ties. Sixteen give 65,536 and a report of 75 MB, and two dozen would run out of memory. The alternative is to stop at some number, and say that there are more.
 - **Is `\\files\dept` by itself the tree?** It can't be told from `\\files\gone.pdf`, so the last name is never taken for a server's or a share's, unless it's the tree's own name. The alternative is an option that lists the share's other names.
 
 ## What must always hold
 1. If what I pasted exists exactly as I pasted it, that comes first, even if it begins or ends with a bracket.
 2. If a folder won't let me in, I'm told that it's blocked, and never that my file is missing.
-3. If several candidates are equally good, I see them all.
+3. If several candidates are equally good, I see them all. If there are too many I'm told so, and no list is ever cut short.
 4. Making a candidate's corrections to what I pasted, in order, gives exactly its path.
 5. What I'm told opens does open, and where I'm told that a path stops is where Linux stops.
 6. Asking changes nothing in the tree.
@@ -30,6 +29,8 @@
 - A place that couldn't be searched is listed only if something in it could be as good as the first result.
 - A folder that can be entered but not listed is passed through by exact names. A name that isn't in it is never called missing.
 - A costlier way to a file that's already shown is left out. Equally good ways to one file are all shown.
+- A paste that's refused for fitting too many paths gets no report. But if its likeliest reading is blocked, a second line on standard error names the refusal.
+- Toward that limit, a spelling counts as existing if it ties with one that does and reaches the same folder, even if it would then pass Linux's limit on length or on links.
 - If nothing is found, the reading that found most of the pasted names is shown. A guessed level isn't shown if a guess got as far in another folder, whatever it cost.
 - A file "opens" if it can be opened for reading, which is really tried. Its contents aren't read. A folder has to allow both entry and listing. Pipes, sockets and devices are never opened.
 - Control, formatting, private-use, unassigned and blank characters are spelled out, apart from a plain space. So is an accent that has no character of the name to sit on, or that's a repeat or a third one on its character.

@@ -45,6 +45,15 @@ fn complain(message: Str) -> u8 {
   io.report(no_answer, "whyopen: {system.unquoted_line(message)}")
 }
 
+fn refuse(too_many: ranking.TooMany) -> u8 {
+  limit = ranking.max_candidates
+  code = complain("over {limit} paths fit what was pasted, which is too many to show")
+
+  // Even with no report, nobody is left unaware that they're locked out.
+  stop = too_many.refusal else return code
+  complain("the likeliest reading is blocked. {report.explain(stop).replace("\n", " ")}")
+}
+
 fn main() -> u8 {
   // Asking changes nothing.
   claim never uses files except [files.read]
@@ -67,6 +76,7 @@ fn main() -> u8 {
 
   // Nor is there a verdict without a search. Only --help succeeds without one.
   claim if search.investigate never called { result == 2 or cli.report called }
+  claim if search.investigate called and not (search.investigate returned _) { result == 2 }
 
   options = cli.read<Options>("whyopen") catch e { return cli.report(e) }
   if options.tree.text().is_empty() { return complain("the tree's path is empty") }
@@ -83,7 +93,7 @@ fn main() -> u8 {
     return complain("can't use that tree. {report.explain(stop).replace("\n", " ")}")
   }
 
-  answer = search.investigate(tree, pasted)
+  answer = search.investigate(tree, pasted) catch too_many { return refuse(too_many) }
   io.write_stdout(report.render(answer)) catch e { return complain("the report was lost: {e}") }
   answer.verdict.exit_code
 }

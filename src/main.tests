@@ -152,3 +152,13 @@ test "too many ties aren't shown" with scenarios {
     expect run_command("/share", input: pasted) == CommandResult { exit_code: 2, stderr: too_many }
   })
 }
+
+test "a folder that refuses entry is named even then" with scenarios {
+  with_tree(["Forms/w4.pdf", "forms/", "FORMS/", "FORMS = 000"], () => {
+    blocked = "whyopen: the likeliest reading is blocked. The folder “/share/FORMS” refuses entry"
+    expect run_command("/share", input: "FORMS/../".repeat(30) + "Forms/w4.pdf") == CommandResult {
+      exit_code: 2,
+      stderr: "{too_many}{blocked} (mode 000, owner 0, group 0).\n",
+    }
+  })
+}

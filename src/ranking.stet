@@ -6,6 +6,9 @@ import ./ending { Ending, Place, hides_contents, place_of, trouble }
 // A runner-up is shown if it costs no more than this above the best candidate.
 pub const margin = 2
 
+// A report lists no more existing paths than this, unless the paste itself is one.
+pub const max_candidates = 10_000
+
 pub table Verdict | exit_code: u8 {
   opens           | 0
   corrected       | 1
@@ -121,6 +124,21 @@ pub fn judge(endings: [Ending], unsearched: [Unsearched]) -> Answer {
     ranked: leads,
     pasted_stop: pasted_stop(endings, leads),
     unsearched: worth_listing(places, best.cost()),
+  }
+}
+
+// The refusal is the one that would have ranked first, if any.
+pub data TooMany { refusal: Stop? }
+
+// Fails if this many candidates are too many to show.
+pub fn check_count(answer: Answer, count: Int, limit: Int) {
+  claim fails == (count > limit and not exists_as_pasted(answer))
+
+  if count <= limit { return }
+  first = answer.ranked.first() else fail TooMany { refusal: none }
+  if first.is_candidate() and first.reading.corrections.is_empty() { return }
+  fail TooMany {
+    refusal: if first.outcome is :stops(stop) and trouble(stop) == :blocked { stop } else { none },
   }
 }
 

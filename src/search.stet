@@ -9,32 +9,58 @@ import ./names
 import ./ranking { Answer, Unsearched }
 import ./reading { Reading, Reason }
 import ./roots { Root }
+import ./routes { Route, Routes }
 import ./tree { Tree }
 import ./walk { Levels, Walk, is_dots }
 
-pub fn investigate(tree: Tree, pasted: Str) -> Answer {
-  // Every reading in the answer starts from what was pasted.
-  claim every shown in result.ranked { shown.reading.pasted == pasted }
-  claim if result.pasted_stop is some(shown) { shown.reading.pasted == pasted }
+// Fails with TooMany if more than `limit` existing paths would be ranked.
+pub fn investigate(tree: Tree, pasted: Str, limit: Size = ranking.max_candidates) -> Answer {
+  claim if succeeds {
+    // Every reading in the answer starts from what was pasted.
+    (every shown in result.ranked { shown.reading.pasted == pasted })
+      and if result.pasted_stop is some(shown) { shown.reading.pasted == pasted }
+  }
 
   // Whatever is on the disk, the paste is walked just as it is, and the answer says how that ended.
-  claim ranking.keeps_pasted(result)
-  claim ranking.verdict_fits(result)
+  claim if succeeds {
+    ranking.keeps_pasted(result) and ranking.verdict_fits(result)
+  }
 
   // Nothing is done to the answer after it's judged, so all of the ranking's claims hold of it.
-  claim last ranking.judge returned judged and identical(result, judged)
+  claim if succeeds {
+    last ranking.judge returned judged and identical(result, judged)
+  }
+
+  // The limit is kept, except that a path that exists as it was pasted is never refused.
+  claim if succeeds {
+    ranking.candidate_count(result) <= limit or ranking.exists_as_pasted(result)
+  }
+
+  claim if fails {
+    last ranking.judge returned judged
+      and ranking.keeps_pasted(judged)
+      and not ranking.exists_as_pasted(judged)
+  }
 
   var search = Search { tree, pasted }
   readings = search.starting_readings()
+  search.start_rounds(readings)
+  var answer = ranking.judge(search.endings.values(), search.unsearched.values())
 
-  // Guessing a level lists many folders, and a candidate from the first round usually rules it out.
-  search.start_each(readings, Levels.fixed())
+  // Where ties met, only the first went on. Now that it's known which will be shown, they can be
+  // counted, and walked if they aren't too many.
+  candidates = answer.ranked.filter(ending => ending.is_candidate())
+  search.routes.narrow(candidates)
+  count = search.routes.path_count(limit + 1)
+  if count > min(candidates.size, limit) {
+    ranking.check_count(answer, count, limit)
+    search.repeats_ties = true
+    search.start_rounds(readings)
+    answer = ranking.judge(search.endings.values(), search.unsearched.values())
+  }
 
-  // No level is guessed in a path that's too long to open.
-  short = readings.filter(reading => reading.path.size <= disk.max_path_bytes)
-  search.start_each(short, Levels.free())
-
-  ranking.judge(search.endings.values(), search.unsearched.values())
+  ranking.check_count(answer, answer.ranked.count(ending => ending.is_candidate()), limit)
+  answer
 }
 
 type Search {
@@ -43,7 +69,8 @@ type Search {
   endings: Map<Text, Ending> = Map(),          // the cheapest that was admitted, for each path
   unsearched: Map<Place, Unsearched> = Map(),  // the cheapest for each place
   best: Int? = none,                           // the cost of the best candidate so far
-  candidates_reached: Int = 0,
+  routes: Routes = Routes.new(),
+  repeats_ties: Bool = false,
   guesses: Guesses = Guesses.new(),
   visits: Map<Unread, Map<Junction, Visit>> = Map(),
   listings: Map<Text, Listing> = Map(),  // by real path
@@ -72,7 +99,8 @@ type Unread = [u8; 32]
 // With the unread part of its path, this is all that decides where a walk can still go.
 data Junction { folder: Text, is_in_tree: Bool, levels: Levels }
 
-data Visit { cost: Int, led_to_candidate: Bool }
+// It only has a route if it led to a candidate.
+data Visit { cost: Int, route: Route? }
 
 data Listing { names_by_key: Map<Text, List<Text>> = Map(), possible_folders: List<Text> = [] }
 
@@ -113,6 +141,21 @@ fn Search.may_be_at_top(edit self, name: Str) -> Bool {
   top = @tree.top() catch _ { return false }  // Every reading is blocked there.
   spellings = @spellings(top, name) catch _ { return true }
   not spellings.is_empty()
+}
+
+fn Search.start_rounds(edit self, readings: [Reading]) {
+  proved require every reading in readings { reading.pasted == @pasted }
+  claim @follows(old self)
+  claim if (old self).is_new() and readings.size > 0 and readings[0].cost == 0 {
+    @has_uncorrected()
+  }
+
+  // Guessing a level lists many folders, and a candidate from the first round usually rules it out.
+  @start_each(readings, Levels.fixed())
+
+  // No level is guessed in a path that's too long to open.
+  short = readings.filter(reading => reading.path.size <= disk.max_path_bytes)
+  @start_each(short, Levels.free())
 }
 
 fn Search.start_each(edit self, readings: [Reading], levels: Levels) {
@@ -172,14 +215,24 @@ fn Search.pass_through(edit self, folder: Item, walk: Walk) {
   junction = Junction { folder: folder.real, is_in_tree: walk.is_in_tree, levels: walk.levels }
   unread = sha256(walk.unread())
   cost = walk.reading.cost
-  if @visits.get(unread)?.get(junction) is some(visit) {
-    if visit.cost < cost or (visit.cost == cost and not visit.led_to_candidate) { return }
+  if @visits.get(unread)?.get(junction) is some(visit) and visit.cost <= cost {
+    if visit.cost == cost and visit.route is some(route) { @pass_as_tie(folder, walk, route) }
+    return
   }
 
-  reached_before = @candidates_reached
+  mark = @routes.mark()
   @branch(folder, walk)
+  route = @routes.gather(mark, walk.followed())
   edit visits = @visits.get_or_insert(unread, Map())
-  visits[junction] = Visit { cost, led_to_candidate: @candidates_reached > reached_before }
+  visits[junction] = Visit { cost, route }
+}
+
+fn Search.pass_as_tie(edit self, folder: Item, walk: Walk, route: Route) {
+  proved require walk.reading.pasted == @pasted
+  claim @follows(old self)
+
+  if not @repeats_ties { return @routes.join(walk.followed(), route) }
+  if @routes.leads_anywhere(route) { @branch(folder, walk) }
 }
 
 // Tries each way on from a folder that has been entered. Outside the tree, nothing is corrected.
@@ -324,7 +377,7 @@ fn Search.record(edit self, walk: Walk, outcome: Outcome) {
   ending = Ending { reading: walk.reading, outcome, matched: walk.matched, unread: walk.unread() }
   if ending.is_candidate() {
     @best = min(@best else ending.cost(), ending.cost())
-    @candidates_reached += 1
+    @routes.add_candidate(ending)
   }
 
   if @endings.get(ending.reading.path) is some(known) and known.cost() <= ending.cost() {

@@ -426,9 +426,7 @@ test "a chain of more links than Linux follows is stuck" {
 // How many bytes of paths a search holds when it's done, apart from the folders' own.
 fn bytes_held(tree: Str, pasted: Str) -> Int {
   var search = Search { tree: Tree.locate(tree), pasted }
-  readings = search.starting_readings()
-  search.start_each(readings, Levels.fixed())
-  search.start_each(readings, Levels.free())
+  search.start_rounds(search.starting_readings())
   search.endings.keys().sum(path => path.size) + search.visits.keys().sum(unread => unread.size)
 }
 

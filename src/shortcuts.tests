@@ -46,16 +46,30 @@ fn refusals(ends: [End]) -> List<Text> {
   })
 }
 
+fn is_refused(pasted: Str, limit: Size) -> Bool {
+  _ = investigate(Tree.locate("/share"), pasted, limit) catch _ { return true }
+  false
+}
+
 // Returns the ways in which the answer differs from the plain search's.
 fn differences(pasted: Str) -> List<Text> {
-  answer = investigate(Tree.locate("/share"), pasted)
   ends = plain_search.ends(pasted)
+  expected = expected_candidates(ends)
   var found = List<Text>()
+
+  // A limit of just that many is enough. One less isn't, unless the paste exists as it is.
+  answer = investigate(Tree.locate("/share"), pasted, expected.size) catch _ {
+    return ["it finds more than {expected}"]
+  }
+
+  if expected.first() is some((cost, _, _))
+      and is_refused(pasted, expected.size - 1) != (cost > 0) {
+    found.push("it's wrong about whether {expected} are one too many")
+  }
 
   candidates: List<Candidate> = answer.ranked
     .filter(shown => shown.is_candidate())
     .map(shown => (shown.cost(), shown.outcome is not :opens(_), shown.reading.path))
-  expected = expected_candidates(ends)
   if candidates != expected { found.push("it ranks {candidates} and not {expected}") }
 
   leads = answer.ranked.filter(shown => not shown.is_dead_end())
@@ -150,6 +164,24 @@ test "candidates, runners-up and refusals are those of a search with no shortcut
     pasted = drawn_paste(edit rng, path)
     expect differences(pasted).map(difference => "for {pasted} in {tree}, {difference}") == []
   }
+}
+
+test "ties that part and meet again are each counted and shown once" (seed: u64) {
+  set_time_limit(120s)
+  var rng = random.new(seed)
+
+  // No name is "a", so each one that's pasted has two spellings that can cost the same.
+  make_tree(["b/b"])
+  var tree = List<Text>()
+  for path in ["A", "a ", "A/A", "A/a ", "A/b", "a /A", "a /a ", "a /b", "b/A", "b/a "] {
+    line = path + pick(edit rng, ["", "/", "/", "/", " -> .", " -> /share", " -> /share/b/b"])
+    make_tree([line]) catch _ { continue }
+    tree.push(line)
+  }
+
+  steps = List.filled_by(rng.between(2, 4), _ => pick(edit rng, ["a", "a", "a/..", "a/", "S:"]))
+  pasted = pick(edit rng, ["", "/share/", `"`]) + steps.join("/") + pick(edit rng, ["/a", "/b/b"])
+  expect differences(pasted).map(difference => "for {pasted} in {tree}, {difference}") == []
 }
 
 test "the report doesn't depend on how the tree's own path is spelled" (seed: u64) {

@@ -27,6 +27,9 @@ pub fn Walk.unread(self) -> Str { @reading.path[@at..].trim_start_chars("/") }
 
 pub fn Walk.next_name(self) -> Str { @unread().cut('/').0 }
 
+// The path up to its next name. No later correction changes it.
+pub fn Walk.followed(self) -> Str { @reading.path[..@name_start()] }
+
 // The path as far as the end of its next name.
 pub fn Walk.through_name(self) -> Str { @reading.path[..@name_end()] }
 

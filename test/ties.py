@@ -59,7 +59,7 @@ expect_shown("abcdefghijklmn", OPENS, 10002)
 plant("Forms/", "forms/", "x", "A/", "a /", " a/", "A /")
 expect_refused("FORMS/../" * 450 + "x")
 expect_refused("FORMS/../" * 14 + "./" * 1950 + "x")
-expect_refused(' "S:\\' + "a\\..\\" * 800 + 'x". ')
+expect_refused(' "S:\\' + "a\\..\\" * 600 + 'x". ')
 expect_shown("FORMS/../" * 450 + "gone", MISSING, 1)
 
 # Ties that are met first don't count if a far cheaper path displaces them.
