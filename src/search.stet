@@ -307,7 +307,10 @@ fn Search.respellings(edit self, folder: Item, walk: Walk) -> List<Walk> {
     [Text(unicode.trim(name))].filter(trimmed => not trimmed.is_empty())
   }
 
-  spellings.filter_map(real => walk.respelled(try names.difference(name, real), real))
+  // The cheapest go first, or all that follows would be searched again for each cheaper one.
+  spellings
+    .filter_map(real => walk.respelled(try names.difference(name, real), real))
+    .sorted_by(respelled => respelled.reading.cost)
 }
 
 fn Search.spellings(edit self, folder: Item, name: Str) -> List<Text> {

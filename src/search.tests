@@ -146,6 +146,11 @@ test "a cheaper way into a folder is followed, though a costlier one found no fi
   expect found("a/hr/f") == "blocked: a /hr/f"
 }
 
+test "so is one that only turns out cheaper at its second name" {
+  make_tree(["A/b/hr/f", "a /B -> ../A/b", "A/b/hr = 000"])
+  expect found("a/b/hr/f") == "blocked: A/b/hr/f"
+}
+
 test "twin links back to one folder don't multiply the work" {
   make_tree(["AA -> .", "aA -> ."])
   expect found("aa/".repeat(30) + "x") == "missing: " + "AA/".repeat(30) + "x"

@@ -62,6 +62,10 @@ expect_refused("FORMS/../" * 14 + "./" * 1950 + "x")
 expect_refused(' "S:\\' + "a\\..\\" * 600 + 'x". ')
 expect_shown("FORMS/../" * 450 + "gone", MISSING, 1)
 
+# Nor on whether costlier spellings come first in the folder.
+plant("FORMS/", "Forms /", "forms /", "forms  /", "x")
+expect_refused("forms/../" * 360 + "x")
+
 # Ties that are met first don't count if a far cheaper path displaces them.
 plant("a/Forms/", "a/forms/", "a/x", "A/FORMS/", "A/x")
 expect_shown("a/" + "FORMS/../" * 450 + "x", CORRECTED, 1)
