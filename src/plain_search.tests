@@ -14,15 +14,19 @@ pub type Finding =
   | refused(place: Text)
   | broken_link
   | unsearched(place: Text)
+  | dead_end(DeadEnd)
+
+pub data DeadEnd {
+  reached: Text,  // the real path of the last thing that's there
+  left: Text,     // the rest of the path
+  found: Int,     // how many pasted names were found in the tree
+  guesses: Int,
+}
 
 pub data End { path: Text, cost: Int, finding: Finding }
 
-// Returns every end but the dead ones, for the tree at /share.
-pub fn ends(pasted: Str) -> List<End> {
-  starts(pasted).flat_map(((path, cost)) => {
-    ends_from(Position { done: "", rest: path, cost, is_in_tree: not path.starts_with("/") })
-  })
-}
+// Returns every end, for the tree at /share.
+pub fn ends(pasted: Str) -> List<End> { starts(pasted).flat_map(ends_from) }
 
 type Cleanup = spaces | punctuation | quotes | url | percent | shell | slashes | final_slash
 
@@ -59,7 +63,10 @@ fn cleaned(cleanup: Cleanup, text: Str) -> List<Text> {
     }
     :url => [text.trim_prefix("smb:")]
     :percent => [text.replace("%20", " ")]
-    :shell => if text.count(`\`) == text.count(`\ `) { [text.replace(`\`, "")] } else { [] }
+    :shell => {
+      escapes = [`\ `, `\"`, `\(`, `\)`].sum(escape => text.count(escape))
+      if text.count(`\`) == escapes { [text.replace(`\`, "")] } else { [] }
+    }
     :slashes => [text.replace(`\`, "/")]
     :final_slash => [text.trim_end_chars("/")]
   }
@@ -68,23 +75,23 @@ fn cleaned(cleanup: Cleanup, text: Str) -> List<Text> {
 // Without the first, without the last, without all at both ends, or without just the quotes there.
 fn without_lone_marks(text: Str) -> List<Text> {
   is_kept = List.filled_by(text.size, at => text[at] != '"' and not is_lone_bracket(text, at))
-  start = is_kept.find(true) else return [text[1..], text[..text.size - 1]]
-  end = (is_kept.find_last_where(kept => kept) else start) + 1
-  [text[min(start, 1)..], text[..max(end, text.size - 1)], text[start..end], text.trim_chars(`"`)]
+  first = is_kept.find(true) else return [text[1..], text[..text.size - 1]]
+  end = (is_kept.find_last_where(kept => kept) else first) + 1
+  [text[min(first, 1)..], text[..max(end, text.size - 1)], text[first..end], text.trim_chars(`"`)]
 }
 
 // It has a partner if it's one end of a stretch that has as many of each.
-fn is_lone_bracket(text: Str, at: Int) -> Bool {
+pub fn is_lone_bracket(text: Str, at: Int) -> Bool {
   stretches = match text[at] {
     '(' => List.filled_by(text.size - at, size => Text(text[at..at + size + 1]))
-    ')' => List.filled_by(at + 1, start => Text(text[start..at + 1]))
+    ')' => List.filled_by(at + 1, from => Text(text[from..at + 1]))
     else => return false
   }
 
   stretches.all(stretch => stretch.count("(") != stretch.count(")"))
 }
 
-fn starts(pasted: Str) -> List<(Text, Int)> {
+fn starts(pasted: Str) -> List<Position> {
   var all: List<(Text, Int)> = [(Text(pasted), 0)]
   for cleanup in cleanups {
     for (text, cost) in copy all {
@@ -94,12 +101,17 @@ fn starts(pasted: Str) -> List<(Text, Int)> {
     }
   }
 
-  all + all.flat_map(((path, cost)) => without_roots(path, cost))
+  all.map(((path, cost)) => start(path, cost))
+    + all.flat_map(((path, cost)) => without_roots(path, cost))
 }
 
-fn without_roots(path: Str, cost: Int) -> List<(Text, Int)> {
+fn start(path: Str, cost: Int, guesses: Int = 0) -> Position {
+  Position { done: "", rest: path, cost, guesses, is_in_tree: not path.starts_with("/") }
+}
+
+fn without_roots(path: Str, cost: Int) -> List<Position> {
   parts = path.split('/').filter(part => part != "")
-  var rests = List<(Text, Int)>(), rest = path.trim_start_chars("/")
+  var rests = List<Position>(), rest = path.trim_start_chars("/")
   var could_be_at_top = not path.starts_with("/"), first_own_folder: Int? = none
   for count in 0..=parts.size {
     is_root = (if path.starts_with("//") {
@@ -111,9 +123,9 @@ fn without_roots(path: Str, cost: Int) -> List<(Text, Int)> {
       or parts.find_where(part => key(part) == "share") == count - 1
       or parts.find_last_where(part => key(part) == "share") == count - 1
     if is_root and first_own_folder is some(own) and own < count - 1 {
-      if rest != "" { rests.push((rest, cost + 12)) }
+      if rest != "" { rests.push(start(rest, cost + 12, guesses: 1)) }
     } else if is_root {
-      rests.push((if rest == "" { "." } else { rest }, cost + 2))
+      rests.push(start(if rest == "" { "." } else { rest }, cost + 2))
     }
 
     if is_root { could_be_at_top = true }
@@ -129,9 +141,7 @@ fn without_roots(path: Str, cost: Int) -> List<(Text, Int)> {
 }
 
 fn may_be_at_top(name: Str) -> Bool {
-  not can_read(".") or names.any(real => {
-    key(real) == key(name) and FileInfo.stat(:path(on_disk(real)), false) is :ok(_)
-  })
+  not can_read(".") or names.any(real => { key(real) == key(name) and is_listed(real) })
 }
 
 fn key(name: Str) -> Text { name.lower_ascii().replace(" ", "") }
@@ -146,7 +156,9 @@ data Position {
   done: Text,
   rest: Text,
   cost: Int,
+  guesses: Int,
   is_in_tree: Bool,
+  found: Int = 0,
   may_drop: Bool = true,
   may_insert: Bool = true,
   has_just_guessed: Bool = false,
@@ -156,13 +168,23 @@ fn Position.end(self, finding: Finding, extra_cost: Int = 0) -> End {
   End { path: @done + @rest, cost: @cost + extra_cost, finding }
 }
 
+fn Position.dead_end(self) -> End {
+  reached = real_path(if lookup(@done) is :ok(_) { @done } else { @done.trim_end_chars("/") })
+  @end(:dead_end(DeadEnd {
+    reached,
+    left: @rest.trim_start_chars("/"),
+    found: @found,
+    guesses: @guesses,
+  }))
+}
+
 fn ends_from(at: Position) -> List<End> {
   if at.rest.strip_prefix("/") is some(rest) {
     return ends_from(Position { ..at, done: at.done + "/", rest })
   }
 
   if at.rest == "" {
-    :ok(item) = lookup(at.done) else return []
+    :ok(item) = lookup(at.done) else return [at.dead_end()]
     opens = can_read(at.done) and (item.kind == :file or lookup("{at.done}/.") is :ok(_))
     return [at.end(:exists(item.inode, opens))]
   }
@@ -175,7 +197,7 @@ fn ends_from(at: Position) -> List<End> {
 
   can_list = can_read("{at.done}.")
   var spellings = if can_list {
-    names.filter(real => key(real) == key(name))
+    names.filter(real => key(real) == key(name) and is_listed(at.done + real))
   } else {
     [Text(name.trim())]
   }
@@ -188,7 +210,7 @@ fn ends_from(at: Position) -> List<End> {
 
   if not can_list { all.push(at.end(:unsearched(real_path("{at.done}.")), 1)) }
 
-  guess = Position { ..at, cost: at.cost + 10, has_just_guessed: true }
+  guess = Position { ..at, cost: at.cost + 10, guesses: at.guesses + 1, has_just_guessed: true }
   below = after.trim_start_chars("/")
   if at.may_drop
       and not at.has_just_guessed
@@ -215,17 +237,17 @@ fn step(at: Position) -> List<End> {
   name = at.rest.cut('/').0
   (done, rest) = (at.done + name, at.rest[name.size..])
   is_last = rest.trim_chars("/") == ""
+  found = at.found + if at.is_in_tree and name is not "." | ".." { 1 } else { 0 }
+  next = Position { ..at, done, rest, found, has_just_guessed: false }
   match lookup(if is_last { done } else { "{done}/." }) {
     :ok(_) => {
       is_in_tree = "{real_path(done)}/".starts_with("/share/") or (at.is_in_tree and name != "..")
-      ends_from(Position { ..at, done, rest, is_in_tree, has_just_guessed: false })
+      ends_from(Position { ..next, is_in_tree })
     }
     :failed(:denied) => [at.end(:refused(refuser(at.done, name) else panic("it was refused")))]
-    :failed(_) => {
-      is_broken =
-        lookup(done) is :failed(_) and FileInfo.stat(:path(on_disk(done)), false) is :ok(_)
-      if is_broken { [at.end(:broken_link)] } else { [] }
-    }
+    :failed(_) if lookup(done) is :ok(_) => [next.dead_end()]  // It's a file.
+    :failed(_) if is_listed(done) => [at.end(:broken_link)]
+    :failed(_) => if at.has_just_guessed { [] } else { [at.dead_end()] }
   }
 }
 
@@ -242,6 +264,8 @@ fn on_disk(path: Str) -> Path {
 }
 
 fn lookup(path: Str) -> FileInfo.stat { FileInfo.stat(:path(on_disk(path)), true) }
+
+fn is_listed(path: Str) -> Bool { FileInfo.stat(:path(on_disk(path)), false) is :ok(_) }
 
 fn can_read(path: Str) -> Bool { lookup(path) is :ok(item) and (item.mode & 0o400) != 0 }
 

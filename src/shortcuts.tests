@@ -4,7 +4,7 @@ import random
 import system { Disk, FakeDisk, Fs }
 import unix { FileControl, FileInfo }
 import ./ending { trouble }
-import ./plain_search { End, names }
+import ./plain_search { DeadEnd, End, names }
 import ./ranking { Answer }
 import ./report { render }
 import ./search { investigate }
@@ -31,6 +31,55 @@ fn expected_candidates(ends: [End]) -> List<Candidate> {
   }
 
   expected.sorted()
+}
+
+// What a report may say if nothing is found: the last thing that's there, and the name it lacks.
+fn expected_dead_ends(ends: [End]) -> List<(Text, Text)> {
+  all = ends.filter_map(end => if end.finding is :dead_end(dead_end) {
+    (dead_end, end.cost)
+  } else {
+    none
+  })
+
+  best = likeliest(all)
+  is_one_of_several = best.any(
+    shown => shown.guesses > 0 and all.any(((other, _)) => {
+      other.found == shown.found
+        and other.guesses == shown.guesses
+        and other.reached != shown.reached
+    })
+  )
+
+  shown = if is_one_of_several {
+    likeliest(all.filter(((other, _)) => other.guesses == 0))
+  } else {
+    best
+  }
+
+  Set.of(shown.map(each => (each.reached, Text(each.left.cut('/').0)))).keys().sorted()
+}
+
+// Those that found most names, with fewest guesses. Of those, the cleanest and then the cheapest.
+fn likeliest(dead_ends: [(DeadEnd, Int)]) -> List<DeadEnd> {
+  keys = dead_ends.map(((end, cost)) => {
+    lone = List
+      .filled_by(end.left.size, at => plain_search.is_lone_bracket(end.left, at))
+      .count(is_lone => is_lone)
+    ([-end.found, end.guesses, end.left.size + lone, lone, end.left.cut('/').0.size, cost], end)
+  })
+
+  least = keys.map(((key, _)) => key).min()
+  keys.filter(((key, _)) => key == least).map(((_, end)) => end)
+}
+
+fn shown_dead_ends(answer: Answer) -> List<(Text, Text)> {
+  shown = answer.ranked.filter_map(ending => match ending.outcome {
+    :stops(:absent(folder, name)) => (folder, name)
+    :stops(:not_folder(file)) => (file, Text(ending.unread.cut('/').0))
+    else => none
+  })
+
+  Set.of(shown).keys().sorted()
 }
 
 fn named_refusals(answer: Answer) -> List<Text> {
@@ -83,6 +132,10 @@ fn differences(pasted: Str) -> List<Text> {
 
     end = End { path: shown.reading.path, cost: shown.cost(), finding }
     if not ends.has(end) { found.push("it makes up {end}") }
+  }
+
+  if leads.is_empty() and shown_dead_ends(answer) != expected_dead_ends(ends) {
+    found.push("it stops at {shown_dead_ends(answer)} and not {expected_dead_ends(ends)}")
   }
 
   named = named_refusals(answer)
