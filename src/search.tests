@@ -298,6 +298,11 @@ test "a guess is only blamed if it got further" {
   expect found("b/x") == "missing: a/b/x"
 }
 
+test "a costlier way into a folder keeps the credit for the names that it found" {
+  make_tree(["x/", "share -> .", "Share/y/x/"])
+  expect found("/share/x/gone") == "missing: share/x/gone"
+}
+
 test "a folder that fails to be listed isn't taken for an empty one" {
   make_tree(["F"])
   FileInfo.read_folder.answer_next(:failed(:other))
