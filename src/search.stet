@@ -96,8 +96,9 @@ spec fn Search.is_first_walk(self, walk: Walk) -> Bool {
 // The rest of a walk's path. It's a digest, since a long path has thousands of long tails.
 type Unread = [u8; 32]
 
-// With the unread part of its path, this is all that decides where a walk can still go.
-data Junction { folder: Text, is_in_tree: Bool, levels: Levels }
+// With the unread part of its path, this is all that decides where a walk can still go, and how
+// far it will have got.
+data Junction { folder: Text, is_in_tree: Bool, levels: Levels, matched: Int }
 
 // It only has a route if it led to a candidate.
 data Visit { cost: Int, route: Route? }
@@ -212,7 +213,13 @@ fn Search.pass_through(edit self, folder: Item, walk: Walk) {
 
   // Links and .. can bring very many walks to one junction. A tie is the only one worth repeating,
   // and only if there's a candidate at the end of it.
-  junction = Junction { folder: folder.real, is_in_tree: walk.is_in_tree, levels: walk.levels }
+  junction = Junction {
+    folder: folder.real,
+    is_in_tree: walk.is_in_tree,
+    levels: walk.levels,
+    matched: walk.matched,
+  }
+
   unread = sha256(walk.unread())
   cost = walk.reading.cost
   if @visits.get(unread)?.get(junction) is some(visit) and visit.cost <= cost {
