@@ -1,0 +1,69 @@
+// If nothing is found, the report names one folder and the name that it lacks. These tests build
+// the tree and the paste around a known answer.
+import io
+import system { Disk, FakeDisk, Fs }
+import unix { FileControl, FileInfo }
+import ./report { explain }
+import ./search { investigate }
+import ./tree { Tree }
+import ./trees { make_tree }
+
+with Fs, Disk, FileInfo, FileControl = FakeDisk.new()
+
+fn expect_lacks(pasted: Str, folders: [Text], name: Str) {
+  answer = investigate(Tree.locate("/share"), pasted)
+  said = answer.ranked.map(shown => if shown.outcome is :stops(stop) { explain(stop) } else { "" })
+  folder = ([Text("/share")] + folders).join("/")
+  expect answer.verdict == :missing
+  expect said == ["The folder “{folder}” has nothing named “{name}”."]
+}
+
+// Makes these folders, each inside the one before it.
+fn make_folders(folders: [Text]) { make_tree(["./{folders.join("/")}/"]) }
+
+const way: List<Text> = ["Staff", "Ann Lee", "Claims (2026)"]
+
+test "the missing name is shown cleaned up, wherever in the path it is" {
+  depth = each(0..way.size)
+  make_folders(way[..depth])
+  path = (way + ["gone.pdf"]).join("/")
+  written = each(path, path.replace("/", `\`), path.replace("/", "%5C"), path.replace(" ", `\ `))
+  encoded = each(written, written.replace(" ", "%20").replace(`\%20`, "%20"))
+  expect_lacks(
+    each(encoded, "\"{encoded}\".", "({encoded}", "> {encoded}"),
+    way[..depth],
+    way[depth],
+  )
+}
+
+test "folders outside the tree aren't progress, however many of them exist" {
+  root = each("/mnt/dept", "/media/usb", "/old/home/ann/share", "//files/dept")
+  outside = root.split('/').filter(name => name != "")
+  existing = outside[..each(0..outside.size)]
+  io.make_folders(system.any_path("/{existing.join("/")}"))
+
+  depth = each(0..way.size)
+  make_folders(way[..depth])
+  expect_lacks("{root}/{way[..=depth].join("/")}", way[..depth], way[depth])
+}
+
+test "one of the tree's own folders is only left out if that finds more names" {
+  (above, below) = (way[..each(1..=3)], ["Forms", "Tax", "2026", "Final"].map(name => Text(name)))
+  found_below = each(0..=4)
+  make_folders(above)
+  make_folders(below[..found_below])
+  pasted = each("", "S:/", "/mnt/dept/") + (above + ["share"] + below + ["gone.pdf"]).join("/")
+  if found_below > above.size {
+    expect_lacks(pasted, below[..found_below], below.get(found_below) else "gone.pdf")
+  } else {
+    expect_lacks(pasted, above, "share")
+  }
+}
+
+test "the owner's examples" {
+  make_tree(["Forms/w4.pdf", "Forms/Match (v2)", "Staff/Ann/claim.pdf"])
+  io.make_folders("/mnt")
+  expect_lacks(`Claims\gone.pdf`, [], "Claims")
+  expect_lacks("/mnt/dept/gone.pdf", [], "gone.pdf")
+  expect_lacks("Staff/share/Forms/gone.pdf", ["Staff"], "share")
+}
