@@ -1,9 +1,7 @@
 # Notes
 
 ## Open questions
-- **Where does a relative path start?** The spec doesn't say. It starts at the top of the shared tree, and not in the working folder.
-- **Does a broken link "exist"?** It's reported as the place where progress stops. If it's named exactly as pasted, it still ranks first.
-- **Is `\\files\dept` by itself the tree?** It can't be told from `\\files\gone.pdf`, so the last name is never taken for a server's or a share's, unless it's the tree's own name. The alternative is an option that lists the share's other names.
+None.
 
 ## What must always hold
 1. If what I pasted exists exactly as I pasted it, that comes first, even if it begins or ends with a bracket.
@@ -15,6 +13,8 @@
 7. No name, however odd, can hide a character from me or take over my terminal.
 
 ## Other rules
+- A relative path starts at the top of the shared tree, and not in the working folder.
+- A broken link is an obstacle, and not a path that exists. If it's named exactly as pasted, it still ranks first.
 - An absolute path, `..` or a link is followed wherever it leads. Names and levels are corrected only inside the tree, and in folders that it links to. A link's target is never corrected.
 - A name may end in punctuation, a quote or a bracket of its own, as `Acme Inc.` does.
 - A round or square bracket at either end that has no partner in the paste comes off like a lone quote. A missing name is shown with its own pairs whole.

@@ -190,6 +190,12 @@ test "a file's name isn't taken for the name of a share" {
   expect found(`\\files\gone.pdf`) == "missing: gone.pdf"
 }
 
+test "a share by itself is only the tree if it has the tree's name" {
+  make_tree(["Forms/w4.pdf"])
+  expect found(`\\files\share`) == "corrected: ."
+  expect found(`\\files\dept`) == "missing: dept"
+}
+
 table Beginning | text: Str {
   slash         | "/"
   server        | `\\files\`
