@@ -45,20 +45,9 @@ pub fn investigate(tree: Tree, pasted: Str, limit: Size = ranking.max_candidates
   var search = Search { tree, pasted }
   readings = search.starting_readings()
   search.start_rounds(readings)
-  var answer = ranking.judge(search.endings.values(), search.unsearched.values())
+  if search.has_ties { search.follow_ties(readings, limit) }
 
-  // Where ties met, only the first went on. Now that it's known which will be shown, they can be
-  // counted, and walked if they aren't too many.
-  candidates = answer.ranked.filter(ending => ending.is_candidate())
-  search.routes.narrow(candidates)
-  count = search.routes.path_count(limit + 1)
-  if count > min(candidates.size, limit) {
-    ranking.check_count(answer, count, limit)
-    search.repeats_ties = true
-    search.start_rounds(readings)
-    answer = ranking.judge(search.endings.values(), search.unsearched.values())
-  }
-
+  answer = ranking.judge(search.endings.values(), search.unsearched.values())
   ranking.check_count(answer, answer.ranked.count(ending => ending.is_candidate()), limit)
   answer
 }
@@ -70,6 +59,7 @@ type Search {
   unsearched: Map<Place, Unsearched> = Map(),  // the cheapest for each place
   best: Int? = none,                           // the cost of the best candidate so far
   routes: Routes = Routes.new(),
+  has_ties: Bool = false,  // whether any met on the way to a candidate
   repeats_ties: Bool = false,
   guesses: Guesses = Guesses.new(),
   visits: Map<Unread, Map<Junction, Visit>> = Map(),
@@ -159,6 +149,28 @@ fn Search.start_rounds(edit self, readings: [Reading]) {
   @start_each(short, Levels.free())
 }
 
+// Where ties met, only the first went on. Once it's known which candidates will be shown, their
+// ties can be counted, and walked if they aren't too many.
+fn Search.follow_ties(edit self, readings: [Reading], limit: Size) {
+  proved require @has_uncorrected(), every reading in readings { reading.pasted == @pasted }
+  claim @follows(old self)
+  claim if fails {
+    last ranking.judge returned judged
+      and ranking.keeps_pasted(judged)
+      and not ranking.exists_as_pasted(judged)
+  }
+
+  answer = ranking.judge(@endings.values(), @unsearched.values())
+  candidates = answer.ranked.filter(ending => ending.is_candidate())
+  @routes.narrow(candidates)
+  count = @routes.path_count(limit + 1)
+  ranking.check_count(answer, count, limit)
+
+  // A count that's over the limit stopped early.
+  @repeats_ties = count > min(candidates.size, limit)
+  if @repeats_ties { @start_rounds(readings) }
+}
+
 fn Search.start_each(edit self, readings: [Reading], levels: Levels) {
   proved require not levels.is_unconfirmed, every reading in readings { reading.pasted == @pasted }
   claim @follows(old self)
@@ -238,6 +250,7 @@ fn Search.pass_as_tie(edit self, folder: Item, walk: Walk, route: Route) {
   proved require walk.reading.pasted == @pasted
   claim @follows(old self)
 
+  @has_ties = true
   if not @repeats_ties { return @routes.join(walk.followed(), route) }
   if @routes.leads_anywhere(route) { @branch(folder, walk) }
 }
