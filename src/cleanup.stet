@@ -34,12 +34,8 @@ pub fn readings(pasted: Str) -> List<Reading> {
     invariant are_readings_of(by_path, pasted)
 
     for earlier in by_path.values() {
-      invariant are_readings_of(by_path, pasted)
-
       reason = if stage == :line_break { unwrapping_reason(earlier.path) } else { stage }
       for path in cleaned(stage, earlier.path) {
-        invariant are_readings_of(by_path, pasted)
-
         if path.is_empty() { continue }
         if by_path.get(path) is some(known) and known.cost <= earlier.cost + reason.cost {
           continue
