@@ -415,6 +415,14 @@ test "at any length, a path is only missing if it isn't there" {
   expect gone.ranked[0].outcome is :stops(:absent(_, name)) and name.starts_with("gg")
 }
 
+test "a spelling that's over the limit doesn't hide a shorter one" {
+  // The longer one is tried first, and is either a tie or cheaper.
+  short = each("a ", "A")
+  make_tree(["f", "  a/", "{short}/"])
+  rest = "/..".pad_end(4088 - short.size - 1, '/') + "f"
+  expect found("a{rest}").contains("{short}{rest}")
+}
+
 test "a file isn't a folder, but a slash after it is forgiven" {
   make_tree(["plan"])
   expect found("plan/") == "corrected: plan"
