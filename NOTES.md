@@ -18,7 +18,7 @@ None.
 - An absolute path, `..` or a link is followed wherever it leads. Names and levels are corrected only inside the tree, and in folders that it links to. A link's target is never corrected.
 - A name may end in punctuation, a quote or a bracket of its own, as `Acme Inc.` does.
 - A round or square bracket at either end that has no partner in the paste comes off like a lone quote. A missing name is shown with its own pairs whole.
-- Blank lines before or after a paste don't count, so `> Forms/w4.pdf` and a line ending is still one line.
+- A paste of one line has its reply marks "removed", even if there are blank lines around it. Only several lines are "joined".
 - Misspelled letters aren't corrected, and accents count: `resume` isn't `résumé`. Nor is an `https:` link read as a path.
 - The last name is never taken for an added level, and nor is a folder that refuses entry. A skipped level has to be followed by a name that was pasted.
 - A renamed folder can match any of its neighbors, so `Staff/Cy/claim.pdf` may offer `Staff/Ann/claim.pdf`. Both changes of level are shown.
@@ -30,7 +30,7 @@ None.
 - A folder that can be entered but not listed is passed through by exact names. A name that isn't in it is never called missing.
 - A costlier way to a file that's already shown is left out. Equally good ways to one file are all shown.
 - A paste that's refused for fitting too many paths gets no report. But if its likeliest reading is blocked, a second line on standard error names the refusal.
-- Toward that limit, a spelling counts as existing if it ties with one that does and reaches the same folder, even if it would then pass Linux's limit on length or on links.
+- Of the spellings that meet in one folder, the first of the cheapest stands for the others when paths are found and counted, unless just one of the two is already over the limit on length. So a limit on length or links that only some of them meet further on can hide a tie, or count one that doesn't open.
 - If nothing is found, the reading that found most of the pasted names is shown. A guessed level isn't shown if a guess got as far in another folder, whatever it cost.
 - A file "opens" if it can be opened for reading, which is really tried. Its contents aren't read. A folder has to allow both entry and listing. Pipes, sockets and devices are never opened.
 - Control, formatting, private-use, unassigned and blank characters are spelled out, apart from a plain space. So is an accent that has no character of the name to sit on, or that's a repeat or a third one on its character.

@@ -88,7 +88,7 @@ type Unread = [u8; 32]
 
 // With the unread part of its path, this is all that decides where a walk can still go, and how
 // far it will have got.
-data Junction { folder: Text, is_in_tree: Bool, levels: Levels, matched: Int }
+data Junction { folder: Text, is_in_tree: Bool, is_too_long: Bool, levels: Levels, matched: Int }
 
 // It only has a route if it led to a candidate.
 data Visit { cost: Int, route: Route? }
@@ -228,6 +228,7 @@ fn Search.pass_through(edit self, folder: Item, walk: Walk) {
   junction = Junction {
     folder: folder.real,
     is_in_tree: walk.is_in_tree,
+    is_too_long: @tree.is_too_long(walk.reading.path),
     levels: walk.levels,
     matched: walk.matched,
   }
