@@ -11,6 +11,8 @@ None.
 5. What I'm told opens does open, and where I'm told that a path stops is where Linux stops.
 6. Asking changes nothing in the tree.
 7. No name, however odd, can hide a character from me or take over my terminal.
+8. I'm never told "Found" when the first result took a guess.
+9. If my path can be found, or is blocked or stuck, without any guess, I'm offered no near name or moved file, whatever it would cost.
 
 ## Other rules
 - A relative path starts at the top of the shared tree, and not in the working folder.
@@ -19,7 +21,15 @@ None.
 - A name may end in punctuation, a quote or a bracket of its own, as `Acme Inc.` does.
 - A round or square bracket at either end that has no partner in the paste comes off like a lone quote. A missing name is shown with its own pairs whole.
 - A paste of one line has its reply marks "removed", even if there are blank lines around it. Only several lines are "joined".
-- Misspelled letters aren't corrected, and accents count: `resume` isn't `résumé`. Nor is an `https:` link read as a path.
+- A misspelled letter or a missing accent is never a plain correction: `resume` is only a near name for `résumé`. An `https:` link isn't read as a URL.
+- The digits of an extension count like any others, so `song` isn't near `song.mp3`. A name can't have both a typo and another extension.
+- An extension is judged before spaces are ignored, so `Dr. Lee` has none. Only a real name's extension can be left off, so `notes.txt` isn't near `notes`. Anything but a folder counts as a file here, even a broken link.
+- For rule 9, a path is blocked or stuck if that would be the verdict with no guesses. An obstacle that isn't blamed, since a cheaper reading got further, doesn't rule out a near name or a move.
+- A name whose near folder refuses entry may still be taken for an added level. Those results come after the refusal.
+- `--moved` never looks inside a link, but a link that has the last name is followed. A `.` or `..` isn't a pasted folder, so it adds nothing to a move's cost.
+- With `--moved`, a folder that can't be searched could hold the file below all of the pasted folders, so it's listed unless the first result is cheaper than any move.
+- For an obstacle that a move meets, the names found are the last one and the pasted folders that are among the real ones.
+- Among tied paths that open, one without a guess comes first. If one path is reached at the same cost with a guess and without, it's shown without.
 - The last name is never taken for an added level, and nor is a folder that refuses entry. A skipped level has to be followed by a name that was pasted.
 - A renamed folder can match any of its neighbors, so `Staff/Cy/claim.pdf` may offer `Staff/Ann/claim.pdf`. Both changes of level are shown.
 - A path's beginning, up to a folder with the tree's own name, counts as another computer's way to the tree. So does a lone `/`.
@@ -31,7 +41,7 @@ None.
 - A costlier way to a file that's already shown is left out. Equally good ways to one file are all shown.
 - A paste that's refused for fitting too many paths gets no report. But if its likeliest reading is blocked, a second line on standard error names the refusal.
 - Of the spellings that meet in one folder, the first of the cheapest stands for the others when paths are found and counted, unless just one of the two is already over the limit on length. So a limit on length or links that only some of them meet further on can hide a tie, or count one that doesn't open.
-- If nothing is found, the reading that found most of the pasted names is shown. A guessed level isn't shown if a guess got as far in another folder, whatever it cost.
+- If nothing is found, the reading that found most of the pasted names is shown. A near name counts as a name found. A guessed level or name isn't shown if a guess got as far in another folder, whatever it cost.
 - A file "opens" if it can be opened for reading, which is really tried. Its contents aren't read. A folder has to allow both entry and listing. Pipes, sockets and devices are never opened.
 - Control, formatting, private-use, unassigned and blank characters are spelled out, apart from a plain space. So is an accent that has no character of the name to sit on, or that's a repeat or a third one on its character.
 - Linux's limit of 4,095 bytes counts the tree's path as it was given, a slash unless that ends in one, and every byte of the path. A link's target doesn't count.
