@@ -29,7 +29,7 @@ None.
 - `--moved` never looks inside a link, but a link that has the last name is followed. A `.` or `..` isn't a pasted folder, so it adds nothing to a move's cost.
 - With `--moved`, a folder that can't be searched could hold the file below all of the pasted folders, so it's listed unless the first result is cheaper than any move.
 - For an obstacle that a move meets, the names found are the last one and the pasted folders that are among the real ones.
-- Among tied paths that open, one without a guess comes first. If one path is reached at the same cost with a guess and without, it's shown without.
+- Among tied paths that open, one without a guess comes first. A path that's as cheap without a guess as with one is "Found".
 - The last name is never taken for an added level, and nor is a folder that refuses entry. A skipped level has to be followed by a name that was pasted.
 - A renamed folder can match any of its neighbors, so `Staff/Cy/claim.pdf` may offer `Staff/Ann/claim.pdf`. Both changes of level are shown.
 - A path's beginning, up to a folder with the tree's own name, counts as another computer's way to the tree. So does a lone `/`.

@@ -14,7 +14,7 @@ pub fn Guesses.new() -> Guesses { Guesses {} }
 pub fn Guesses.admit(edit self, ending: Ending) -> Bool {
   claim if ending.is_candidate() or ending.reading.corrections.is_empty() { result }
 
-  if ending.is_candidate() or ending.reading.level_changes() == 0 { return true }
+  if ending.is_candidate() or ending.reading.guess_count() == 0 { return true }
 
   // Two folders are enough to tell that neither is likely.
   if ending.last_reached() is some(folder) {

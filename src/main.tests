@@ -69,6 +69,19 @@ test "equally good candidates share a rank" with scenarios {
     """))
 }
 
+test "a guess isn't headed Found" with scenarios {
+  with_tree(["Plans/2027/f"], () => expect_report("Plans/f", 7, """
+    Guess: this opens, but it may not be what was meant.
+
+    As pasted: “Plans/f”
+       The folder “/share/Plans” has nothing named “f”.
+
+    1. “Plans/2027/f”
+       - put in a level that was skipped, at 7: “” → “2027/”
+       It opens the file “/share/Plans/2027/f”.
+    """))
+}
+
 test "blocked, stuck and unsure" with scenarios {
   with_tree(["hr/f", "hr = 000", "old -> 2025/plans"], () => {
     expect_report("hr/f", 3, """

@@ -23,7 +23,7 @@ pub data DeadEnd {
   guesses: Int,
 }
 
-pub data End { path: Text, cost: Int, finding: Finding }
+pub data End { path: Text, cost: Int, is_guess: Bool, finding: Finding }
 
 // Returns every end, for the tree at /share.
 pub fn ends(pasted: Str) -> List<End> { starts(pasted).flat_map(ends_from) }
@@ -165,7 +165,7 @@ data Position {
 }
 
 fn Position.end(self, finding: Finding, extra_cost: Int = 0) -> End {
-  End { path: @done + @rest, cost: @cost + extra_cost, finding }
+  End { path: @done + @rest, cost: @cost + extra_cost, is_guess: @guesses > 0, finding }
 }
 
 fn Position.dead_end(self) -> End {

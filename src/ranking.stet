@@ -16,6 +16,7 @@ pub table Verdict | exit_code: u8 {
   stuck           | 4
   missing         | 5
   unsure          | 6
+  guessed         | 7
 }
 
 // A place that the search couldn't look into. Anything in it would cost at least this much.
@@ -96,14 +97,20 @@ pub fn judge(endings: [Ending], unsearched: [Unsearched]) -> Answer {
   claim verdict_fits(result)
 
   // Nobody is told that a path opens unless it did.
-  claim if result.verdict is :opens | :corrected {
+  claim if result.verdict is :opens | :corrected | :guessed {
     result.ranked.first()?.outcome is some(:opens(_))
   }
 
   // Nobody is sent to clear an obstacle when a path that's at least as likely opens.
   claim every ending in endings {
     if ending.outcome is :opens(_) and not is_outranked(ending.reading.cost, result) {
-      result.verdict == if ending.reading.corrections.is_empty() { :opens } else { :corrected }
+      if ending.reading.corrections.is_empty() {
+        result.verdict == :opens
+      } else if ending.reading.guess_count() == 0 {
+        result.verdict == :corrected
+      } else {
+        result.verdict is :corrected | :guessed
+      }
     }
   }
 
@@ -157,7 +164,10 @@ pub spec fn verdict_fits(answer: Answer) -> Bool {
   first = answer.ranked.first() else return answer.verdict == not_found
   match answer.verdict {
     :opens => first.outcome is :opens(_) and first.reading.corrections.is_empty()
-    :corrected => first.outcome is :opens(_) and not first.reading.corrections.is_empty()
+    :corrected => first.outcome is :opens(_)
+      and not first.reading.corrections.is_empty()
+      and first.reading.guess_count() == 0
+    :guessed => first.outcome is :opens(_) and first.reading.guess_count() > 0
     :blocked => is_refused(first)
     :stuck => first.outcome is not :opens(_) and not is_refused(first) and not first.is_dead_end()
     :missing | :unsure => answer.verdict == not_found
@@ -194,7 +204,7 @@ spec fn is_overtaken(obstacle: Ending, endings: [Ending]) -> Bool {
 
 spec fn is_where_progress_ends(shown: Ending, endings: [Ending]) -> Bool {
   every other in endings {
-    if other.is_dead_end() and other.reading.level_changes() == 0 {
+    if other.is_dead_end() and other.reading.guess_count() == 0 {
       other.matched <= shown.matched
     } else if other.is_dead_end() and distance(other) == distance(shown) {
       other.last_reached() == shown.last_reached()
@@ -252,11 +262,12 @@ spec fn is_by_cost(endings: [Ending]) -> Bool {
   }
 }
 
-// If one that opens is as cheap as the first, then the first opens.
+// If one that opens is as cheap as the first, then the first opens, and only by a guess if it does.
 spec fn opening_wins_tie(endings: [Ending]) -> Bool {
   every ending in endings {
     if ending.outcome is :opens(_) and ending.reading.cost <= endings[0].reading.cost {
       endings[0].outcome is :opens(_)
+        and (endings[0].reading.guess_count() == 0 or ending.reading.guess_count() > 0)
     }
   }
 }
@@ -441,17 +452,22 @@ fn without_detours(endings: [Ending]) -> List<Ending> {
   endings.filter(ending => cheapest.get(ending.place()) == ending.cost())
 }
 
-// Among equals, those that open come first, and then they go by path.
+// Among equals, those that open come first, with any guesses last. Otherwise they go by path.
 fn in_order(endings: [Ending]) -> List<Ending> {
   claim is_permutation(result, endings)
   claim is_by_cost(result) and opening_wins_tie(result)
 
-  endings.sorted_by(ending => (ending.cost(), ending.outcome is not :opens(_), ending.reading.path))
+  endings.sorted_by(ending => (ending.cost(), place_in_tie(ending), ending.reading.path))
+}
+
+fn place_in_tie(ending: Ending) -> Int {
+  if ending.outcome is not :opens(_) { 2 } else if ending.reading.guess_count() > 0 { 1 } else { 0 }
 }
 
 fn verdict_of(best: Ending) -> Verdict {
   match best.outcome {
-    :opens(_) => if best.reading.corrections.is_empty() { :opens } else { :corrected }
+    :opens(_) if best.reading.corrections.is_empty() => :opens
+    :opens(_) => if best.reading.guess_count() == 0 { :corrected } else { :guessed }
     :exists(_, stop) | :stops(stop) => if trouble(stop) == :blocked { :blocked } else { :stuck }
   }
 }
@@ -464,16 +480,16 @@ fn furthest_dead_ends(endings: [Ending]) -> List<Ending> {
   dead_ends = endings.filter(ending => ending.is_dead_end())
   furthest = with_least_shortfall(dead_ends)
 
-  // If several guessed levels get equally far, as in a folder for each employee, none is likely.
+  // If several guesses get equally far, as in a folder for each employee, none is likely.
   is_ambiguous = furthest.any(shown => {
-    shown.reading.level_changes() > 0 and dead_ends.any(other => {
+    shown.reading.guess_count() > 0 and dead_ends.any(other => {
       distance(other) == distance(shown) and other.last_reached() != shown.last_reached()
     })
   })
 
   if not is_ambiguous { return furthest }
 
-  with_least_shortfall(dead_ends.filter(ending => ending.reading.level_changes() == 0))
+  with_least_shortfall(dead_ends.filter(ending => ending.reading.guess_count() == 0))
 }
 
 fn with_least_shortfall(dead_ends: [Ending]) -> List<Ending> {
@@ -500,4 +516,4 @@ fn shortfall(ending: Ending) -> (Distance, Int, Int, Int, Int) {
 // Lower is further: more of the pasted names were found, or as many with fewer guesses.
 pub type Distance = (Int, Int)
 
-pub fn distance(ending: Ending) -> Distance { (-ending.matched, ending.reading.level_changes()) }
+pub fn distance(ending: Ending) -> Distance { (-ending.matched, ending.reading.guess_count()) }

@@ -75,10 +75,11 @@ pub fn Reading.rewritten(self, reason: Reason, path: Str) -> Reading {
   @corrected([reason], 0, @path.size, path)
 }
 
-pub fn Reading.level_changes(self) -> Int {
-  @corrections.count(correction => {
-    correction.reasons.any(reason => reason is :skipped_level | :added_level | :own_folder)
-  })
+// A guess may lead to another file than the one that was meant.
+pub fn Reason.is_guess(self) -> Bool { self is :skipped_level | :added_level | :own_folder }
+
+pub fn Reading.guess_count(self) -> Int {
+  @corrections.count(correction => correction.reasons.any(reason => reason.is_guess()))
 }
 
 pub fn cost_of(reasons: [Reason]) -> Int {

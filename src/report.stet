@@ -26,6 +26,7 @@ pub fn render(answer: Answer) -> Text {
 table headline(verdict: Verdict) -> Str {
   :opens     => "Opens: the path is right as it was pasted."
   :corrected => "Found: the path opens once it's corrected."
+  :guessed   => "Guess: this opens, but it may not be what was meant."
   :blocked   => "Blocked: permission is refused."
   :stuck     => "Stuck: something is in the way."
   :missing   => "Missing: no reading of the path leads to anything."

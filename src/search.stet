@@ -88,7 +88,14 @@ type Unread = [u8; 32]
 
 // With the unread part of its path, this is all that decides where a walk can still go, and how
 // far it will have got.
-data Junction { folder: Text, is_in_tree: Bool, is_too_long: Bool, levels: Levels, matched: Int }
+data Junction {
+  folder: Text,
+  is_in_tree: Bool,
+  is_too_long: Bool,
+  levels: Levels,
+  matched: Int,
+  guesses: Int,
+}
 
 // It only has a route if it led to a candidate.
 data Visit { cost: Int, route: Route? }
@@ -231,6 +238,7 @@ fn Search.pass_through(edit self, folder: Item, walk: Walk) {
     is_too_long: @tree.is_too_long(walk.reading.path),
     levels: walk.levels,
     matched: walk.matched,
+    guesses: walk.reading.guess_count(),
   }
 
   unread = sha256(walk.unread())
@@ -404,7 +412,7 @@ fn Search.record(edit self, walk: Walk, outcome: Outcome) {
     @routes.add_candidate(ending)
   }
 
-  if @endings.get(ending.reading.path) is some(known) and known.cost() <= ending.cost() {
+  if @endings.get(ending.reading.path) is some(known) and not is_likelier(ending, known) {
     // A folder that answered before can fail or refuse now, and then its guesses weren't tried.
     if outcome is :stops(stop) and ending.place() != known.place() {
       @note_unsearched(ending.cost(), stop)
@@ -414,6 +422,13 @@ fn Search.record(edit self, walk: Walk, outcome: Outcome) {
   }
 
   if @guesses.admit(ending) { @endings[walk.reading.path] = ending }
+}
+
+// Of two equally cheap ways to one path, the one without a guess gives the verdict.
+fn is_likelier(ending: Ending, known: Ending) -> Bool {
+  if ending.cost() != known.cost() { return ending.cost() < known.cost() }
+
+  known.reading.guess_count() > 0 and ending.reading.guess_count() == 0
 }
 
 fn Search.note_unsearched(edit self, cost: Int, stop: Stop) {

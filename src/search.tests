@@ -185,7 +185,7 @@ test "a root by itself is the tree, and what's missing below one is named" {
 
 test "a file's name isn't taken for the name of a share" {
   make_tree(["Forms/w4.pdf"])
-  expect found("file://Forms/w4.pdf") == "corrected: Forms/w4.pdf"
+  expect found("file://Forms/w4.pdf") == "guessed: Forms/w4.pdf"
   expect found("/media/gone.pdf") == "missing: /media/gone.pdf"
   expect found(`\\files\gone.pdf`) == "missing: gone.pdf"
 }
@@ -219,7 +219,7 @@ test "a subfolder that has the tree's name isn't taken for the tree" {
   make_tree(["plan", "Staff/Ann/share/plan", "Staff/Bob/share/plan", "Staff/Bob = 000"])
   expect found(`S:\staff\ann\share\plan`) == "corrected: Staff/Ann/share/plan"
   expect found(`S:\staff\bob\share\plan`) == "blocked: Staff/Bob/share/plan, plan"
-  expect found("Staff/share") == "corrected: Staff/Ann/share, ?/share/Staff/Bob"
+  expect found("Staff/share") == "guessed: Staff/Ann/share, ?/share/Staff/Bob"
   expect found("Staff/Ann/share/gone/share")
     == "unsure: Staff/Ann/share/gone/share, ?/share/Staff/Bob"
 }
@@ -261,7 +261,7 @@ test "an absolute path that exists comes before the same path in the tree" {
 test "a level may have been skipped, added or renamed" {
   make_tree(["Benefits/2027/plan"])
   pasted = each("Benefits/plan", "2027/plan", "benefits/2027/final/PLAN", "Benefits/2026/plan")
-  expect found(pasted) == "corrected: Benefits/2027/plan"
+  expect found(pasted) == "guessed: Benefits/2027/plan"
 }
 
 test "no more than one level is put in or taken out, and never the last" {
@@ -273,7 +273,7 @@ test "no more than one level is put in or taken out, and never the last" {
 
 test "every folder that could be the skipped one is shown, and a link counts" {
   make_tree(["2026/plan", "2027/plan", "Current -> 2027", "Broken -> gone"])
-  expect found("plan") == "corrected: 2026/plan, 2027/plan, Current/plan"
+  expect found("plan") == "guessed: 2026/plan, 2027/plan, Current/plan"
 }
 
 test "a change of spelling beats a change of level" {
@@ -281,10 +281,32 @@ test "a change of spelling beats a change of level" {
   expect found("a/b/f") == "corrected: A/B/F"
 }
 
+test "leaving out one of the tree's own folders is a guess" {
+  make_tree(["plan", "Staff/"])
+  expect found("Staff/share/plan") == "guessed: plan"
+  expect found("old/share/plan") == "corrected: plan"
+}
+
+test "a path that opens without a guess comes before a guess that ties with it" {
+  make_tree(["z/b/c/d/f", "A/Z/B/C/D/F"])
+  expect found("Z/B/C/D/F") == "corrected: z/b/c/d/f, A/Z/B/C/D/F"
+}
+
+test "a path that's as cheap without a guess isn't called one, whichever is recorded first" {
+  make_tree(["f"])
+  tree = Tree.locate("/share")
+  pasted = Reading.as_pasted("F")
+  guess = pasted.rewritten(:added_level, "f")
+  plain = pasted.corrected(List.filled(5, Reason.letter_case), 0, 1, "f")
+  var search = Search { tree, pasted: "F" }
+  for reading in each([guess, plain], [plain, guess]) { search.start(reading, Levels.fixed()) }
+  expect ranking.judge(search.endings.values(), []).verdict == :corrected
+}
+
 test "a blocked folder that could be the skipped one is reported" {
   make_tree(["open/g", "hr/f", "hr = 000"])
   expect found("f") == "unsure: f, ?/share/hr"
-  expect found("g") == "corrected: open/g, ?/share/hr"
+  expect found("g") == "guessed: open/g, ?/share/hr"
   expect found("open/G") == "corrected: open/g"
 }
 

@@ -13,8 +13,8 @@ import ./trees { make_tree }
 
 with Fs, Disk, FileInfo, FileControl = FakeDisk.new()
 
-// Its cost, whether it fails to open, and its path, which is the order that they're ranked by.
-type Candidate = (Int, Bool, Text)
+// They're ranked by cost, whether it fails to open, whether it opens by a guess, and path.
+type Candidate = (Int, Bool, Bool, Text)
 
 // The best, and the runners-up, without any costlier way to the same file.
 fn expected_candidates(ends: [End]) -> List<Candidate> {
@@ -27,7 +27,11 @@ fn expected_candidates(ends: [End]) -> List<Candidate> {
         or (other.cost < end.cost and other.finding is :exists(same, _) and same == inode)
     })
 
-    if not is_beaten { expected.push_unique((end.cost, not opens, end.path)) }
+    is_guess =
+      existing.all(other => other.path != end.path or other.cost != end.cost or other.is_guess)
+    if not is_beaten {
+      expected.push_unique((end.cost, not opens, opens and is_guess, end.path))
+    }
   }
 
   expected.sorted()
@@ -111,14 +115,16 @@ fn differences(pasted: Str) -> List<Text> {
     return ["it finds more than {expected}"]
   }
 
-  if expected.first() is some((cost, _, _))
+  if expected.first() is some((cost, _, _, _))
       and is_refused(pasted, expected.size - 1) != (cost > 0) {
     found.push("it's wrong about whether {expected} are one too many")
   }
 
-  candidates: List<Candidate> = answer.ranked
-    .filter(shown => shown.is_candidate())
-    .map(shown => (shown.cost(), shown.outcome is not :opens(_), shown.reading.path))
+  candidates: List<Candidate> = answer.ranked.filter(shown => shown.is_candidate()).map(shown => {
+    opens = shown.outcome is :opens(_)
+    (shown.cost(), not opens, opens and shown.reading.guess_count() > 0, shown.reading.path)
+  })
+
   if candidates != expected { found.push("it ranks {candidates} and not {expected}") }
 
   leads = answer.ranked.filter(shown => not shown.is_dead_end())
@@ -130,7 +136,8 @@ fn differences(pasted: Str) -> List<Text> {
       :broken_link
     }
 
-    end = End { path: shown.reading.path, cost: shown.cost(), finding }
+    is_guess = shown.reading.guess_count() > 0
+    end = End { path: shown.reading.path, cost: shown.cost(), is_guess, finding }
     if not ends.has(end) { found.push("it makes up {end}") }
   }
 

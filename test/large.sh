@@ -20,7 +20,7 @@ trap 'rm -rf share' EXIT
 seq 5000 | sed 's|.*|share/Staff/Person&/Claims|' | xargs mkdir -p
 mkdir -p "share/$(repeat 2040 d/)"
 
-ask 1 'staff\claims'
+ask 7 'staff\claims'
 expect_lines 5000 '^1\. (tie) '
 
 ask 5 ' "S:\staff\No%20body\Claims\x.pdf". '

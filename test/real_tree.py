@@ -14,7 +14,7 @@ if os.geteuid() == 0 and "--bound" not in sys.argv:
     os.execvp("setpriv", ["setpriv", f"--bounding-set={drop}", f"--inh-caps={drop}",
                           sys.executable, __file__, "--bound"])
 
-OPENS, CORRECTED, BLOCKED, STUCK, MISSING, UNSURE = 0, 1, 3, 4, 5, 6
+OPENS, CORRECTED, BLOCKED, STUCK, MISSING, UNSURE, GUESSED = 0, 1, 3, 4, 5, 6, 7
 TREE = os.path.realpath("share")
 FILES = [
     "Benefits/2026/Plan Summary.pdf",
@@ -104,7 +104,7 @@ def check_all():
     before = snapshot()
     for path in FILES[:5]:
         expect(path, OPENS, [path])
-    expect("Benefits/Plan Summary.pdf", CORRECTED, FILES[:2], "1. (tie)")
+    expect("Benefits/Plan Summary.pdf", GUESSED, FILES[:2], "1. (tie)")
     expect("current/plan summary.pdf", CORRECTED, ["Current/Plan Summary.pdf"], f"{TREE}/Benefits/2027")
     expect("HR/Claims/march.pdf", BLOCKED, ["HR/Claims/march.pdf"], f"“{TREE}/HR” refuses entry")
     expect("hr\\nothing", BLOCKED, ["HR/nothing"])
