@@ -39,7 +39,7 @@ fn without(differences: [Reason], name: Str) -> Text {
 
 // Undoes what word processors and Macs do: curled quotes, long dashes, no-break spaces, invisible
 // marks, and accents that are stored apart from their letters.
-fn with_plain_characters(name: Str) -> Text {
+pub fn with_plain_characters(name: Str) -> Text {
   var plain = ""
 
   // Accents are taken apart, since whether one would join its letter depends on what's between
