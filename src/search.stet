@@ -11,7 +11,7 @@ import ./reading { Reading, Reason }
 import ./roots { Root }
 import ./routes { Route, Routes }
 import ./tree { Tree }
-import ./walk { Levels, Walk, is_dots }
+import ./walk { Leeway, Walk, is_dots }
 
 // Fails with TooMany if more than `limit` existing paths would be ranked.
 pub fn investigate(tree: Tree, pasted: Str, limit: Size = ranking.max_candidates) -> Answer {
@@ -80,7 +80,7 @@ spec fn Search.follows(self, earlier: Search) -> Bool {
 
 // The uncorrected walk goes first, so there's nothing yet for a shortcut to prefer to it.
 spec fn Search.is_first_walk(self, walk: Walk) -> Bool {
-  walk.reading.cost == 0 and not walk.levels.is_unconfirmed and @visits.is_empty()
+  walk.reading.cost == 0 and not walk.leeway.is_unconfirmed and @visits.is_empty()
 }
 
 // The rest of a walk's path. It's a digest, since a long path has thousands of long tails.
@@ -92,7 +92,7 @@ data Junction {
   folder: Text,
   is_in_tree: Bool,
   is_too_long: Bool,
-  levels: Levels,
+  leeway: Leeway,
   matched: Int,
   guesses: Int,
 }
@@ -149,11 +149,11 @@ fn Search.start_rounds(edit self, readings: [Reading]) {
   }
 
   // Guessing a level lists many folders, and a candidate from the first round usually rules it out.
-  @start_each(readings, Levels.fixed())
+  @start_each(readings, Leeway.fixed())
 
   // No level is guessed in a path that's too long to open.
   short = readings.filter(reading => reading.path.size <= disk.max_path_bytes)
-  @start_each(short, Levels.free())
+  @start_each(short, Leeway.any_level())
 }
 
 // Where ties met, only the first went on. Once it's known which candidates will be shown, their
@@ -178,8 +178,8 @@ fn Search.follow_ties(edit self, readings: [Reading], limit: Size) {
   if @repeats_ties { @start_rounds(readings) }
 }
 
-fn Search.start_each(edit self, readings: [Reading], levels: Levels) {
-  proved require not levels.is_unconfirmed, every reading in readings { reading.pasted == @pasted }
+fn Search.start_each(edit self, readings: [Reading], leeway: Leeway) {
+  proved require not leeway.is_unconfirmed, every reading in readings { reading.pasted == @pasted }
   claim @follows(old self)
   claim if (old self).is_new() and readings.size > 0 and readings[0].cost == 0 {
     @has_uncorrected()
@@ -190,19 +190,19 @@ fn Search.start_each(edit self, readings: [Reading], levels: Levels) {
       if at == 0 { @is_new() } else { @has_uncorrected() }
     }
 
-    @start(reading, levels)
+    @start(reading, leeway)
   }
 }
 
-fn Search.start(edit self, reading: Reading, levels: Levels) {
-  proved require reading.pasted == @pasted and not levels.is_unconfirmed
+fn Search.start(edit self, reading: Reading, leeway: Leeway) {
+  proved require reading.pasted == @pasted and not leeway.is_unconfirmed
   claim @follows(old self)
   claim if (old self).is_new() and reading.cost == 0 { @has_uncorrected() }
 
   if not ranking.is_near(reading.cost, @best) { return }
 
   is_absolute = reading.path.starts_with("/")
-  walk = Walk { reading, levels, is_in_tree: not is_absolute }
+  walk = Walk { reading, leeway, is_in_tree: not is_absolute }
   top = (if is_absolute { disk.root() } else { @tree.top() }) catch stop {
     return @record(walk, :stops(stop))
   }
@@ -236,7 +236,7 @@ fn Search.pass_through(edit self, folder: Item, walk: Walk) {
     folder: folder.real,
     is_in_tree: walk.is_in_tree,
     is_too_long: @tree.is_too_long(walk.reading.path),
-    levels: walk.levels,
+    leeway: walk.leeway,
     matched: walk.matched,
     guesses: walk.reading.guess_count(),
   }
@@ -288,7 +288,7 @@ fn Search.branch(edit self, folder: Item, walk: Walk) {
     if not is_blocked { @pass_through(folder, walk.without_level()) }
   }
 
-  if walk.levels.may_insert and @can_afford(walk, :skipped_level) { @insert_levels(folder, walk) }
+  if walk.leeway.may_insert and @can_afford(walk, :skipped_level) { @insert_levels(folder, walk) }
 }
 
 fn Search.can_afford(self, walk: Walk, reason: Reason) -> Bool {

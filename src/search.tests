@@ -299,7 +299,7 @@ test "a path that's as cheap without a guess isn't called one, whichever is reco
   guess = pasted.rewritten(:added_level, "f")
   plain = pasted.corrected(List.filled(5, Reason.letter_case), 0, 1, "f")
   var search = Search { tree, pasted: "F" }
-  for reading in each([guess, plain], [plain, guess]) { search.start(reading, Levels.fixed()) }
+  for reading in each([guess, plain], [plain, guess]) { search.start(reading, Leeway.fixed()) }
   expect ranking.judge(search.endings.values(), []).verdict == :corrected
 }
 

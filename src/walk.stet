@@ -3,22 +3,23 @@ import ./reading { Reading, Reasons }
 
 pub data Walk {
   reading: Reading,
-  levels: Levels,
+  leeway: Leeway,
   is_in_tree: Bool,
   at: Size = 0,      // how many bytes of the path have been followed
   matched: Int = 0,  // how many of the pasted names were found in the tree
 }
 
-// A walk may drop one level and insert one. The two together are a folder that was renamed.
-pub data Levels {
+// The guesses that a walk may still make. It may drop one level and insert one, and the two
+// together are a folder that was renamed.
+pub data Leeway {
   may_drop: Bool,
   may_insert: Bool,
   is_unconfirmed: Bool = false,  // no pasted name has been found since the last of those
 }
 
-pub fn Levels.fixed() -> Levels { Levels { may_drop: false, may_insert: false } }
+pub fn Leeway.fixed() -> Leeway { Leeway { may_drop: false, may_insert: false } }
 
-pub fn Levels.free() -> Levels { Levels { may_drop: true, may_insert: true } }
+pub fn Leeway.any_level() -> Leeway { Leeway { may_drop: true, may_insert: true } }
 
 pub fn is_dots(name: Str) -> Bool { name == "." or name == ".." }
 
@@ -39,14 +40,14 @@ fn Walk.name_end(self) -> Size { @name_start() + @next_name().size }
 
 fn Walk.after_name(self) -> Str { @reading.path[@name_end()..].trim_start_chars("/") }
 
-pub fn Walk.is_unconfirmed(self) -> Bool { @levels.is_unconfirmed }
+pub fn Walk.is_unconfirmed(self) -> Bool { @leeway.is_unconfirmed }
 
 // Returns the walk once its next name has been found.
 pub fn Walk.advanced(self) -> Walk {
   is_match = @is_in_tree and not is_dots(@next_name())
   Walk {
     ..self,
-    levels: Levels { ..@levels, is_unconfirmed: false },
+    leeway: Leeway { ..@leeway, is_unconfirmed: false },
     at: @name_end(),
     matched: @matched + if is_match { 1 } else { 0 },
   }
@@ -60,7 +61,7 @@ pub fn Walk.respelled(self, reasons: Reasons, name: Str) -> Walk {
 // The last name is never dropped, or every missing file would be "corrected" to its folder.
 // Inserting and then dropping would only repeat dropping and then inserting.
 pub fn Walk.may_drop_level(self) -> Bool {
-  @levels.may_drop and not @is_unconfirmed() and not @after_name().is_empty()
+  @leeway.may_drop and not @is_unconfirmed() and not @after_name().is_empty()
 }
 
 // Returns the walk with its next name taken out.
@@ -69,7 +70,7 @@ pub fn Walk.without_level(self) -> Walk {
   Walk {
     ..self,
     reading: @reading.corrected([:added_level], @name_start(), end, ""),
-    levels: Levels { ..@levels, may_drop: false, is_unconfirmed: true },
+    leeway: Leeway { ..@leeway, may_drop: false, is_unconfirmed: true },
   }
 }
 
@@ -79,7 +80,7 @@ pub fn Walk.with_level(self, name: Str) -> Walk {
   Walk {
     ..self,
     reading: @reading.corrected([:skipped_level], start, start, "{name}/"),
-    levels: Levels { ..@levels, may_insert: false, is_unconfirmed: true },
+    leeway: Leeway { ..@leeway, may_insert: false, is_unconfirmed: true },
     at: start + name.size,
   }
 }
