@@ -60,10 +60,24 @@ test "one of the tree's own folders is only left out if that finds more names" {
   }
 }
 
+test "a near name counts as a name that was found" {
+  depth = each(1..=way.size)
+  make_folders(way[..depth])
+  var folders = copy way[..depth]
+  folders[each(0..depth)].push('x')
+  expect_lacks(each("", "S:/") + (folders + ["gone.pdf"]).join("/"), way[..depth], "gone.pdf")
+}
+
+test "but it's a guess, so it isn't blamed if another got as far" {
+  make_tree(["Staff/Mark/", "Staff/Mary/"])
+  expect_lacks("Staff/Marx/gone.pdf", ["Staff"], "Marx")
+}
+
 test "the owner's examples" {
   make_tree(["Forms/w4.pdf", "Forms/Match (v2)", "Staff/Ann/claim.pdf"])
   io.make_folders("/mnt")
   expect_lacks(`Claims\gone.pdf`, [], "Claims")
+  expect_lacks("Fomrs/gone.pdf", ["Forms"], "gone.pdf")
   expect_lacks("/mnt/dept/gone.pdf", [], "gone.pdf")
   expect_lacks("Staff/share/Forms/gone.pdf", ["Staff"], "share")
 }

@@ -6,8 +6,12 @@ import system
 import unix { FileInfo }
 
 // The later ones are what an uncleaned paste has in it, so several readings can get somewhere.
-pub const names: List<Text> =
-  ["a", "A", "a ", "b", "share", "S:", `"a`, `a"`, "a%20", `a\ `, `a\b`] + ["(a", "a)", "a(b)"]
+pub const names: List<Text> = ["a", "A", "a ", "b", "share", "S:", `"a`, `a"`, "a%20", `a\ `, `a\b`]
+  + ["(a", "a)", "a(b)"]
+  + near_names
+
+// Each of these is near some of the others, or only just isn't.
+pub const near_names: List<Text> = ["a_", "a.b", "a.ba", "a.2", "shaer", "Shore"]
 
 pub type Finding =
   | exists(inode: Int, opens: Bool)
@@ -23,10 +27,32 @@ pub data DeadEnd {
   guesses: Int,
 }
 
-pub data End { path: Text, cost: Int, is_guess: Bool, finding: Finding }
+pub data End {
+  path: Text,
+  cost: Int,
+  is_guess: Bool,
+  found: Int,  // how many pasted names were found in the tree
+  finding: Finding,
+}
 
 // Returns every end, for the tree at /share.
-pub fn ends(pasted: Str) -> List<End> { starts(pasted).flat_map(ends_from) }
+pub fn ends(pasted: Str) -> List<End> {
+  all = starts(pasted).flat_map(ends_from)
+  if not needs_guess(all.filter(end => not end.is_guess)) { return all }
+
+  starts(pasted).flat_map(at => ends_from(Position { ..at, may_guess_name: at.guesses == 0 }))
+}
+
+// Whether these ends would leave the path neither found, blocked nor stuck.
+fn needs_guess(plain: [End]) -> Bool {
+  plain.all(end => match end.finding {
+    :exists(_, _) => false
+    :dead_end(_) | :unsearched(_) => true
+    :refused(_) | :broken_link => plain.any(other => {
+      other.finding is :dead_end(_) and other.cost < end.cost and other.found > end.found
+    })
+  })
+}
 
 type Cleanup = spaces | punctuation | quotes | url | percent | shell | slashes | final_slash
 
@@ -152,6 +178,41 @@ fn respelling_cost(pasted: Str, real: Str) -> Int {
   spaces + if pasted.replace(" ", "") == real.replace(" ", "") { 0 } else { 2 }
 }
 
+fn is_near(pasted: Str, real: Str, may_change_extension: Bool) -> Bool {
+  (a, b) = (bare(pasted), bare(real))
+  if a.bytes.filter(c => c.is_digit()) != b.bytes.filter(c => c.is_digit()) { return false }
+
+  a == b
+    or (max(a.size, b.size) >= 4 and (is_one_slip(a, b) or is_one_slip(b, a)))
+    or (may_change_extension
+      and stem(real) is some(start)
+      and (start == a or start == stem(pasted)))
+}
+
+fn bare(name: Str) -> Text { key(name).replace("_", "").replace("-", "") }
+
+fn is_one_slip(long: Str, other: Str) -> Bool {
+  for at in 0..long.size {
+    (before, this, after) = (long[..at], long[at..at + 1], long[at + 1..])
+    if other == before + after
+        or (other.size == long.size and other.starts_with(before) and other.ends_with(after))
+        or (after != "" and other == before + after[..1] + this + after[1..]) {
+      return true
+    }
+  }
+
+  false
+}
+
+fn stem(name: Str) -> Text? {
+  (before, some(end)) = name.trim().cut_last('.') else return none
+  if 1 <= end.size <= 5 and end.bytes.all(c => c.is_letter() or c.is_digit()) {
+    bare(before)
+  } else {
+    none
+  }
+}
+
 data Position {
   done: Text,
   rest: Text,
@@ -161,11 +222,18 @@ data Position {
   found: Int = 0,
   may_drop: Bool = true,
   may_insert: Bool = true,
+  may_guess_name: Bool = false,
   has_just_guessed: Bool = false,
 }
 
 fn Position.end(self, finding: Finding, extra_cost: Int = 0) -> End {
-  End { path: @done + @rest, cost: @cost + extra_cost, is_guess: @guesses > 0, finding }
+  End {
+    path: @done + @rest,
+    cost: @cost + extra_cost,
+    is_guess: @guesses > 0,
+    found: @found,
+    finding,
+  }
 }
 
 fn Position.dead_end(self) -> End {
@@ -210,8 +278,19 @@ fn ends_from(at: Position) -> List<End> {
 
   if not can_list { all.push(at.end(:unsearched(real_path("{at.done}.")), 1)) }
 
-  guess = Position { ..at, cost: at.cost + 10, guesses: at.guesses + 1, has_just_guessed: true }
   below = after.trim_start_chars("/")
+  guessed = Position { ..at, guesses: at.guesses + 1, may_guess_name: false }
+  if at.may_guess_name and can_list and not spellings.any(real => is_listed(at.done + real)) {
+    for real in names {
+      is_folder = lookup(at.done + real) is :ok(item) and item.kind == :folder
+      if is_listed(at.done + real) and is_near(name, real, below == "" and not is_folder) {
+        last_guess = Position { ..guessed, may_drop: false, may_insert: false }
+        all.extend(step(Position { ..last_guess, rest: real + after, cost: at.cost + 8 }))
+      }
+    }
+  }
+
+  guess = Position { ..guessed, cost: at.cost + 10, has_just_guessed: true }
   if at.may_drop
       and not at.has_just_guessed
       and below != ""
@@ -244,9 +323,9 @@ fn step(at: Position) -> List<End> {
       is_in_tree = "{real_path(done)}/".starts_with("/share/") or (at.is_in_tree and name != "..")
       ends_from(Position { ..next, is_in_tree })
     }
-    :failed(:denied) => [at.end(:refused(refuser(at.done, name) else panic("it was refused")))]
+    :failed(:denied) => [next.end(:refused(refuser(at.done, name) else panic("it was refused")))]
     :failed(_) if lookup(done) is :ok(_) => [next.dead_end()]  // It's a file.
-    :failed(_) if is_listed(done) => [at.end(:broken_link)]
+    :failed(_) if is_listed(done) => [next.end(:broken_link)]
     :failed(_) => if at.has_just_guessed { [] } else { [at.dead_end()] }
   }
 }

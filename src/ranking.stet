@@ -134,6 +134,16 @@ pub fn judge(endings: [Ending], unsearched: [Unsearched]) -> Answer {
   }
 }
 
+// Whether the verdict on these endings would be that the path wasn't found.
+pub fn leads_nowhere(endings: [Ending]) -> Bool {
+  claim result == every ending in endings {
+    ending.is_dead_end() or (is_obstacle(ending) and is_overtaken(ending, endings))
+  }
+
+  progress = progress_of(endings)
+  not endings.any(ending => is_lead(ending, progress))
+}
+
 // The refusal is the one that would have ranked first, if any.
 pub data TooMany { refusal: Stop? }
 

@@ -17,6 +17,7 @@ pub table Reason | cost: Cost | explanation: Str {
   letter_case    | 2          | "changed the case"
   lookalikes     | 2          | "changed look-alike characters"
   inner_spaces   | 2          | "changed the spaces in the name"
+  near_name      | 8          | "guessed a near name"
   skipped_level  | 10         | "put in a level that was skipped"
   added_level    | 10         | "took out a level that was added"
   own_folder     | 10         | "left out a folder that the tree has"
@@ -76,7 +77,9 @@ pub fn Reading.rewritten(self, reason: Reason, path: Str) -> Reading {
 }
 
 // A guess may lead to another file than the one that was meant.
-pub fn Reason.is_guess(self) -> Bool { self is :skipped_level | :added_level | :own_folder }
+pub fn Reason.is_guess(self) -> Bool {
+  self is :near_name | :skipped_level | :added_level | :own_folder
+}
 
 pub fn Reading.guess_count(self) -> Int {
   @corrections.count(correction => correction.reasons.any(reason => reason.is_guess()))

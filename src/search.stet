@@ -6,6 +6,7 @@ import ./disk { Item, Stop }
 import ./ending { Ending, Outcome, Place }
 import ./guesses { Guesses }
 import ./names
+import ./near { Outline }
 import ./ranking { Answer, Unsearched }
 import ./reading { Reading, Reason }
 import ./roots { Root }
@@ -61,9 +62,11 @@ type Search {
   routes: Routes = Routes.new(),
   has_ties: Bool = false,  // whether any met on the way to a candidate
   repeats_ties: Bool = false,
+  needs_guess: Bool = false,  // whether the path is neither found, blocked nor stuck without one
   guesses: Guesses = Guesses.new(),
   visits: Map<Unread, Map<Junction, Visit>> = Map(),
-  listings: Map<Text, Listing> = Map(),  // by real path
+  listings: Map<Text, Listing> = Map(),                // by real path
+  outlines: Map<Text, List<(Text, Outline)>> = Map(),  // of the names in a folder, by its real path
 }
   claim every _, ending in @endings { ending.reading.pasted == @pasted }
 
@@ -148,10 +151,15 @@ fn Search.start_rounds(edit self, readings: [Reading]) {
     @has_uncorrected()
   }
 
-  // Guessing a level lists many folders, and a candidate from the first round usually rules it out.
-  @start_each(readings, Leeway.fixed())
+  // These go first, so that no guess can cut their search short, however much they cost.
+  plain = readings.filter(reading => reading.guess_count() == 0)
+  @start_each(plain, Leeway.fixed())
+  if not @repeats_ties { @needs_guess = ranking.leads_nowhere(@endings.values()) }
+  if @needs_guess { @start_each(plain, Leeway.near_name()) }
+  @start_each(readings.filter(reading => reading.guess_count() > 0), Leeway.fixed())
 
-  // No level is guessed in a path that's too long to open.
+  // Guessing a level lists many folders, and a candidate from an earlier round usually rules it
+  // out. No level is guessed in a path that's too long to open.
   short = readings.filter(reading => reading.path.size <= disk.max_path_bytes)
   @start_each(short, Leeway.any_level())
 }
@@ -282,6 +290,10 @@ fn Search.branch(edit self, folder: Item, walk: Walk) {
     if ranking.is_near(respelled.reading.cost, @best) { @step(folder, respelled) }
   }
 
+  if walk.leeway.may_guess_name and @can_afford(walk, :near_name) {
+    for name in @near_names(folder, walk) { @step(folder, walk.with_near_name(name)) }
+  }
+
   // To call a blocked folder an added level would be to say that it isn't the one that was meant.
   if walk.may_drop_level() and @can_afford(walk, :added_level) {
     is_blocked = ([walk] + respellings).any(each => is_refused(folder, each.next_name()))
@@ -340,6 +352,38 @@ fn Search.respellings(edit self, folder: Item, walk: Walk) -> List<Walk> {
   spellings
     .filter_map(real => walk.respelled(try names.difference(name, real), real))
     .sorted_by(respelled => respelled.reading.cost)
+}
+
+// Returns the names that are near the next one, unless the folder has a spelling of that.
+fn Search.near_names(edit self, folder: Item, walk: Walk) -> List<Text> {
+  claim @follows(old self)
+
+  // A folder that couldn't be listed has been noted already.
+  listing = @listings.get(folder.real) else return []
+  name = walk.next_name()
+  if listing.names_by_key.has(names.key(name)) or has_name(folder, name) { return [] }
+
+  pasted = near.outline(name)
+  outlines = @outlines.get_or_insert_by(folder.real, () => listing.outlines())
+  outlines.filter_map(((real, outline)) => match try near.nearness(pasted, outline) {
+    :by_extension if not walk.is_at_last_name() or has_folder(folder, real) => none
+    else => real
+  })
+}
+
+fn Listing.outlines(self) -> List<(Text, Outline)> {
+  @names_by_key.values().flat_map(alike => alike.map(name => (name, near.outline(name))))
+}
+
+fn has_name(folder: Item, name: Str) -> Bool {
+  _ = disk.child(folder, name) catch _ { return false }
+  true
+}
+
+// What can't be reached may be a file, and then the walk says what's in the way.
+fn has_folder(folder: Item, name: Str) -> Bool {
+  child = disk.child(folder, name) catch _ { return false }
+  child.kind == :folder
 }
 
 fn Search.spellings(edit self, folder: Item, name: Str) -> List<Text> {

@@ -315,6 +315,80 @@ test "a blocked folder isn't swapped for a colleague's" {
   expect found(each("staff/ann/claim", "Staff/ANN/claim")) == "blocked: staff/ann/claim"
 }
 
+test "a near name is guessed, and displaces a renamed folder" {
+  make_tree(["Staff/Jensen/claim.pdf", "Staff/Olsen/claim.pdf"])
+  pasted = `S:\Staff\Jnesen\claim.pdf`
+  expect found(pasted) == "guessed: Staff/Jensen/claim.pdf"
+  expect explained(pasted) == "Staff/Jensen/claim.pdf: slashes other_root near_name"
+}
+
+test "a near name costs 8 in all, and every one is tried" {
+  make_tree(["Mark/f", "MARY /f", "Mia/f", "old/Marx/f"])
+  expect found("Marx/f") == "guessed: MARY /f, Mark/f, old/Marx/f"
+  expect investigate(Tree.locate("/share"), "Marx/f").ranked.map(shown => shown.cost())
+    == [8, 8, 10]
+}
+
+test "only a file's extension is guessed, and only in the last name" {
+  make_tree(["a.pdf", "a.old/f", "a.lnk -> a.old", "a.doc -> a.pdf", "b.pdf -> gone"])
+  expect found(each("a", "a.txt", "a/")) == "guessed: a.doc, a.pdf"
+  expect found("a/g") == "missing: a/g"
+  expect found("b") == "stuck: b.pdf"
+}
+
+test "a reading with a near name has no other guess" {
+  make_tree(["Forms/Tax/Notice", "Staff/"])
+  pasted = each(
+    "Fomrs/Tax/Notcie",
+    "Fomrs/Notice",
+    "Tax/Notcie",
+    "Fomrs/x/Tax/Notice",
+    "Staff/share/Fomrs",
+  )
+  expect found(pasted).starts_with("missing")
+}
+
+test "no near name is tried in a folder that has a spelling, or outside the tree" {
+  make_tree(["MARK/", "Mary/f", "../other/Plan"])
+  expect found("mark/f") == "guessed: Mary/f"
+  expect explained("mark/f") == "Mary/f: added_level skipped_level"
+  expect found("../other/Plam") == "missing: ../other/Plam"
+}
+
+test "nor in one that has a spelling which its listing leaves out" {
+  make_tree(["Mark/", "Mary/a/"])
+  FileInfo.read_folder.answer_next(:ok([unix.Entry { name: copy "Mary".bytes, kind: :folder }]))
+  expect found("Mark/a/gone") == "missing: Mark/a/gone"
+}
+
+test "a near folder that refuses entry is blocked" {
+  make_tree(["Forms/f", each("Forms = 000", "Forms = 400")])
+  expect found("Fomrs/f") == "blocked: Forms/f"
+}
+
+test "no near name is offered if the path is found, blocked or stuck at any cost" {
+  (line, expected) = each(
+    ("A/B/C/D/E/F/G/H/plan", "corrected"),
+    ("A/B/C/D/E/F/G/H/plan = 000", "blocked"),
+    ("A/B/C/D/E/F/G/H/plan -> gone", "stuck"),
+  )
+
+  make_tree(["a/b/c/d/e/f/g/h/plans", "A/B/C/D/E/F/G/H/"])
+  if line.contains("=") { make_tree(["A/B/C/D/E/F/G/H/plan"]) }
+  make_tree([line])
+  expect found("a/b/c/d/e/f/g/h/plan") == "{expected}: A/B/C/D/E/F/G/H/plan"
+}
+
+test "not even if another guess is so cheap that the path itself isn't shown" {
+  make_tree(["a/share/c/d/e/f/g/h/plans", "A/SHARE/C/D/E/F/G/H/plan", "c/d/e/f/g/h/plan"])
+  expect found("a/share/c/d/e/f/g/h/plan") == "guessed: c/d/e/f/g/h/plan"
+}
+
+test "a blocked folder that isn't blamed doesn't rule out a near name" {
+  make_tree(["hr/claims/plan", "HR/", "HR = 000"])
+  expect found("hr/claims/plam") == "guessed: hr/claims/plan, ?/share/HR"
+}
+
 test "a broken link comes before the file that it may have meant" {
   make_tree(["2027/plan", "Current -> 2026"])
   expect found("Current/plan") == "stuck: Current/plan, 2027/plan"
@@ -333,8 +407,7 @@ test "a costlier way into a folder keeps the credit for the names that it found"
 
 test "a folder that fails to be listed isn't taken for an empty one" {
   make_tree(["F"])
-  FileInfo.read_folder.answer_next(:failed(:other))
-  FileInfo.read_folder.answer_next(:failed(:other))
+  for _round in 0..3 { FileInfo.read_folder.answer_next(:failed(:other)) }
   expect found("f") == "unsure: f, ?/share"
 }
 
@@ -349,8 +422,17 @@ test "a folder that fails once and then refuses to be listed is reported as bloc
 test "a folder that only fails once levels are being guessed isn't taken for searched" {
   make_tree(["Benefits/2027/plan"])
   tree = Tree.locate("/share")
-  simulate(replay: "error(FileInfo.stat, 6, failed(other))", () => {
+  simulate(replay: "error(FileInfo.stat, 11, failed(other))", () => {
     answer = investigate(tree, "Benefits/2025/plan")
+    expect answer.verdict == :unsure and answer.unsearched is [:failed("/share/Benefits", _)]
+  })
+}
+
+test "nor is one that only fails once a name is being guessed" {
+  make_tree(["Benefits/plan"])
+  tree = Tree.locate("/share")
+  simulate(replay: "error(FileInfo.stat, 6, failed(other))", () => {
+    answer = investigate(tree, "Benefits/plam")
     expect answer.verdict == :unsure and answer.unsearched is [:failed("/share/Benefits", _)]
   })
 }
@@ -359,8 +441,13 @@ test "whatever the disk fails at, a file that's there isn't called missing" {
   set_time_limit(120s)
   make_tree(["Benefits/2027/plan", "Benefits/2026/", "Current -> Benefits/2027"])
   tree = Tree.locate("/share")
-  pasted =
-    each("Current/plan", `"benefits\plan"`, "/share/Benefits/old/2027/PLAN", "Benefits/2025/plan")
+  pasted = each(
+    "Current/plan",
+    `"benefits\plan"`,
+    "/share/Benefits/old/2027/PLAN",
+    "Benefits/2025/plan",
+    "Curent/plan",
+  )
   simulate(() => {
     answer = investigate(tree, pasted)
     expect answer.verdict != :missing

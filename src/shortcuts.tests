@@ -137,7 +137,14 @@ fn differences(pasted: Str) -> List<Text> {
     }
 
     is_guess = shown.reading.guess_count() > 0
-    end = End { path: shown.reading.path, cost: shown.cost(), is_guess, finding }
+    end = End {
+      path: shown.reading.path,
+      cost: shown.cost(),
+      is_guess,
+      found: shown.matched,
+      finding,
+    }
+
     if not ends.has(end) { found.push("it makes up {end}") }
   }
 
@@ -160,14 +167,16 @@ fn differences(pasted: Str) -> List<Text> {
 
 fn pick(edit rng: random.Rng, choices: [Text]) -> Text { choices[rng.below(choices.size)] }
 
-// Most names are the plain ones, so that paths often overlap.
-fn drawn_name(edit rng: random.Rng) -> Text {
-  count = if rng.chance(0.7) { 4 } else { names.size }
-  pick(edit rng, names[..count])
+const plain_names: List<Text> = names[..4]
+
+// Most names are the common ones, so that paths often overlap.
+fn drawn_name(edit rng: random.Rng, common: [Text]) -> Text {
+  is_common = rng.chance(0.7)
+  pick(edit rng, if is_common { common } else { names[..] })
 }
 
-fn drawn_path(edit rng: random.Rng) -> Text {
-  List.filled_by(rng.between(1, 3), _ => drawn_name(edit rng)).join("/")
+fn drawn_path(edit rng: random.Rng, common: [Text] = plain_names) -> Text {
+  List.filled_by(rng.between(1, 3), _ => drawn_name(edit rng, common)).join("/")
 }
 
 // Returns lines for make_tree.
@@ -188,9 +197,9 @@ fn drawn_tree(edit rng: random.Rng, paths: [Text]) -> List<Text> {
 const roots: List<Text> = ["/", "/share/", "S:/", "//a/b/", "smb://a/share/", "share/", "../share/"]
 
 // What might become of the path in a message
-fn drawn_paste(edit rng: random.Rng, path: Str) -> Text {
-  var parts =
-    path.split('/').map(part => if rng.chance(0.3) { drawn_name(edit rng) } else { Text(part) })
+fn drawn_paste(edit rng: random.Rng, path: Str, common: [Text] = plain_names) -> Text {
+  var parts = path.split('/')
+    .map(part => if rng.chance(0.3) { drawn_name(edit rng, common) } else { Text(part) })
   if parts.size > 1 and rng.chance(0.2) { _ = parts.remove(rng.below(parts.size)) }
   if rng.chance(0.3) {
     extra = pick(edit rng, ["a", "b", "..", "a/..", "b/..", ".", ""])
@@ -207,10 +216,9 @@ fn drawn_paste(edit rng: random.Rng, path: Str) -> Text {
   text
 }
 
-test "candidates, runners-up and refusals are those of a search with no shortcuts" (seed: u64) {
-  set_time_limit(120s)
+fn compare_on_drawn_tree(seed: u64, common: [Text]) {
   var rng = random.new(seed)
-  paths = List.filled_by(rng.between(3, 14), _ => drawn_path(edit rng))
+  paths = List.filled_by(rng.between(3, 14), _ => drawn_path(edit rng, common))
 
   // An entry is left out if its name is taken, or is below a file, a broken link or a lock.
   var tree = List<Text>()
@@ -221,9 +229,19 @@ test "candidates, runners-up and refusals are those of a search with no shortcut
   }
 
   for path in paths {
-    pasted = drawn_paste(edit rng, path)
+    pasted = drawn_paste(edit rng, path, common)
     expect differences(pasted).map(difference => "for {pasted} in {tree}, {difference}") == []
   }
+}
+
+test "candidates, runners-up and refusals are those of a search with no shortcuts" (seed: u64) {
+  set_time_limit(120s)
+  compare_on_drawn_tree(seed, plain_names)
+}
+
+test "so too if many names are near each other" (seed: u64) {
+  set_time_limit(120s)
+  compare_on_drawn_tree(seed, plain_search.near_names + ["a", "A", "share"])
 }
 
 test "ties that part and meet again are each counted and shown once" (seed: u64) {

@@ -10,16 +10,19 @@ pub data Walk {
 }
 
 // The guesses that a walk may still make. It may drop one level and insert one, and the two
-// together are a folder that was renamed.
+// together are a folder that was renamed. Or else it may guess one near name.
 pub data Leeway {
   may_drop: Bool,
   may_insert: Bool,
-  is_unconfirmed: Bool = false,  // no pasted name has been found since the last of those
+  may_guess_name: Bool = false,
+  is_unconfirmed: Bool = false,  // no pasted name has been found since a level was guessed
 }
 
 pub fn Leeway.fixed() -> Leeway { Leeway { may_drop: false, may_insert: false } }
 
 pub fn Leeway.any_level() -> Leeway { Leeway { may_drop: true, may_insert: true } }
+
+pub fn Leeway.near_name() -> Leeway { Leeway { ..Leeway.fixed(), may_guess_name: true } }
 
 pub fn is_dots(name: Str) -> Bool { name == "." or name == ".." }
 
@@ -40,6 +43,8 @@ fn Walk.name_end(self) -> Size { @name_start() + @next_name().size }
 
 fn Walk.after_name(self) -> Str { @reading.path[@name_end()..].trim_start_chars("/") }
 
+pub fn Walk.is_at_last_name(self) -> Bool { @after_name().is_empty() }
+
 pub fn Walk.is_unconfirmed(self) -> Bool { @leeway.is_unconfirmed }
 
 // Returns the walk once its next name has been found.
@@ -58,10 +63,15 @@ pub fn Walk.respelled(self, reasons: Reasons, name: Str) -> Walk {
   Walk { ..self, reading: @reading.corrected(reasons, @name_start(), @name_end(), name) }
 }
 
+// Returns the walk with a near name in place of its next one. It can make no other guess.
+pub fn Walk.with_near_name(self, name: Str) -> Walk {
+  Walk { ..@respelled([:near_name], name), leeway: Leeway.fixed() }
+}
+
 // The last name is never dropped, or every missing file would be "corrected" to its folder.
 // Inserting and then dropping would only repeat dropping and then inserting.
 pub fn Walk.may_drop_level(self) -> Bool {
-  @leeway.may_drop and not @is_unconfirmed() and not @after_name().is_empty()
+  @leeway.may_drop and not @is_unconfirmed() and not @is_at_last_name()
 }
 
 // Returns the walk with its next name taken out.
