@@ -105,6 +105,12 @@ pub fn enter(item: Item) {
 pub fn child(folder: Item, name: Str) -> Item { child_behind([], folder, name) }
 
 fn child_behind(links: [Link], folder: Item, name: Str) -> Item {
+  item = child_itself(folder, name)
+  if item.kind == :link { through_link(links, folder, name) } else { item }
+}
+
+// The same as `child`, except that a link isn't followed.
+pub fn child_itself(folder: Item, name: Str) -> Item {
   path = join(folder.path, name)
   place = join(folder.real, name)
 
@@ -119,7 +125,6 @@ fn child_behind(links: [Link], folder: Item, name: Str) -> Item {
     }
   }
 
-  if metadata.kind == :link { return through_link(links, folder, name) }
   item_of(
     path,
     if name == "." or name == ".." { real_path(path) else place } else { place },

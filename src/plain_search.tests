@@ -36,9 +36,12 @@ pub data End {
 }
 
 // Returns every end, for the tree at /share.
-pub fn ends(pasted: Str) -> List<End> {
+pub fn ends(pasted: Str, is_moved: Bool) -> List<End> {
   all = starts(pasted).flat_map(ends_from)
   if not needs_guess(all.filter(end => not end.is_guess)) { return all }
+  if is_moved {
+    return all + starts(pasted).flat_map(at => moved_ends(at, ""))
+  }
 
   starts(pasted).flat_map(at => ends_from(Position { ..at, may_guess_name: at.guesses == 0 }))
 }
@@ -52,6 +55,38 @@ fn needs_guess(plain: [End]) -> Bool {
       other.finding is :dead_end(_) and other.cost < end.cost and other.found > end.found
     })
   })
+}
+
+// Tries the last name in this folder, and in each one below it.
+fn moved_ends(at: Position, folder: Str) -> List<End> {
+  parts = at.rest.split('/').filter(part => part != "")
+  if at.guesses > 0 or not at.is_in_tree or parts.last() is some("." | "..") { return [] }
+
+  unsearched = [at.end(:unsearched(real_path(folder)), 12)]
+  if lookup("{folder}.") is not :ok(_) { return unsearched }
+
+  real = folder.split('/').filter(part => part != "").map(part => key(part))
+  pasted = parts[..parts.size - 1].filter(part => part is not "." | "..")
+  found = pasted.count(part => real.has(key(part)))
+  here = ends_from(Position {
+    done: folder,
+    rest: at.rest[at.rest.trim_end_chars("/").size - parts[parts.size - 1].size..],
+    cost: at.cost + 12 + 5 * (pasted.size - found),
+    guesses: 1,
+    is_in_tree: true,
+    found,
+    may_drop: false,
+    may_insert: false,
+    has_just_guessed: true,
+  })
+
+  if not can_read("{folder}.") { return here + unsearched }
+
+  below = names.filter(name => {
+    FileInfo.stat(:path(on_disk(folder + name)), false) is :ok(item) and item.kind == :folder
+  })
+
+  here + below.flat_map(name => moved_ends(at, "{folder}{name}/"))
 }
 
 type Cleanup = spaces | punctuation | quotes | url | percent | shell | slashes | final_slash

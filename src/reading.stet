@@ -1,6 +1,6 @@
 // A way to read the pasted text, with the corrections that lead to it.
 
-// A reading costs the sum of its reasons, and the cheapest is the best.
+// A reading costs the sum of its reasons and any surcharges, and the cheapest is the best.
 pub table Reason | cost: Cost | explanation: Str {
   outer_space    | 1          | "removed the space around it"
   line_break     | 1          | "joined the wrapped lines"
@@ -21,9 +21,10 @@ pub table Reason | cost: Cost | explanation: Str {
   skipped_level  | 10         | "put in a level that was skipped"
   added_level    | 10         | "took out a level that was added"
   own_folder     | 10         | "left out a folder that the tree has"
+  moved          | 12         | "guessed that it was moved"
 }
 
-pub type Cost = Int where 1 <= it <= 10
+pub type Cost = Int where 1 <= it <= 12
 pub type Reasons = List<Reason> where it.size > 0
 
 // Replaces `removed`, which starts at byte `at` of the text as the earlier corrections left it.
@@ -58,7 +59,14 @@ pub fn Reading.as_pasted(pasted: Str) -> Reading {
 }
 
 // Replaces the bytes of the path from `at` up to `end`.
-pub fn Reading.corrected(self, reasons: Reasons, at: Size, end: Size, inserted: Str) -> Reading {
+pub fn Reading.corrected(
+  self,
+  reasons: Reasons,
+  at: Size,
+  end: Size,
+  inserted: Str,
+  surcharge: Size = 0,
+) -> Reading {
   require at <= end <= @path.size
   claim result.pasted == @pasted
 
@@ -67,7 +75,7 @@ pub fn Reading.corrected(self, reasons: Reasons, at: Size, end: Size, inserted: 
     pasted: @pasted,
     corrections: @corrections + [Frozen.of(correction)],
     path: @path[..at] + inserted + @path[end..],
-    cost: @cost + cost_of(reasons),
+    cost: @cost + cost_of(reasons) + surcharge,
   }
 }
 
@@ -78,7 +86,7 @@ pub fn Reading.rewritten(self, reason: Reason, path: Str) -> Reading {
 
 // A guess may lead to another file than the one that was meant.
 pub fn Reason.is_guess(self) -> Bool {
-  self is :near_name | :skipped_level | :added_level | :own_folder
+  self is :near_name | :skipped_level | :added_level | :own_folder | :moved
 }
 
 pub fn Reading.guess_count(self) -> Int {

@@ -5,6 +5,7 @@ import ./cleanup
 import ./disk { Item, Stop }
 import ./ending { Ending, Outcome, Place }
 import ./guesses { Guesses }
+import ./moves { Move, Way }
 import ./names
 import ./near { Outline }
 import ./ranking { Answer, Unsearched }
@@ -14,8 +15,16 @@ import ./routes { Route, Routes }
 import ./tree { Tree }
 import ./walk { Leeway, Walk, is_dots }
 
+// What's tried, besides levels, if the path leads nowhere without a guess
+pub type Fallback = near_names | moved_files
+
 // Fails with TooMany if more than `limit` existing paths would be ranked.
-pub fn investigate(tree: Tree, pasted: Str, limit: Size = ranking.max_candidates) -> Answer {
+pub fn investigate(
+  tree: Tree,
+  pasted: Str,
+  limit: Size = ranking.max_candidates,
+  fallback: Fallback = :near_names,
+) -> Answer {
   claim if succeeds {
     // Every reading in the answer starts from what was pasted.
     (every shown in result.ranked { shown.reading.pasted == pasted })
@@ -43,7 +52,7 @@ pub fn investigate(tree: Tree, pasted: Str, limit: Size = ranking.max_candidates
       and not ranking.exists_as_pasted(judged)
   }
 
-  var search = Search { tree, pasted }
+  var search = Search { tree, pasted, fallback }
   readings = search.starting_readings()
   search.start_rounds(readings)
   if search.has_ties { search.follow_ties(readings, limit) }
@@ -56,6 +65,7 @@ pub fn investigate(tree: Tree, pasted: Str, limit: Size = ranking.max_candidates
 type Search {
   tree: Tree,
   pasted: Text,
+  fallback: Fallback = :near_names,
   endings: Map<Text, Ending> = Map(),          // the cheapest that was admitted, for each path
   unsearched: Map<Place, Unsearched> = Map(),  // the cheapest for each place
   best: Int? = none,                           // the cost of the best candidate so far
@@ -155,7 +165,13 @@ fn Search.start_rounds(edit self, readings: [Reading]) {
   plain = readings.filter(reading => reading.guess_count() == 0)
   @start_each(plain, Leeway.fixed())
   if not @repeats_ties { @needs_guess = ranking.leads_nowhere(@endings.values()) }
-  if @needs_guess { @start_each(plain, Leeway.near_name()) }
+  if @needs_guess {
+    match @fallback {
+      :near_names => @start_each(plain, Leeway.near_name())
+      :moved_files => @search_whole_tree(plain)
+    }
+  }
+
   @start_each(readings.filter(reading => reading.guess_count() > 0), Leeway.fixed())
 
   // Guessing a level lists many folders, and a candidate from an earlier round usually rules it
@@ -216,6 +232,47 @@ fn Search.start(edit self, reading: Reading, leeway: Leeway) {
   }
 
   @arrive(top, Walk { ..walk, is_in_tree: @tree.holds(top) })
+}
+
+fn Search.search_whole_tree(edit self, readings: [Reading]) {
+  proved require every reading in readings { reading.pasted == @pasted }
+  claim @follows(old self)
+
+  moves = readings.filter_map(reading => Move.of(reading))
+  least_cost = moves.map(move => move.least_cost()).min() else return
+  top = @tree.top() catch _ { return }  // Every reading is blocked there.
+  @search_below(top, Way.top(), moves, least_cost)
+}
+
+// Looks for each move's last name in the folder, and in all that are really below it.
+fn Search.search_below(edit self, folder: Item, way: Way, moves: [Move], least_cost: Int) {
+  proved require every move in moves { move.reading.pasted == @pasted }
+  claim @follows(old self)
+
+  disk.enter(folder) catch stop { return @note_unsearched(least_cost, stop) }
+  subfolders = @possible_folders(folder) catch stop {
+    @note_unsearched(least_cost, stop)
+    []
+  }
+
+  mark = @routes.mark()
+  for move in moves {
+    if @may_have(folder.real, move.key) and ranking.is_near(move.cost(way), @best) {
+      @pass_through(folder, move.walk(way))
+    }
+  }
+
+  for name in subfolders {
+    child = disk.child_itself(folder, name) catch stop {
+      @note_unsearched(least_cost, stop)
+      continue
+    }
+
+    if child.kind == :folder { @search_below(child, way.down(name), moves, least_cost) }
+  }
+
+  // A guessed level can give the same path, which is only counted once if it has the same steps.
+  _ = @routes.gather(mark, way.path)
 }
 
 // Carries on from an item that the walk has reached.
@@ -322,8 +379,7 @@ fn Search.insert_levels(edit self, folder: Item, walk: Walk) {
   wanted = names.key(walk.next_name())
   for name in subfolders {
     // Many readings may try the same subfolders, and each question is slow on a file server.
-    place = disk.join(folder.real, name)
-    if @listings.get(place) is some(listing) and not listing.names_by_key.has(wanted) { continue }
+    if not @may_have(disk.join(folder.real, name), wanted) { continue }
 
     {
       subfolder = disk.child(folder, name)
@@ -384,6 +440,12 @@ fn has_name(folder: Item, name: Str) -> Bool {
 fn has_folder(folder: Item, name: Str) -> Bool {
   child = disk.child(folder, name) catch _ { return false }
   child.kind == :folder
+}
+
+// Whether the folder at this real path has a name with this key, or hasn't been listed.
+fn Search.may_have(self, folder: Str, key: Str) -> Bool {
+  listing = @listings.get(folder) else return true
+  listing.names_by_key.has(key)
 }
 
 fn Search.spellings(edit self, folder: Item, name: Str) -> List<Text> {

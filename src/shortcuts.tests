@@ -7,7 +7,7 @@ import ./ending { trouble }
 import ./plain_search { DeadEnd, End, names }
 import ./ranking { Answer }
 import ./report { render }
-import ./search { investigate }
+import ./search { Fallback, investigate }
 import ./tree { Tree }
 import ./trees { make_tree }
 
@@ -99,24 +99,30 @@ fn refusals(ends: [End]) -> List<Text> {
   })
 }
 
-fn is_refused(pasted: Str, limit: Size) -> Bool {
-  _ = investigate(Tree.locate("/share"), pasted, limit) catch _ { return true }
+fn is_refused(pasted: Str, limit: Size, fallback: Fallback) -> Bool {
+  _ = investigate(Tree.locate("/share"), pasted, limit, fallback) catch _ { return true }
   false
 }
 
 // Returns the ways in which the answer differs from the plain search's.
 fn differences(pasted: Str) -> List<Text> {
-  ends = plain_search.ends(pasted)
+  Fallback.all.flat_map(fallback => {
+    differences_with(pasted, fallback).map(difference => "with {fallback.name} {difference}")
+  })
+}
+
+fn differences_with(pasted: Str, fallback: Fallback) -> List<Text> {
+  ends = plain_search.ends(pasted, is_moved: fallback == :moved_files)
   expected = expected_candidates(ends)
   var found = List<Text>()
 
   // A limit of just that many is enough. One less isn't, unless the paste exists as it is.
-  answer = investigate(Tree.locate("/share"), pasted, expected.size) catch _ {
+  answer = investigate(Tree.locate("/share"), pasted, expected.size, fallback) catch _ {
     return ["it finds more than {expected}"]
   }
 
   if expected.first() is some((cost, _, _, _))
-      and is_refused(pasted, expected.size - 1) != (cost > 0) {
+      and is_refused(pasted, expected.size - 1, fallback) != (cost > 0) {
     found.push("it's wrong about whether {expected} are one too many")
   }
 

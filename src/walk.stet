@@ -15,7 +15,8 @@ pub data Leeway {
   may_drop: Bool,
   may_insert: Bool,
   may_guess_name: Bool = false,
-  is_unconfirmed: Bool = false,  // no pasted name has been found since a level was guessed
+  // no pasted name has been found since a level or a move was guessed
+  is_unconfirmed: Bool = false,
 }
 
 pub fn Leeway.fixed() -> Leeway { Leeway { may_drop: false, may_insert: false } }

@@ -1,0 +1,64 @@
+// Reads a path as that of a file which has been moved to another folder of the tree.
+import ./names
+import ./reading { Reading, Reason }
+import ./walk { Leeway, Walk, is_dots }
+
+// A move costs this much more for each pasted folder that isn't among the real ones.
+const lost_folder_cost = 5
+
+// The real folders from the tree's top down to one of its own
+pub type Way {
+  pub readonly path: Text = "",  // with a slash after each
+  keys: Set<Text> = Set(),
+}
+
+pub fn Way.top() -> Way { Way {} }
+
+pub fn Way.down(self, name: Str) -> Way {
+  Way { path: "{@path}{name}/", keys: @keys.union(Set.of([names.key(name)])) }
+}
+
+// A reading whose last name is being looked for
+pub type Move {
+  pub readonly reading: Reading,
+  pub readonly key: Text,  // of the last name
+  name_start: Size,
+  folders: Map<Text, Int>,  // how many of the pasted folders have each key
+  folder_count: Int,
+}
+
+// Returns none unless the reading starts at the tree's top, and ends in a name.
+pub fn Move.of(reading: Reading) -> Move? {
+  if reading.path.starts_with("/") { return none }
+
+  trimmed = reading.path.trim_end_chars("/")
+  name_start = (trimmed.find_last('/') else -1) + 1
+  name = trimmed[name_start..]
+  if is_dots(name) { return none }
+
+  pasted =
+    trimmed[..name_start].split('/').filter(part => not part.is_empty() and not is_dots(part))
+  var folders = Map<Text, Int>()
+  for folder in pasted { folders.increment(names.key(folder)) }
+  Move { reading, key: names.key(name), name_start, folders, folder_count: pasted.size }
+}
+
+// What it costs if every pasted folder is among the real ones.
+pub fn Move.least_cost(self) -> Int { @reading.cost + Reason.moved.cost }
+
+pub fn Move.cost(self, way: Way) -> Int { @least_cost() + @surcharge(way) }
+
+fn Move.surcharge(self, way: Way) -> Size { lost_folder_cost * (@folder_count - @kept_count(way)) }
+
+fn Move.kept_count(self, way: Way) -> Int { way.keys.keys().sum(key => @folders.get(key) else 0) }
+
+// Returns a walk that has come by the real folders, and has just the last name to go.
+pub fn Move.walk(self, way: Way) -> Walk {
+  Walk {
+    reading: @reading.corrected([:moved], 0, @name_start, way.path, @surcharge(way)),
+    leeway: Leeway { ..Leeway.fixed(), is_unconfirmed: true },
+    is_in_tree: true,
+    at: way.path.size,
+    matched: @kept_count(way),
+  }
+}
