@@ -1,4 +1,4 @@
-// whyopen TREE [PATH]
+// whyopen [--moved] TREE [PATH]
 import cli
 import io
 import system
@@ -10,6 +10,7 @@ import ./tree { Tree }
 
 // Works out what a pasted path meant, and which step stops it from opening.
 data Options {
+  moved: Bool,         // search the whole tree for the last name, and try no near names
   tree: cli.Setting,   // the top folder of the shared tree
   path: cli.Setting?,  // the pasted path, which is read from standard input if it's left out
 }
@@ -61,7 +62,8 @@ fn main() -> u8 {
   // The search is given the paste as it was read, and its answer is what's printed and returned.
   claim before search.investigate(_, asked) { last read_pasted returned text and text == asked }
   claim before io.write_stdout(printed) {
-    last search.investigate returned found and printed == report.render(found).bytes
+    last search.investigate(_, _, _, tried) returned found
+      and printed == report.render(found, tried).bytes
   }
 
   // No report lists more than 10,000 paths that exist, unless the paste itself is one.
@@ -93,7 +95,14 @@ fn main() -> u8 {
     return complain("can't use that tree. {report.explain(stop).replace("\n", " ")}")
   }
 
-  answer = search.investigate(tree, pasted) catch too_many { return refuse(too_many) }
-  io.write_stdout(report.render(answer)) catch e { return complain("the report was lost: {e}") }
+  fallback: search.Fallback = if options.moved { :moved_files } else { :near_names }
+  answer = search.investigate(tree, pasted, fallback: fallback) catch too_many {
+    return refuse(too_many)
+  }
+
+  io.write_stdout(report.render(answer, fallback)) catch e {
+    return complain("the report was lost: {e}")
+  }
+
   answer.verdict.exit_code
 }

@@ -79,6 +79,8 @@ test "a guess isn't headed Found" with scenarios {
     1. “Plans/2027/f”
        - put in a level that was skipped, at 7: “” → “2027/”
        It opens the file “/share/Plans/2027/f”.
+
+    To search the whole tree for it, run again with --moved.
     """))
 }
 
@@ -105,6 +107,8 @@ test "blocked, stuck and unsure" with scenarios {
 
       Couldn't be searched:
          - Blocked: The folder “/share/hr” refuses entry (mode 000, owner 0, group 0).
+
+      To search the whole tree for it, run again with --moved.
       """)
   })
 }
@@ -115,7 +119,73 @@ test "missing" with scenarios {
 
     1. “new/f”
        The folder “/share” has nothing named “new”.
+
+    To search the whole tree for it, run again with --moved.
     """))
+}
+
+const benefits: List<Text> = [
+  "Forms/COBRA Notice.docx",
+  "Forms/w4.pdf",
+  "Staff/Jensen/claim.pdf",
+  "Staff/Olsen/claim.pdf",
+  "Plans/2027/SPD.pdf",
+  "Archive/Old/Plans/2024/SPD.pdf",
+  "Archive/Old/Plans/2024/Rates.xlsx",
+]
+
+fn with_benefits(scene: fn()) { with_tree(benefits.map(entry => entry[..]), scene) }
+
+test "the owner's misspelled names and moved files" with scenarios {
+  with_benefits(() => {
+    expect run_command("/share", input: "Forms/COBRA_Notice").exit_code == 7
+    expect run_command("/share", input: "Forms/w9.pdf").exit_code == 5
+    expect run_command("/share", input: "Fomrs/COBRA Notcie.docx").exit_code == 5
+    expect run_command("/share", input: "Plans/2026/SPD.pdf").exit_code == 7
+    expect run_command("/share", input: `S:\Plans\2024\Rates.xlsx`).exit_code == 5
+    expect run_command("--moved /share", input: `S:\Plans\2024\Rates.xlsx`).exit_code == 7
+    expect run_command("--moved /share", input: `forms\W4.pdf`).exit_code == 1
+  })
+}
+
+test "a typo in one person's name lists only that person's claim" with scenarios {
+  with_benefits(() => expect_report(`S:\Staff\Jnesen\claim.pdf`, 7, """
+    Guess: this opens, but it may not be what was meant.
+
+    As pasted: “S:\\Staff\\Jnesen\\claim.pdf”
+       The folder “/share” has nothing named “S:\\Staff\\Jnesen\\claim.pdf”.
+
+    1. “Staff/Jensen/claim.pdf”
+       - swapped the slashes, at 1: “S:\\Staff\\Jnesen\\claim.pdf” → “S:/Staff/Jnesen/claim.pdf”
+       - started from the top of the shared tree, at 1: “S:/” → “”
+       - guessed a near name, at 7: “Jnesen” → “Jensen”
+       It opens the file “/share/Staff/Jensen/claim.pdf”.
+
+    To search the whole tree for it, run again with --moved.
+    """))
+}
+
+test "a move is one correction, and --moved isn't suggested once it's been tried" with scenarios {
+  with_benefits(() => {
+    expect run_command("--moved /share Plans/2024/spd.pdf") == CommandResult {
+      exit_code: 7,
+      stdout: """
+        Guess: this opens, but it may not be what was meant.
+
+        As pasted: “Plans/2024/spd.pdf”
+           The folder “/share/Plans” has nothing named “2024”.
+
+        1. “Archive/Old/Plans/2024/SPD.pdf”
+           - guessed that it was moved, at 1: “Plans/2024/” → “Archive/Old/Plans/2024/”
+           - changed the case, at 24: “spd.pdf” → “SPD.pdf”
+           It opens the file “/share/Archive/Old/Plans/2024/SPD.pdf”.
+
+        """,
+    }
+
+    missing = run_command("--moved /share Fomrs")
+    expect missing.exit_code == 5 and not missing.stdout.contains("--moved")
+  })
 }
 
 test "a tree that refuses entry, or is below a folder that does, is blocked" with scenarios {
@@ -162,6 +232,13 @@ const too_many = "whyopen: over 10000 paths fit what was pasted, which is too ma
 test "too many ties aren't shown" with scenarios {
   with_tree(["Forms/w4.pdf", "forms/old.pdf"], () => {
     pasted = "FORMS/../".repeat(each(14, 30)) + "Forms/w4.pdf"
+    expect run_command("/share", input: pasted) == CommandResult { exit_code: 2, stderr: too_many }
+  })
+}
+
+test "nor are too many ways to a near name" with scenarios {
+  with_tree(["Forms/w4.pdf", "forms/"], () => {
+    pasted = "FORMS/../".repeat(30) + "Forms/w4"
     expect run_command("/share", input: pasted) == CommandResult { exit_code: 2, stderr: too_many }
   })
 }

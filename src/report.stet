@@ -5,8 +5,9 @@ import ./ending { Ending, Outcome, trouble }
 import ./quoting { quoted }
 import ./ranking { Answer, Verdict }
 import ./reading { Reading }
+import ./search { Fallback }
 
-pub fn render(answer: Answer) -> Text {
+pub fn render(answer: Answer, fallback: Fallback = :near_names) -> Text {
   var text = "{headline(answer.verdict)}\n"
   if answer.pasted_stop is some(pasted) { text.add(entry("As pasted:", pasted)) }
 
@@ -20,6 +21,10 @@ pub fn render(answer: Answer) -> Text {
 
   if not answer.unsearched.is_empty() { text.add("\nCouldn't be searched:\n") }
   for stop in answer.unsearched { text.add(indented(unsearched_place(stop))) }
+  if fallback != :moved_files and answer.verdict is :missing | :unsure | :guessed {
+    text.add("\nTo search the whole tree for it, run again with --moved.\n")
+  }
+
   text
 }
 
