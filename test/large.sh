@@ -2,10 +2,10 @@
 # Runs the built program, $PROGRAM, on a wide tree, the deepest path and the longest paste.
 set -eu
 
-# Saves the report in the file out, and checks the exit code.
+# Saves the report in the file out, and checks the exit code. A third argument is an option.
 ask() {
   code=0
-  printf '%s' "$2" | "$PROGRAM" share > out || code=$?
+  printf '%s' "$2" | timeout 60 "$PROGRAM" ${3:-} share > out || code=$?
   [ "$code" = "$1" ] || { echo "expected exit code $1, but got $code: $(head -c 500 out)"; exit 1; }
 }
 
@@ -26,6 +26,9 @@ expect_lines 5000 '^1\. (tie) '
 ask 5 ' "S:\staff\No%20body\Claims\x.pdf". '
 expect_lines 1 'nothing named “No body”'
 
+ask 7 'Staff/Persno77/Claims'
+expect_lines 1 '^[0-9]'
+
 ask 1 "$(repeat 2040 D/)"
 expect_lines 2040 'changed the case'
 
@@ -39,3 +42,24 @@ ask 0 "$(repeat 2040 ./)Staff/w4x"
 
 ask 4 "$(repeat 2100 ./)Staff"
 expect_lines 1 "^   The full path to .* is over Linux's limit"
+
+# With those above, there are over 100,000 files in 10,000 folders.
+seq 0 99999 | awk '{ print "share/Staff/Person" int($1 / 20) + 1 "/Claims/" $1 ".pdf" }' | xargs touch
+touch "share/$(repeat 2040 d/)deep"
+
+ask 7 ' "S:\Old\My%20Claims\99999.PDF". ' --moved
+expect_lines 1 '^1\. “Staff/Person5000/Claims/99999.pdf”'
+
+ask 7 'a/b/claims' --moved
+expect_lines 5000 'guessed that it was moved'
+
+ask 7 " \"'file:///share/a%2520
+$(repeat 16350 x/)deep'.\". " --moved
+expect_lines 1 'guessed that it was moved'
+
+ask 5 'gone.pdf' --moved
+
+# Nobody can say what's in a folder that's past Linux's limit.
+(cd share/d && mkdir -p "$(repeat 2039 d/)too-deep/to")
+ask 6 'gone.pdf' --moved
+expect_lines 1 "^   - Failed: The full path to .* is over Linux's limit"

@@ -60,9 +60,10 @@ def check_entry(pasted, path, details):
         assert (error == errno.EACCES) == ("refuses" in details), (pasted, details)
 
 
-def ask(pasted):
+def ask(pasted, *options):
     """Returns the exit code, the ranked paths and the report."""
-    run = subprocess.run([os.environ["PROGRAM"], "share", "--", pasted], capture_output=True, timeout=60)
+    run = subprocess.run([os.environ["PROGRAM"], *options, "share", "--", pasted],
+                         capture_output=True, timeout=60)
     report = run.stdout.decode()
     assert not run.stderr and not re.search(r"[\x00-\x09\x0b-\x1f]", report), run
     paths = []
@@ -73,8 +74,8 @@ def ask(pasted):
     return run.returncode, paths, report
 
 
-def expect(pasted, code, paths, phrase=""):
-    got = ask(pasted)
+def expect(pasted, code, paths, phrase="", *options):
+    got = ask(pasted, *options)
     assert got[:2] == (code, paths) and phrase in got[2], (pasted, got)
 
 
@@ -117,6 +118,14 @@ def check_all():
     expect("Loop/x", STUCK, ["Loop/x"], "already being followed")
     expect("pipe", STUCK, ["pipe"], "is a pipe")
     expect("/no such folder/x/y", UNSURE, ["/no such folder/x/y"])
+    expect("Forms/resume", GUESSED, [FILES[4]], "guessed a near name")
+    expect("Curent/plan summary.pdf", GUESSED, ["Current/Plan Summary.pdf"], "guessed a near name")
+    expect("H_R/Claims/march.pdf", BLOCKED, ["HR/Claims/march.pdf", "Claims/march.pdf"], "a near name")
+    expect("Forms/secert", BLOCKED, ["Forms/secret"], "refuses to be read")
+    expect("Drop/Plam", UNSURE, ["Drop/Plam"], f"“{TREE}/Drop” refuses to be read")
+    expect("a/b/2026/plan summary.pdf", GUESSED, FILES[:1], f"“{TREE}/HR” refuses entry", "--moved")
+    expect("a/b/Plan", GUESSED, ["Drop/Plan"], f"“{TREE}/Listed” refuses entry", "--moved")
+    expect("Forms/march.pdf", UNSURE, ["Forms/march.pdf"], f"“{TREE}/HR” refuses entry", "--moved")
 
     chance = random.Random(1)
     for _ in range(200):
@@ -124,6 +133,11 @@ def check_all():
         pasted = mangled(path, chance)
         code, paths, report = ask(pasted)
         assert code in (OPENS, CORRECTED) and paths[0] == path, report
+        assert ask(pasted, "--moved")[2] == report
+    for _ in range(100):
+        path = chance.choice(FILES[2:5])
+        code, paths, report = ask(mangled("Gone/For/Good/" + os.path.basename(path), chance), "--moved")
+        assert code == GUESSED and paths[0] == path, report
     assert snapshot() == before
 
 

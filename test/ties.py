@@ -6,7 +6,7 @@ import re
 import shutil
 import subprocess
 
-OPENS, CORRECTED, NO_VERDICT, MISSING = 0, 1, 2, 5
+OPENS, CORRECTED, NO_VERDICT, MISSING, GUESSED = 0, 1, 2, 5, 7
 TOO_MANY = "whyopen: over 10000 paths fit what was pasted, which is too many to show\n"
 
 
@@ -25,19 +25,20 @@ def spellings(name, count, after="/"):
     return ["".join(case) + after for case in itertools.islice(cases, 1, count + 1)]
 
 
-def ask(pasted):
-    return subprocess.run([os.environ["PROGRAM"], "share", pasted], capture_output=True, text=True, timeout=60)
+def ask(pasted, *options):
+    command = [os.environ["PROGRAM"], *options, "share", pasted]
+    return subprocess.run(command, capture_output=True, text=True, timeout=60)
 
 
-def expect_shown(pasted, code, count):
-    run = ask(pasted)
+def expect_shown(pasted, code, count, *options):
+    run = ask(pasted, *options)
     paths = re.findall(r"^\d+\.(?: \(tie\))? “(.*)”$", run.stdout, re.M)
     got = (run.returncode, len(paths), len(set(paths)), run.stderr)
     assert got == (code, count, count, ""), (pasted[:60], got)
 
 
-def expect_refused(pasted):
-    run = ask(pasted)
+def expect_refused(pasted, *options):
+    run = ask(pasted, *options)
     assert (run.returncode, run.stdout, run.stderr) == (NO_VERDICT, "", TOO_MANY), (pasted[:60], run.returncode)
 
 
@@ -55,11 +56,20 @@ expect_refused("abcdefghijklmn")
 open("share/abcdefghijklmn", "w").close()
 expect_shown("abcdefghijklmn", OPENS, 10002)
 
+# Near names and moved files count like any others.
+plant(*spellings("abcdefghijklmn", 10000, after="/x/f"))
+expect_shown("abcdefghijklm/x/f", GUESSED, 10000)
+expect_shown("f", GUESSED, 10000, "--moved")
+os.makedirs("share/abcdefghijklmn/x/f")
+expect_refused("abcdefghijklm/x/f")
+expect_refused("f", "--moved")
+
 # The time doesn't depend on how many there are, or on how far each has to go.
 plant("Forms/", "forms/", "x", "A/", "a /", " a/", "A /")
 expect_refused("FORMS/../" * 450 + "x")
 expect_refused("FORMS/../" * 14 + "./" * 1950 + "x")
 expect_refused(' "S:\\' + "a\\..\\" * 600 + 'x". ')
+expect_refused("FORMS/../" * 450 + "x_")
 expect_shown("FORMS/../" * 450 + "gone", MISSING, 1)
 
 # Nor on whether costlier spellings come first in the folder.
