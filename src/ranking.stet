@@ -101,6 +101,11 @@ pub fn judge(endings: [Ending], unsearched: [Unsearched]) -> Answer {
     result.ranked.first()?.outcome is some(:opens(_))
   }
 
+  // Nobody is told that a file was found if it's only a guess, or that it's a guess if it isn't.
+  claim if result.ranked.first() is some(first) and first.outcome is :opens(_) {
+    (result.verdict == :guessed) == (first.reading.guess_count() > 0)
+  }
+
   // Nobody is sent to clear an obstacle when a path that's at least as likely opens.
   claim every ending in endings {
     if ending.outcome is :opens(_) and not is_outranked(ending.reading.cost, result) {

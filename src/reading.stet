@@ -90,6 +90,15 @@ pub fn Reason.is_guess(self) -> Bool {
 }
 
 pub fn Reading.guess_count(self) -> Int {
+  // The verdict's claims go by this count, so nothing that may be another file can be left out.
+  claim (result > 0) == any correction in @corrections {
+    correction.reasons.has(:near_name)
+      or correction.reasons.has(:moved)
+      or correction.reasons.has(:skipped_level)
+      or correction.reasons.has(:added_level)
+      or correction.reasons.has(:own_folder)
+  }
+
   @corrections.count(correction => correction.reasons.any(reason => reason.is_guess()))
 }
 
