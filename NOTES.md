@@ -1,7 +1,8 @@
 # Notes
 
 ## Open questions
-None.
+- If `Jensen` refuses entry, should `Staff/Jnesen/claim.pdf` still list the other employees' claims as renamed folders? For now it does, after the refusal, since guesses are ranked with everything else by cost. The exact name `Jensen` lists none.
+- Should an extension's own digits count? For now they do, since near names must have the same digits. So `song` isn't near `song.mp3`, and `rates.2026` isn't near `rates.2027`.
 
 ## What must always hold
 1. If what I pasted exists exactly as I pasted it, that comes first, even if it begins or ends with a bracket.
@@ -22,10 +23,9 @@ None.
 - A round or square bracket at either end that has no partner in the paste comes off like a lone quote. A missing name is shown with its own pairs whole.
 - A paste of one line has its reply marks "removed", even if there are blank lines around it. Only several lines are "joined".
 - A misspelled letter or a missing accent is never a plain correction: `resume` is only a near name for `résumé`. An `https:` link isn't read as a URL.
-- The digits of an extension count like any others, so `song` isn't near `song.mp3`. A name can't have both a typo and another extension.
+- A near name can't have both a typo and another extension.
 - An extension is judged before spaces are ignored, so `Dr. Lee` has none. Only a real name's extension can be left off, so `notes.txt` isn't near `notes`. Anything but a folder counts as a file here, even a broken link.
 - For rule 9, a path is blocked or stuck if that would be the verdict with no guesses. An obstacle that isn't blamed, since a cheaper reading got further, doesn't rule out a near name or a move.
-- A name whose near folder refuses entry may still be taken for an added level. Those results come after the refusal.
 - `--moved` never looks inside a link, but a link that has the last name is followed. A `.` or `..` isn't a pasted folder, so it adds nothing to a move's cost.
 - With `--moved`, a folder that can't be searched could hold the file below all of the pasted folders, so it's listed unless the first result is cheaper than any move.
 - For an obstacle that a move meets, the names found are the last one and the pasted folders that are among the real ones.
