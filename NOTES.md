@@ -1,8 +1,8 @@
 # Notes
 
 ## Open questions
-- If `Jensen` refuses entry, should `Staff/Jnesen/claim.pdf` still list the other employees' claims as renamed folders? For now it does, after the refusal, since guesses are ranked with everything else by cost. The exact name `Jensen` lists none.
-- Should an extension's own digits count? For now they do, since near names must have the same digits. So `song` isn't near `song.mp3`, and `rates.2026` isn't near `rates.2027`.
+- What should `--reply` print when different places tie for first? The ticket doesn't say, and one line would break rule 3. For now it prints the report, so that nobody sends Jensen's claim for Olsen's. It could print a line for each.
+- Should `--reply` print a name that has a hidden character, or a last name that ends in a space? The bare line would break rule 7, and spelling it out would give the wrong path. For now it prints the report.
 
 ## What must always hold
 1. If what I pasted exists exactly as I pasted it, that comes first, even if it begins or ends with a bracket.
@@ -23,6 +23,8 @@
 - A round or square bracket at either end that has no partner in the paste comes off like a lone quote. A missing name is shown with its own pairs whole.
 - A paste of one line has its reply marks "removed", even if there are blank lines around it. Only several lines are "joined".
 - A misspelled letter or a missing accent is never a plain correction: `resume` is only a near name for `résumé`. An `https:` link isn't read as a URL.
+- Renamed folders are still listed after a near name that's blocked, since that name is only a guess. So if `Jensen` refuses entry, `Staff/Jnesen/claim.pdf` lists the other employees' claims after the refusal. The exact name `Jensen` lists none.
+- An extension's digits count like any others, so `rates.2026` isn't near `rates.2027`.
 - A near name can't have both a typo and another extension.
 - An extension is judged before spaces are ignored, so `Dr. Lee` has none. Only a real name's extension can be left off, so `notes.txt` isn't near `notes`. Anything but a folder counts as a file here, even a broken link.
 - For rule 9, a path is blocked or stuck if that would be the verdict with no guesses. An obstacle that isn't blamed, since a cheaper reading got further, doesn't rule out a near name or a move.
@@ -46,5 +48,10 @@
 - Control, formatting, private-use, unassigned and blank characters are spelled out, apart from a plain space. So is an accent that has no character of the name to sit on, or that's a repeat or a third one on its character.
 - Linux's limit of 4,095 bytes counts the tree's path as it was given, a slash unless that ends in one, and every byte of the path. A link's target doesn't count.
 - A path over that limit is still walked. It's stuck at the first name past the limit, unless that name is missing or something earlier stops it. No level is guessed in a reading that's over the limit by itself.
+- `--reply` only gives a line if everything that ties for first opens the same place. A tie with an obstacle gets the report, and so do two hard links to one file.
+- `--reply` gives no line if the report would spell out a character of a name because it can't be seen, or if the last name ends in a space. Curly quotes and `<U+` are printed as they are, since a line has no escapes. So is PREFIX, whatever is in it.
+- `--reply` gives no line if a name has a backslash, since the sender would read it as two names. Other characters that Windows forbids, such as `:`, are printed as they are.
+- For `--reply`, a file that the tree only links to is outside it. There's no line either if the path without its links is over Linux's limit.
+- With a line, the places that couldn't be searched go to standard error, since they could hold something as good. When `--reply` prints the report, its headline isn't repeated there.
 - Owners and groups are shown as numbers.
 - One final line feed on standard input isn't part of the path. An empty paste is refused, and so is one over 32,768 bytes, which is eight times Linux's limit on a path.
