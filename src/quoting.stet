@@ -8,13 +8,18 @@ const max_accents = 2
 // Encloses the text in curly quotes, and spells out what can't be seen, as <U+00A0> or, for a byte
 // that isn't UTF-8, as <0xE9>. Straight quotes and backslashes are common in what people paste, so
 // they stay as they are. Different texts never give the same result.
-pub fn quoted(text: Str) -> Text {
-  var shown = "“"
+pub fn quoted(text: Str) -> Text { "“{made_visible(text, is_quoted: true)}”" }
+
+// Whether every character can be seen if the name is printed just as it is.
+pub fn is_visible(name: Str) -> Bool { made_visible(name, is_quoted: false) == name }
+
+fn made_visible(text: Str, is_quoted: Bool) -> Text {
+  var shown = ""
 
   // The accents on the last character, or none if the last thing shown was our own quote or escape
   var accents: List<Char>? = none
   for (at, character) in unicode.char_indices(text) {
-    if is_hidden(character) or could_mislead(text[at..]) {
+    if is_hidden(character) or (is_quoted and could_mislead(text[at..])) {
       shown.add(spelled_out(character))
       accents = none
     } else if unicode.char_width(character) > 0 {
@@ -31,7 +36,7 @@ pub fn quoted(text: Str) -> Text {
     }
   }
 
-  shown + "”"
+  shown
 }
 
 fn spelled_out(character: Char) -> Text {

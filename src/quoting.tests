@@ -29,3 +29,25 @@ test "a shown name can all be seen, and gives back its exact bytes" (name: OddNa
   expect is_all_visible(text)
   expect names_in(text) == [bytes_of(name)]
 }
+
+test is_visible {
+  "Rates – Final é.xlsx"  => true
+  "e\u{301}"              => true
+  "“final” <U+0041><0xE9" => true
+  "a\nb"                  => false
+  "a\u{1b}[2J"            => false
+  "a\u{a0}b"              => false
+  "\u{202e}fdp.exe"       => false
+  "\u{301}e"              => false
+}
+
+expect not is_visible(system.decode_file_name(['a', 0xe9]))
+
+test "a name is visible just if no more than its quotes and brackets need spelling out" (
+  odd: OddName,
+) {
+  name = system.decode_file_name(bytes_of(odd))
+  plain = name.replace("“", "x").replace("”", "x").replace("<", "x")
+  expect is_visible(name) == (quoted(plain) == "“{plain}”")
+  if is_visible(name) { expect is_all_visible(plain) and name.bytes == bytes_of(odd) }
+}
