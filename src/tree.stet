@@ -45,6 +45,25 @@ pub fn Tree.holds(self, item: Item) -> Bool {
   @start is :reached(top) and "{item.real}/".starts_with("{top.real.trim_suffix("/")}/")
 }
 
+// Returns the names from the top down to the item, with no link among them, or none if it isn't
+// known to be in the tree.
+pub fn Tree.names_down_to(self, item: Item) -> List<Text>? {
+  :reached(top) = @start else return none
+  if not @holds(item) { return none }
+
+  // A real path keeps its links and dots if Linux couldn't resolve it, as when it's very deep. They
+  // could lead out of the tree.
+  var names = List<Text>(), reached = copy top
+  for name in item.real[top.real.size..].split('/') {
+    if name.is_empty() { continue }
+    reached = disk.child_itself(reached, name) catch _ { return none }
+    if is_dots(name) or reached.kind == :link { return none }
+    names.push(name)
+  }
+
+  names
+}
+
 // Whether Linux would refuse the path for its length. A relative one comes after the tree's own.
 pub fn Tree.is_too_long(self, path: Str) -> Bool {
   before = if path.starts_with("/") { 0 } else { disk.join(@given, "").size }
