@@ -1,9 +1,10 @@
-// whyopen [--moved] TREE [PATH]
+// whyopen [--moved] [--reply PREFIX] TREE [PATH]
 import cli
 import io
 import system
 import ./disk
 import ./ranking
+import ./reply
 import ./report
 import ./search
 import ./tree { Tree }
@@ -11,11 +12,12 @@ import ./tree { Tree }
 // Works out what a pasted path meant, and which step stops it from opening.
 data Options {
   moved: Bool,         // search the whole tree for the last name, and try no near names
+  reply: Text?,        // print just the path to send back, with PREFIX for the top of the tree
   tree: cli.Setting,   // the top folder of the shared tree
   path: cli.Setting?,  // the pasted path, which is read from standard input if it's left out
 }
 
-Options is cli.Cli { tree as "TREE", path as "PATH" }
+Options is cli.Cli { reply as "--reply PREFIX", tree as "TREE", path as "PATH" }
 
 // The exit code when there's no verdict.
 const no_answer: u8 = 2
@@ -46,6 +48,10 @@ fn complain(message: Str) -> u8 {
   io.report(no_answer, "whyopen: {system.unquoted_line(message)}")
 }
 
+fn warn(lines: Str) {
+  if not lines.is_empty() { io.print_error(lines.trim_suffix("\n")) }
+}
+
 fn refuse(too_many: ranking.TooMany) -> u8 {
   limit = ranking.max_candidates
   code = complain("over {limit} paths fit what was pasted, which is too many to show")
@@ -62,8 +68,20 @@ fn main() -> u8 {
   // The search is given the paste as it was read, and its answer is what's printed and returned.
   claim before search.investigate(_, asked) { last read_pasted returned text and text == asked }
   claim before io.write_stdout(printed) {
-    last search.investigate(_, _, _, tried) returned found
-      and printed == report.render(found, tried).bytes
+    if last reply.line returned some(path) {
+      printed == system.raw_name_bytes("{path}\n")
+    } else {
+      last search.investigate(_, _, _, tried) returned found
+        and printed == report.render(found, tried).bytes
+    }
+  }
+
+  // A line only takes the report's place if it was asked for, and it's made from the same answer.
+  claim before reply.line(prefix, _, given) {
+    last cli.read<Options> returned options
+      and options.reply == some(prefix)
+      and last search.investigate returned found
+      and identical(given, found)
   }
 
   // No report lists more than 10,000 paths that exist, unless the paste itself is one.
@@ -82,6 +100,7 @@ fn main() -> u8 {
 
   options = cli.read<Options>("whyopen") catch e { return cli.report(e) }
   if options.tree.text().is_empty() { return complain("the tree's path is empty") }
+  if options.reply == "" { return complain("the prefix for --reply is empty") }
   pasted = read_pasted(options.path) catch e {
     return match e {
       TooLong(_) => complain("what was pasted is over {max_pasted_bytes} bytes, so it isn't a path")
@@ -100,9 +119,14 @@ fn main() -> u8 {
     return refuse(too_many)
   }
 
-  io.write_stdout(report.render(answer, fallback)) catch e {
-    return complain("the report was lost: {e}")
+  line = if options.reply is some(prefix) { reply.line(prefix, tree, answer) } else { none }
+  output = if line is some(path) {
+    warn(report.doubts(answer))
+    system.raw_name_bytes("{path}\n")
+  } else {
+    report.render(answer, fallback).into_bytes()
   }
 
+  io.write_stdout(output) catch e { return complain("the report was lost: {e}") }
   answer.verdict.exit_code
 }

@@ -252,3 +252,86 @@ test "a folder that refuses entry is named even then" with scenarios {
     }
   })
 }
+
+const owners_tree: List<Text> = benefits + ["Archive/Old/Plans/2024/Rates – Final.xlsx"]
+
+const guess = "Guess: this opens, but it may not be what was meant.\n"
+
+fn replied(exit_code: Int, line: Str, stderr: Str = "") -> CommandResult {
+  CommandResult { exit_code, stdout: "{line}\n", stderr }
+}
+
+test "the owner's replies" with scenarios {
+  with_tree(owners_tree.map(entry => entry[..]), () => {
+    expect run_command(`--reply 'S:\' /share forms/cobra%20notice.docx`)
+      == replied(1, `S:\Forms\COBRA Notice.docx`)
+    expect run_command(`--reply '\\fs01\dept' /share Staff/./Jensen/../Olsen/`)
+      == replied(0, `\\fs01\dept\Staff\Olsen`)
+    expect run_command("--reply S: /share", input: "<H:\\Forms\\COBRA\n> Notice.docx>\n")
+      == replied(1, `S:\Forms\COBRA Notice.docx`)
+    expect run_command(`--reply 'S:\' /share 'S:\Staff\Jnesen\claim.pdf'`)
+      == replied(7, `S:\Staff\Jensen\claim.pdf`, guess)
+    expect run_command(`--moved --reply 'S:\' /share 'S:\Plans\2024\Rates - Final.xlsx'`)
+      == replied(7, `S:\Archive\Old\Plans\2024\Rates – Final.xlsx`, guess)
+    expect run_command(`--reply 'S:\' /share Forms/w9.pdf`).exit_code == 5
+    expect run_command("--reply '' /share Forms/w4.pdf")
+      == CommandResult { exit_code: 2, stderr: "whyopen: the prefix for --reply is empty\n" }
+
+    make_tree(["Forms/W4.pdf"])
+    expect run_command(`--reply 'S:\' /share forms/w4.pdf`) == replied(1, `S:\Forms\w4.pdf`)
+  })
+}
+
+test "with no line to give, --reply changes nothing" with scenarios {
+  with_tree(["hr/f", "hr = 000", "old -> gone", "../out", "a/f", "b/f", "end ", "x\u{1b}"], () => {
+    (pasted, exit_code) = each(
+      ("hr/f", 3),
+      ("old", 4),
+      ("a/gone/x", 6),
+      ("../out", 0),
+      ("f", 7),
+      ("end", 1),
+      ("x\u{1b}", 0),
+    )
+
+    options = each("", "--moved")
+    plain = run_command("{options} /share", input: pasted)
+    expect plain.exit_code == exit_code
+    expect run_command("{options} --reply S: /share", input: pasted) == plain
+  })
+}
+
+test "a line doesn't hide a locked folder that could hold something as good" with scenarios {
+  with_tree(["Ann/claim.pdf", "Bob/claim.pdf", "Bob = 000"], () => {
+    doubts = """
+      {guess}Couldn't be searched:
+         - Blocked: The folder “/share/Bob” refuses entry (mode 000, owner 0, group 0).
+
+      """
+    expect run_command("--reply S: /share claim.pdf") == replied(7, `S:\Ann\claim.pdf`, doubts)
+    expect run_command("--reply S: /share ann/claim.pdf") == replied(1, `S:\Ann\claim.pdf`)
+  })
+}
+
+test "even if the line took no guess" with scenarios {
+  with_tree(["Drop/f", "Drop = 100"], () => {
+    expect run_command("--reply S: /share 'Drop/f '") == replied(
+      1,
+      `S:\Drop\f`,
+      """
+        Couldn't be searched:
+           - Blocked: The folder “/share/Drop” refuses to be read (mode 100, owner 0, group 0).
+
+        """,
+    )
+  })
+}
+
+test "renamed folders are still listed after a near name that's blocked" with scenarios {
+  with_benefits(() => {
+    make_tree(["Staff/Jensen = 000"])
+    guessed = run_command("/share Staff/Jnesen/claim.pdf")
+    expect guessed.exit_code == 3 and guessed.stdout.contains("2. “Staff/Olsen/claim.pdf”")
+    expect not run_command("/share Staff/Jensen/claim.pdf").stdout.contains("Olsen")
+  })
+}

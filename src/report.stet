@@ -19,12 +19,19 @@ pub fn render(answer: Answer, fallback: Fallback = :near_names) -> Text {
     text.add(entry(if ties_above or ties_below { "{rank}. (tie)" } else { "{rank}." }, ending))
   }
 
-  if not answer.unsearched.is_empty() { text.add("\nCouldn't be searched:\n") }
-  for stop in answer.unsearched { text.add(indented(unsearched_place(stop))) }
+  if not answer.unsearched.is_empty() { text.add("\n{unsearched_places(answer.unsearched)}") }
   if fallback != :moved_files and answer.verdict is :missing | :unsure | :guessed {
     text.add("\nTo search the whole tree for it, run again with --moved.\n")
   }
 
+  text
+}
+
+// The parts of the report that say why its first result may not be the right one
+pub fn doubts(answer: Answer) -> Text {
+  var text = ""
+  if answer.verdict == :guessed { text.add("{headline(answer.verdict)}\n") }
+  if not answer.unsearched.is_empty() { text.add(unsearched_places(answer.unsearched)) }
   text
 }
 
@@ -41,6 +48,10 @@ table headline(verdict: Verdict) -> Str {
 fn entry(label: Str, ending: Ending) -> Text {
   lines = corrections(ending.reading) + [outcome(ending.outcome)]
   "\n{label} {quoted(ending.reading.path)}\n{indented(lines.join("\n"))}"
+}
+
+fn unsearched_places(stops: [Stop]) -> Text {
+  "Couldn't be searched:\n" + stops.map(stop => indented(unsearched_place(stop))).join("")
 }
 
 fn unsearched_place(stop: Stop) -> Text {
