@@ -2,7 +2,7 @@
 # Runs the built program, $PROGRAM, on a wide tree, the deepest path and the longest paste.
 set -eu
 
-# Saves the report in the file out, and checks the exit code. A third argument is an option.
+# Saves the report in the file out, and checks the exit code. A third argument has options.
 ask() {
   code=0
   printf '%s' "$2" | timeout 60 "$PROGRAM" ${3:-} share > out || code=$?
@@ -32,6 +32,9 @@ expect_lines 1 '^[0-9]'
 ask 1 "$(repeat 2040 D/)"
 expect_lines 2040 'changed the case'
 
+ask 0 "$(repeat 2040 d/)" '--reply S:'
+expect_lines 1 '^S:\(\\d\)\{2040\}$'
+
 ask 5 " \"'file:///share/a%2520
 $(repeat 16350 x/)b\\ c/ '.\". "
 expect_lines 2 'has nothing named'
@@ -57,9 +60,22 @@ ask 7 " \"'file:///share/a%2520
 $(repeat 16350 x/)deep'.\". " --moved
 expect_lines 1 'guessed that it was moved'
 
+ask 7 " \"'file:///share/a%2520
+$(repeat 16350 x/)deep'.\". " '--moved --reply S:'
+expect_lines 1 '^S:\(\\d\)\{2040\}\\deep$'
+
+ask 7 'a/b/claims' '--moved --reply S:'
+expect_lines 5000 'guessed that it was moved'
+
 ask 5 'gone.pdf' --moved
 
 # Nobody can say what's in a folder that's past Linux's limit.
 (cd share/d && mkdir -p "$(repeat 2039 d/)too-deep/to")
 ask 6 'gone.pdf' --moved
 expect_lines 1 "^   - Failed: The full path to .* is over Linux's limit"
+
+# Linux can't say where a link leads if that's past the limit, so no line may have it.
+ln -s "$(repeat 2040 d/)" share/far
+ln -s to share/far/too-deep/link
+ask 0 far/too-deep/link '--reply S:'
+expect_lines 1 '^Opens: '

@@ -79,6 +79,20 @@ def expect(pasted, code, paths, phrase="", *options):
     assert got[:2] == (code, paths) and phrase in got[2], (pasted, got)
 
 
+def check_reply(pasted, line, *options):
+    """With --reply, the verdict is the same, and it prints this line, or the report if that's None."""
+    code, paths, report = ask(pasted, *options)
+    run = subprocess.run([os.environ["PROGRAM"], "--reply", "S:", *options, "share", "--", pasted],
+                         capture_output=True, text=True, timeout=60)
+    assert (run.returncode, run.stdout) == (code, f"S:\\{line}\n" if line else report), (pasted, run)
+    if line:
+        assert os.path.join(TREE, *line.split("\\")) == os.path.realpath(os.path.join(TREE, paths[0]))
+        assert run.stderr.startswith("Guess") == (code == GUESSED), run
+        assert ("Couldn't be searched" in run.stderr) == ("Couldn't be searched" in report), run
+    else:
+        assert not run.stderr, run
+
+
 def mangled(path, chance):
     """What might become of a path in a message."""
     changes = [
@@ -127,6 +141,12 @@ def check_all():
     expect("a/b/Plan", GUESSED, ["Drop/Plan"], f"“{TREE}/Listed” refuses entry", "--moved")
     expect("Forms/march.pdf", UNSURE, ["Forms/march.pdf"], f"“{TREE}/HR” refuses entry", "--moved")
 
+    check_reply("current/../2026/plan summary.pdf", r"Benefits\2026\Plan Summary.pdf")
+    check_reply("Curent/", r"Benefits\2027")
+    check_reply("a/b/Plan", r"Drop\Plan", "--moved")
+    for pasted in ["Benefits/Plan Summary.pdf", "Current/Open Enrollment", "..", "pipe", FILES[6]]:
+        check_reply(pasted, None)
+
     chance = random.Random(1)
     for _ in range(200):
         path = chance.choice(FILES[:5])
@@ -134,6 +154,7 @@ def check_all():
         code, paths, report = ask(pasted)
         assert code in (OPENS, CORRECTED) and paths[0] == path, report
         assert ask(pasted, "--moved")[2] == report
+        check_reply(pasted, None if path == FILES[3] else path.replace("/", "\\"))
     for _ in range(100):
         path = chance.choice(FILES[2:5])
         code, paths, report = ask(mangled("Gone/For/Good/" + os.path.basename(path), chance), "--moved")

@@ -47,6 +47,8 @@ plant(*spellings("abcd", 10), *spellings("efg", 5), "x", "y", "y ")
 expect_shown("abcd/../" * 4 + "x", CORRECTED, 10000)
 expect_shown("abcd/../" * 3 + "efg/../y", CORRECTED, 10000)
 expect_refused("abcd/../" * 4 + "y")
+expect_refused("abcd/../" * 4 + "y", "--reply", "S:")
+assert ask("abcd/../" * 4 + "x", "--reply", "S:").stdout == "S:\\x\n"
 plant(*spellings("abcdefgh", 73), *spellings("ijklmnop", 137), "x")
 expect_refused("abcdefgh/../ijklmnop/../x")
 
