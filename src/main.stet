@@ -76,6 +76,13 @@ fn main() -> u8 {
     }
   }
 
+  // Only --moved changes how it searches, so --reply can't change the verdict.
+  claim before search.investigate(_, _, limit, tried) {
+    last cli.read<Options> returned options
+      and limit == 10_000
+      and (tried == :moved_files) == options.moved
+  }
+
   // A line only takes the report's place if it was asked for, and it's made from the same answer.
   claim before reply.line(prefix, _, given) {
     last cli.read<Options> returned options

@@ -48,6 +48,10 @@ pub fn Tree.holds(self, item: Item) -> Bool {
 // Returns the names from the top down to the item, with no link among them, or none if it isn't
 // known to be in the tree.
 pub fn Tree.names_down_to(self, item: Item) -> List<Text>? {
+  claim if result is some(names) {
+    @holds(item) and every name in names { name != "" and name != "." and name != ".." }
+  }
+
   :reached(top) = @start else return none
   if not @holds(item) { return none }
 
