@@ -1,8 +1,7 @@
 # Notes
 
 ## Open questions
-- What should `--reply` print when different places tie for first? The ticket doesn't say, and one line would break rule 3. For now it prints the report, so that nobody sends Jensen's claim for Olsen's. It could print a line for each.
-- Should `--reply` print a name that has a hidden character, or a last name that ends in a space? The bare line would break rule 7, and spelling it out would give the wrong path. For now it prints the report.
+None.
 
 ## What must always hold
 1. If what I pasted exists exactly as I pasted it, that comes first, even if it begins or ends with a bracket.
@@ -14,6 +13,8 @@
 7. No name, however odd, can hide a character from me or take over my terminal.
 8. I'm never told "Found" when the first result took a guess.
 9. If my path can be found, or is blocked or stuck, without any guess, I'm offered no near name or moved file, whatever it would cost.
+10. Whether a path comes bare, as a link, percent-encoded, with mixed slashes or after a reply mark, the same files or obstacles come first, and a guess stays a guess. The only exception is a real name that has those very characters.
+11. I'm never told "Found" when a beginning was left out that README.md's rule calls a guess.
 
 ## Other rules
 - A relative path starts at the top of the shared tree, and not in the working folder.
@@ -48,8 +49,8 @@
 - Control, formatting, private-use, unassigned and blank characters are spelled out, apart from a plain space. So is an accent that has no character of the name to sit on, or that's a repeat or a third one on its character.
 - Linux's limit of 4,095 bytes counts the tree's path as it was given, a slash unless that ends in one, and every byte of the path. A link's target doesn't count.
 - A path over that limit is still walked. It's stuck at the first name past the limit, unless that name is missing or something earlier stops it. No level is guessed in a reading that's over the limit by itself.
-- `--reply` only gives a line if everything that ties for first opens the same place. A tie with an obstacle gets the report, and so do two hard links to one file.
-- `--reply` gives no line if the report would spell out a character of a name because it can't be seen, or if the last name ends in a space. Curly quotes and `<U+` are printed as they are, since a line has no escapes. So is PREFIX, whatever is in it.
+- `--reply` only gives a line if everything that ties for first opens the same place. Different places get the report, so that nobody sends Jensen's claim for Olsen's. So does a tie with an obstacle, and so do two hard links to one file.
+- `--reply` prints the report if that would spell out a character of a name because it can't be seen, or if the last name ends in a space. Curly quotes and `<U+` are printed as they are, since a line has no escapes. So is PREFIX, whatever is in it.
 - `--reply` gives no line if a name has a backslash, since the sender would read it as two names. Other characters that Windows forbids, such as `:`, are printed as they are.
 - For `--reply`, a file that the tree only links to is outside it. There's no line either if the path without its links is over Linux's limit.
 - With a line, the places that couldn't be searched go to standard error, since they could hold something as good. When `--reply` prints the report, its headline isn't repeated there.
