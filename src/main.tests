@@ -335,3 +335,58 @@ test "renamed folders are still listed after a near name that's blocked" with sc
     expect not run_command("/share Staff/Jensen/claim.pdf").stdout.contains("Olsen")
   })
 }
+
+// A tree called Benefits, which has folders of that name inside it too
+fn with_plans(scene: fn()) {
+  entries = [
+    "plan.pdf",
+    "Staff/Ann/Benefits/plan.pdf",
+    "Open Enrollment/Benefits/plan.pdf",
+    "Plans/SPD.pdf",
+    "Archive/Plans/SPD.pdf",
+    "New Hires/SPD.pdf",
+    "Staff/Bob/claim.pdf",
+    "Staff/Ann Lee/claim.pdf",
+    "Staff/Ann Lee = 000",
+    "HR/policy.pdf",
+    "HR = 000",
+  ].map(entry => "Benefits/{entry}")
+  with_tree(entries.map(entry => entry[..]), scene)
+}
+
+fn reply_to(pasted: Str) -> CommandResult {
+  run_command(`--reply 'S:\' /share/Benefits`, input: pasted)
+}
+
+// The exit code, and then the line, or else what the report ranks first.
+fn first_for(pasted: Str) -> Text {
+  ran = reply_to(pasted)
+  lines = ran.stdout.lines()
+  firsts = if lines.size == 1 { lines } else { lines.filter(line => line.starts_with("1. ")) }
+  "{ran.exit_code}: {firsts.join(", ")}"
+}
+
+test "one more level at the start doesn't turn a guess into Found" with scenarios {
+  with_plans(() => {
+    older = reply_to("Old/Staff/Ann/Benefits/plan.pdf")
+    expect older.exit_code == 7 and older.stdout == "S:\\Staff\\Ann\\Benefits\\plan.pdf\n"
+    expect older.stderr.starts_with(guess)
+
+    tie = "7: 1. (tie) “Staff/Ann/Benefits/plan.pdf”, 1. (tie) “plan.pdf”"
+    expect first_for(`\\corp\dfs\dept\Staff\Ann\Benefits\plan.pdf`) == tie
+    expect first_for("/media/bob/dept/Staff/Ann/Benefits/plan.pdf") == tie
+  })
+}
+
+test "the rule for beginnings has a limit both ways" with scenarios {
+  with_plans(() => {
+    expect first_for("/home/staff/Benefits/plan.pdf") == `7: S:\plan.pdf`
+    for pasted in [
+      "Ann/Benefits/plan.pdf",
+      `\\fs01\Staff\plan.pdf`,
+      `\\hr\dept\Benefits\plan.pdf`,
+    ] {
+      expect reply_to(pasted) == replied(1, `S:\plan.pdf`)
+    }
+  })
+}
