@@ -173,7 +173,6 @@ fn start(path: Str, cost: Int, guesses: Int = 0) -> Position {
 fn without_roots(path: Str, cost: Int) -> List<Position> {
   parts = path.split('/').filter(part => part != "")
   var rests = List<Position>(), rest = path.trim_start_chars("/")
-  var could_be_at_top = not path.starts_with("/"), first_own_folder: Int? = none
   for count in 0..=parts.size {
     is_root = (if path.starts_with("//") {
       count is 1 | 2 and count < parts.size
@@ -183,16 +182,10 @@ fn without_roots(path: Str, cost: Int) -> List<Position> {
       or (count == 1 and parts[0] == "S:")
       or parts.find_where(part => key(part) == "share") == count - 1
       or parts.find_last_where(part => key(part) == "share") == count - 1
-    if is_root and first_own_folder is some(own) and own < count - 1 {
+    if is_root and counted_names(path, count).any(name => may_be_top_folder(name)) {
       if rest != "" { rests.push(start(rest, cost + 12, guesses: 1)) }
     } else if is_root {
       rests.push(start(if rest == "" { "." } else { rest }, cost + 2))
-    }
-
-    if is_root { could_be_at_top = true }
-    if could_be_at_top and parts.get(count) is some(name) and name is not "." | ".." {
-      if may_be_at_top(name) { first_own_folder = first_own_folder else count }
-      could_be_at_top = false
     }
 
     rest = (rest.cut('/').1 else "").trim_start_chars("/")
@@ -201,8 +194,25 @@ fn without_roots(path: Str, cost: Int) -> List<Position> {
   rests
 }
 
-fn may_be_at_top(name: Str) -> Bool {
-  not can_read(".") or names.any(real => { key(real) == key(name) and is_listed(real) })
+// Of the path's first names, all but the last, a drive, a server and the tree's own path.
+fn counted_names(path: Str, count: Int) -> List<Text> {
+  var counted = List<Text>()
+  for at, part in path.split('/').filter(part => part != "") {
+    is_exempt = (at == 0 and (part == "S:" or path.starts_with("//")))
+      or (at == 0 and path.starts_with("/") and key(part) == "share")
+    if at < count - 1 and not is_exempt and part is not "." | ".." { counted.push(part) }
+  }
+
+  counted
+}
+
+// What can't be reached may be a folder.
+fn may_be_top_folder(name: Str) -> Bool {
+  not can_read(".") or names.any(real => {
+    key(real) == key(name)
+      and is_listed(real)
+      and not (lookup(real) is :ok(item) and item.kind != :folder)
+  })
 }
 
 fn key(name: Str) -> Text { name.lower_ascii().replace(" ", "") }
