@@ -4,11 +4,11 @@ import ./walk { is_dots }
 
 pub data Root {
   end: Int,            // in the path
-  passed: List<Text>,  // its folders that would be at the top of the tree, if it were shorter
+  passed: List<Text>,  // its names that could be the tree's own folders
 }
 
-// Returns each such beginning of the path. `tree_names` are what the top folder is called here.
-pub fn roots_of(path: Str, tree_names: [Text]) -> List<Root> {
+// Returns each such beginning of the path. `tree_paths` lead to the top on this computer.
+pub fn roots_of(path: Str, tree_paths: [Text]) -> List<Root> {
   parts = named_parts(path)
   keys = parts.map(part => names.key(part.name))
 
@@ -24,23 +24,39 @@ pub fn roots_of(path: Str, tree_names: [Text]) -> List<Root> {
   // Any name could pass for a server or a share, so the last one, which was asked for, never does.
   counts.retain(count => count == 0 or count < parts.size)
 
-  if parts.first() is some(first) and is_drive(first.name) { counts.push(1) }
+  has_drive = parts.first() is some(first) and is_drive(first.name)
+  if has_drive { counts.push(1) }
 
-  tree_keys = tree_names.map(name => names.key(name))
+  // A path such as . or / doesn't say what its folder is called.
+  tree_keys = tree_paths.filter_map(own => keys_of(own).last()).filter(key => not is_dots(key))
   if keys.find_where(key => tree_keys.has(key)) is some(index) { counts.push(index + 1) }
   if keys.find_last_where(key => tree_keys.has(key)) is some(index) { counts.push(index + 1) }
 
-  possible = Set.of(counts).keys().sorted()
-  starts = if path.starts_with("/") { copy possible } else { [0] + possible }
-  possible.map(count => {
+  machine_size = if has_drive or path.starts_with("//") { 1 } else { 0 }
+  Set.of(counts).keys().sorted().map(count => {
+    own_sizes = tree_paths.filter_map(own => own_size(own, path, keys[..count]))
+    start = own_sizes.max() else min(machine_size, count)
+
     // Its last name stands for the tree itself.
-    above = parts[..max(count - 1, 0)].map(part => part.name)
-    passed = starts
-      .filter(start => start < above.size)
-      .filter_map(start => above[start..].filter(name => not is_dots(name)).first())
-    Root { end: parts.get(count)?.start else path.size, passed }
+    passed = parts[start..max(count - 1, start)].map(part => part.name)
+    Root {
+      end: parts.get(count)?.start else path.size,
+      passed: passed.filter(name => not is_dots(name)),
+    }
   })
 }
+
+// Returns how many names the tree's own path has, if the path's beginning starts with them all.
+fn own_size(own: Str, path: Str, beginning: [Text]) -> Size? {
+  if own.starts_with("/") != path.starts_with("/") { return none }
+
+  // A relative path that goes on from there could just as well start inside the tree.
+  keys = keys_of(own)
+  compared = if own.starts_with("/") { beginning.first_items(keys.size) } else { beginning }
+  if compared == keys and not keys.is_empty() { keys.size } else { none }
+}
+
+fn keys_of(path: Str) -> List<Text> { named_parts(path).map(part => names.key(part.name)) }
 
 // Where Linux and macOS mount a share
 const mount_folders: List<Text> = ["mnt", "media", "volumes"]

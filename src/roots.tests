@@ -1,6 +1,6 @@
 // What's left of the path after each root, for a tree that's called Shared.
 fn rests(path: Str) -> List<Text> {
-  roots_of(path, ["Shared"]).map(root => Text(path[root.end..]))
+  roots_of(path, ["/srv/Shared"]).map(root => Text(path[root.end..]))
 }
 
 test rests {
@@ -18,12 +18,21 @@ test rests {
 }
 
 // The folders that the longest root passes
-fn passed(path: Str) -> List<Text> { roots_of(path, ["Shared"]).last()?.passed else [] }
+fn passed(path: Str) -> List<Text> { roots_of(path, ["/srv/Shared"]).last()?.passed else [] }
 
 test passed {
-  "shared/a"             => []
-  "//server/shared/a"    => []
-  "./a/b/shared/c"       => ["a"]
-  "S:/a/b/shared/c"      => ["S:", "a"]
-  "/mnt/dept/a/shared/b" => ["mnt", "a"]
+  "shared/a"               => []
+  "//server/shared/a"      => []
+  "//server/a/shared/b"    => ["a"]
+  "./a/b/shared/c"         => ["a", "b"]
+  "S:/a/b/shared/c"        => ["a", "b"]
+  "/mnt/dept/a/shared/b"   => ["mnt", "dept", "a"]
+  "/SRV/shared/a/shared/b" => ["a"]
+  "/srv/a/shared/b"        => ["srv", "a"]
+  "srv/shared/a"           => ["srv"]
+}
+
+test "the tree's own path is only let off as a relative one if it's the whole beginning" {
+  expect roots_of("a/shared/b/shared/c", ["a/Shared"]).map(root => root.passed.join(" "))
+    == ["", "a shared b"]
 }

@@ -123,7 +123,7 @@ fn Search.starting_readings(edit self) -> List<Reading> {
   cleaned = cleanup.readings(@pasted)
   var rerooted = List<Reading>()
   for reading in cleaned {
-    for root in roots.roots_of(reading.path, @tree.names) {
+    for root in roots.roots_of(reading.path, @tree.paths) {
       if @without_root(reading, root) is some(shorter) { rerooted.push(shorter) }
     }
   }
@@ -137,7 +137,7 @@ fn Search.without_root(edit self, reading: Reading, root: Root) -> Reading? {
   claim if result is some(shorter) { shorter.pasted == reading.pasted }
 
   is_whole_path = root.end == reading.path.size
-  if not root.passed.any(name => @may_be_at_top(name)) {
+  if not root.passed.any(name => @may_be_top_folder(name)) {
     return reading.corrected([:other_root], 0, root.end, if is_whole_path { "." } else { "" })
   }
 
@@ -148,10 +148,15 @@ fn Search.without_root(edit self, reading: Reading, root: Root) -> Reading? {
   }
 }
 
-fn Search.may_be_at_top(edit self, name: Str) -> Bool {
+fn Search.may_be_top_folder(edit self, name: Str) -> Bool {
   top = @tree.top() catch _ { return false }  // Every reading is blocked there.
   spellings = @spellings(top, name) catch _ { return true }
-  not spellings.is_empty()
+  spellings.any(real => may_be_folder(top, real))
+}
+
+fn may_be_folder(folder: Item, name: Str) -> Bool {
+  child = disk.child(folder, name) catch _ { return true }
+  child.kind == :folder
 }
 
 fn Search.start_rounds(edit self, readings: [Reading]) {

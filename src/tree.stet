@@ -9,28 +9,18 @@ type Top = reached(Item) | blocked(Stop)
 pub type Tree {
   given: Text,
   start: Top,
-  pub readonly names: List<Text>,  // of the top folder, both as it was given and as it really is
+  pub readonly paths: List<Text>,  // of the top folder, both as it was given and as it really is
 }
 
 // Fails with a Stop if there's no such folder.
 pub fn Tree.locate(path: Str) -> Tree {
   top = disk.locate(path) catch stop {
     if ending.trouble(stop) != :blocked { fail stop }
-    return Tree { given: path, start: :blocked(stop), names: last_names([path]) }
+    return Tree { given: path, start: :blocked(stop), paths: [path] }
   }
 
   if top.kind != :folder { fail Stop.not_folder(top.real) }
-  Tree { given: path, start: :reached(top), names: last_names([path, top.real]) }
-}
-
-// A path such as . or / doesn't say what its folder is called.
-fn last_names(paths: [Str]) -> List<Text> {
-  paths.map(last_name).filter(name => not name.is_empty() and not is_dots(name))
-}
-
-fn last_name(path: Str) -> Text {
-  (before, name) = path.trim_end_chars("/").cut_last('/')
-  name else before
+  Tree { given: path, start: :reached(top), paths: [path, top.real] }
 }
 
 pub fn Tree.top(self) -> Item {
