@@ -390,3 +390,14 @@ test "the rule for beginnings has a limit both ways" with scenarios {
     }
   })
 }
+
+test "a link to a drive keeps its first folder, with two slashes or three" with scenarios {
+  with_plans(() => {
+    drive = each("file://S:", "file:///S:")
+    for folder in ["archive", "Archive"] {
+      expect reply_to("{drive}/{folder}/Plans/SPD.pdf") == replied(1, `S:\Archive\Plans\SPD.pdf`)
+    }
+
+    expect first_for("{drive}/hr/Plans/SPD.pdf") == "3: 1. “HR/Plans/SPD.pdf”"
+  })
+}
