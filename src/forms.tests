@@ -1,0 +1,93 @@
+// However a path is written, it has to get the answer that it gets bare. These tests draw trees
+// with locks and broken links, and paths that are right or out of date.
+import random
+import system { Disk, FakeDisk, Fs }
+import unix { FileControl, FileInfo }
+import ./ending { Ending }
+import ./ranking { Verdict }
+import ./search { Fallback, investigate }
+import ./tree { Tree }
+import ./trees { make_tree }
+
+with Fs, Disk, FileInfo, FileControl = FakeDisk.new()
+
+// What the way of writing a path mustn't change
+data Gist { verdict: Verdict, firsts: List<Text>, offered: List<Text> }
+
+fn gist(pasted: Str, fallback: Fallback) -> Gist {
+  answer = investigate(Tree.locate("/share"), pasted, fallback: fallback)
+  Gist {
+    verdict: if answer.verdict == :opens { :corrected } else { answer.verdict },
+    firsts: places(answer.ranked.filter(shown => shown.cost() == answer.ranked[0].cost())),
+    offered: places(answer.ranked.filter(shown => shown.is_candidate())),
+  }
+}
+
+fn places(endings: [Ending]) -> List<Text> {
+  Set.of(endings.map(ending => match ending.outcome {
+    :opens(item) | :exists(item, _) => item.real
+    :stops(stop) => "stops at {stop.place()}"
+  }))
+    .keys()
+    .sorted()
+}
+
+// Some are spellings of others, some are near, and one is the tree's own.
+const names: List<Text> = ["a", "A", "b c", "B C", "share", "Mark", "Mary", "f 17", "f 2017"]
+
+fn pick(edit rng: random.Rng, choices: [Text]) -> Text { choices[rng.below(choices.size)] }
+
+fn drawn_names(edit rng: random.Rng) -> List<Text> {
+  List.filled_by(rng.between(1, 3), _ => pick(edit rng, names))
+}
+
+// Returns the lines that made it. An entry is left out if something is in its way.
+fn make_drawn_tree(edit rng: random.Rng, paths: [List<Text>]) -> List<Text> {
+  // Wherever a beginning could be cut off, there's often another file for the rest to lead to.
+  lines = (paths + paths.map(path => copy path[rng.below(path.size)..])).map(
+    path => path.join("/") + pick(edit rng, ["", "", "", "/", "/", " -> gone"])
+  )
+  locks = List.filled_by(rng.below(3), _ => {
+    path = paths[rng.below(paths.size)]
+    "{path[..rng.between(1, path.size)].join("/")} = {pick(edit rng, ["000", "000", "100"])}"
+  })
+
+  make_tree([])
+  (lines + locks).filter(line => {
+    make_tree([line]) catch _ { return false }
+    true
+  })
+}
+
+fn out_of_date(edit rng: random.Rng, path: [Text]) -> Text {
+  var parts = path.map(name => if rng.chance(0.2) { pick(edit rng, names) } else { name })
+  if parts.size > 1 and rng.chance(0.15) { _ = parts.remove(rng.below(parts.size)) }
+  if rng.chance(0.3) { parts.insert(rng.below(parts.size), pick(edit rng, names)) }
+  parts.join("/")
+}
+
+// Compares each way that `write` gives with the bare path, which begins with one of the roots.
+fn compare_forms(seed: u64, roots: [Text], write: fn(Str) -> List<Text>) {
+  var rng = random.new(seed)
+  paths = List.filled_by(6, _ => drawn_names(edit rng))
+  tree = make_drawn_tree(edit rng, paths)
+  for path in paths {
+    bare = pick(edit rng, roots) + out_of_date(edit rng, path)
+    fallback: Fallback = if rng.chance(0.25) { :moved_files } else { :near_names }
+    expected = gist(bare, fallback)
+    for pasted in write(bare) {
+      got = gist(pasted, fallback)
+      difference = "{pasted} gets {got} and not {expected}, with {fallback.name} in {tree}"
+      expect (if got == expected { "" } else { difference }) == ""
+    }
+  }
+}
+
+test "a link to a drive gets the bare path's answer, however many slashes it has" (seed: u64) {
+  set_time_limit(120s)
+  compare_forms(
+    seed,
+    ["S:/"],
+    bare => List.filled_by(5, count => "file:/{"/".repeat(count)}{bare}"),
+  )
+}
