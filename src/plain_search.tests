@@ -174,7 +174,7 @@ fn without_roots(path: Str, cost: Int) -> List<Position> {
   parts = path.split('/').filter(part => part != "")
   var rests = List<Position>(), rest = path.trim_start_chars("/")
   for count in 0..=parts.size {
-    is_root = (if path.starts_with("//") {
+    is_root = (if path.starts_with("//") and parts.first() != "S:" {
       count is 1 | 2 and count < parts.size
     } else {
       path.starts_with("/") and count == 0

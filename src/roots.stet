@@ -12,9 +12,13 @@ pub fn roots_of(path: Str, tree_paths: [Text]) -> List<Root> {
   parts = named_parts(path)
   keys = parts.map(part => names.key(part.name))
 
+  // A drive has no shares, however many slashes a link puts before it.
+  has_drive = parts.first() is some(first) and is_drive(first.name)
+  has_server = path.starts_with("//") and not has_drive
+
   // How many names the beginning has
   var counts = List<Int>()
-  if path.starts_with("//") {
+  if has_server {
     counts.extend([1, 2])  // a server, or one of its shares
   } else if path.starts_with("/") {
     counts.push(0)
@@ -24,7 +28,6 @@ pub fn roots_of(path: Str, tree_paths: [Text]) -> List<Root> {
   // Any name could pass for a server or a share, so the last one, which was asked for, never does.
   counts.retain(count => count == 0 or count < parts.size)
 
-  has_drive = parts.first() is some(first) and is_drive(first.name)
   if has_drive { counts.push(1) }
 
   // A path such as . or / doesn't say what its folder is called.
@@ -32,7 +35,7 @@ pub fn roots_of(path: Str, tree_paths: [Text]) -> List<Root> {
   if keys.find_where(key => tree_keys.has(key)) is some(index) { counts.push(index + 1) }
   if keys.find_last_where(key => tree_keys.has(key)) is some(index) { counts.push(index + 1) }
 
-  machine_size = if has_drive or path.starts_with("//") { 1 } else { 0 }
+  machine_size = if has_drive or has_server { 1 } else { 0 }
   Set.of(counts).keys().sorted().map(count => {
     own_sizes = tree_paths.filter_map(own => own_size(own, path, keys[..count]))
     start = own_sizes.max() else min(machine_size, count)

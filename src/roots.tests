@@ -9,6 +9,7 @@ test rests {
   "S:/a/b"            => ["a/b"]
   "S:"                => [""]
   "/S:/a"             => ["S:/a", "a"]
+  "//S:/a/b"          => ["S:/a/b", "a/b"]
   "//server/dept/a"   => ["dept/a", "a"]
   "//server"          => []
   "//server/shared"   => ["shared", ""]
