@@ -401,3 +401,49 @@ test "a link to a drive keeps its first folder, with two slashes or three" with 
     expect first_for("{drive}/hr/Plans/SPD.pdf") == "3: 1. “HR/Plans/SPD.pdf”"
   })
 }
+
+test "a link, an escape or a reply mark doesn't give another file" with scenarios {
+  with_plans(() => {
+    for pasted in ["file:///S:/Staff/Ann/Benefits/plan.pdf", `> S:\Staff\Ann\Benefits\plan.pdf`] {
+      expect reply_to(pasted) == replied(1, `S:\Staff\Ann\Benefits\plan.pdf`)
+    }
+
+    for before in ["", "> ", "(", `"`] {
+      expect reply_to("{before}open%20enrollment/Benefits/plan.pdf")
+        == replied(1, `S:\Open Enrollment\Benefits\plan.pdf`)
+    }
+
+    expect first_for("file:///S:/HR/Benefits/plan.pdf").starts_with("3: 1. “HR/Benefits/plan.pdf”")
+    expect reply_to("file:///S:/Staff/Bob/Benefits/plan.pdf").exit_code == 7
+  })
+}
+
+test "no folder vanishes with mixed slashes" with scenarios {
+  with_plans(() => {
+    share = each(`//fs01/dept\`, "file://fs01/dept%5C")
+    expect reply_to("{share}Archive/Plans/SPD.pdf") == replied(1, `S:\Archive\Plans\SPD.pdf`)
+    expect first_for("{share}HR/Plans/SPD.pdf") == "3: 1. “HR/Plans/SPD.pdf”"
+  })
+}
+
+test "escaping a name hides no tie" with scenarios {
+  with_plans(() => {
+    pasted = each("", "> ", " ", "(") + each("Plans/New Hires/SPD.pdf", "Plans/New%20Hires/SPD.pdf")
+    expect first_for(pasted) == "7: 1. (tie) “New Hires/SPD.pdf”, 1. (tie) “Plans/SPD.pdf”"
+  })
+}
+
+test "nor does it offer a colleague's claim for one that's locked" with scenarios {
+  with_plans(() => {
+    ran = reply_to(each("Staff/Ann Lee/claim.pdf", "Staff/Ann%20Lee/claim.pdf"))
+    expect ran.exit_code == 3 and not ran.stdout.contains("Bob")
+  })
+}
+
+test "a real name with a percent sign comes before the name that it would decode to"
+    with scenarios {
+  with_plans(() => {
+    make_tree(["Benefits/Staff/Cy%20Ng/claim.pdf", "Benefits/Staff/Cy Ng/claim.pdf"])
+    expect reply_to("staff/Cy%20Ng/claim.pdf") == replied(1, `S:\Staff\Cy%20Ng\claim.pdf`)
+  })
+}
