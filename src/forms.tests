@@ -91,3 +91,59 @@ test "a link to a drive gets the bare path's answer, however many slashes it has
     bare => List.filled_by(5, count => "file:/{"/".repeat(count)}{bare}"),
   )
 }
+
+fn as_link(path: Str) -> Text {
+  if path.starts_with("//") { return "file:{path}" }
+  if path.starts_with("/") {
+    "file://{path}"
+  } else if path.starts_with("S:") {
+    "file:///{path}"
+  } else {
+    "file:{path}"
+  }
+}
+
+// Swaps every other slash, or every one.
+fn with_backslashes(path: Str, first: Int, step: Int) -> Text {
+  var text = ""
+  for at, name in path.split('/') {
+    if at > 0 {
+      text.add(if at % step == first { `\` } else { "/" })
+    }
+
+    text.add(name)
+  }
+
+  text
+}
+
+fn forms_of(bare: Str) -> List<Text> {
+  (odd, even) = (with_backslashes(bare, 1, 2), with_backslashes(bare, 0, 2))
+  escaped = bare.replace(" ", "%20")
+  [
+    as_link(bare),
+    as_link(escaped),
+    escaped,
+    escaped.replace("%", "%25"),
+    bare.percent_encode(),
+    odd,
+    even,
+    odd.replace(`\`, "%5C"),
+    "> {bare}",
+    ">>{even.replace(" ", "%20")}",
+    "> {as_link(escaped)}",
+    " {bare}",
+    "({bare}",
+    "\"{bare}",
+    bare.replace("c/", "\n> c/"),
+  ]
+}
+
+const all_roots: List<Text> = [
+  "", "", "", "S:/", "//a/dept/", "/share/", "/mnt/dept/", "/old/share/",
+]
+
+test "a path gets the same answer however it's written" (seed: u64) {
+  set_time_limit(120s)
+  compare_forms(seed, all_roots, forms_of)
+}

@@ -595,3 +595,15 @@ test "each further person takes no more memory than what's shown for them" {
 
   expect bytes_held(more, pasted) - bytes_held(few, pasted) <= shown[1] - shown[0]
 }
+
+test "a real name that looks wrapped is found, respelled and guessed like any other" {
+  name = each("b%20c", `b\c`, "> b", "(b", " b")
+  make_tree(["{name}/plan", "x/plan", "y/z/{name}.pdf"])
+  expect found("{name}/plan") == "opens: {name}/plan"
+  expect found(each("", "S:/", "//files/my%20dept/") + "{name.upper_ascii()}/plan")
+    == "corrected: {name}/plan"
+  expect found("{name}/plam") == "guessed: {name}/plan"
+  expect found("{name}/gone") == "missing: {name}/gone"
+  expect found("{name}/x/plan") == "guessed: " + ["{name}/plan", "x/plan"].sorted().join(", ")
+  expect found("y/z/{name}") == "guessed: y/z/{name}.pdf"
+}
