@@ -59,7 +59,7 @@ spec fn are_readings_of(by_path: Map<Text, Reading>, pasted: Str) -> Bool {
 // Returns what the cleanup could make of the text, which may be just the same text.
 fn cleaned(stage: Reason, text: Str) -> List<Text> {
   match stage {
-    :outer_space => [unicode.trim_where(text, c => c.is_space() or unicode.is_default_ignorable(c))]
+    :outer_space => [unicode.trim_where(text, is_spacing)]
     // A line may have been broken at a space, or in the middle of a word.
     :line_break => [unwrapped(text, ""), unwrapped(text, " ")]
     :punctuation => unpunctuated(text)
@@ -72,6 +72,38 @@ fn cleaned(stage: Reason, text: Str) -> List<Text> {
     else => panic("only the stages are cleanups")
   }
 }
+
+// What a cleanup takes off, and a real name may have. Some only come in front of a path.
+pub table Wrapping | is_in_front: Bool {
+  outer_space      | true
+  reply_mark       | true
+  opening_quote    | true
+  scheme           | true
+  line_break       | false
+  percent          | false
+  backslash        | false
+}
+
+pub fn Wrapping.is_in(self, name: Str) -> Bool {
+  (first, _) = name.decode_char(0) else return false
+  match self {
+    :outer_space => is_spacing(first)
+    :reply_mark => first == '>'
+    :opening_quote => if lone_quotes.has(first) {
+      not quote_pairs.any(
+        ((opening, closing)) => name.strip_prefix(opening)?.contains(closing) == true
+      )
+    } else {
+      first is '(' | '[' and brackets.strays(name).has(0)
+    }
+    :scheme => url_path(name) != name
+    :line_break => name.has('\n') or name.has('\r')
+    :percent => name.has('%') and percent_decoded(name) != name
+    :backslash => name.has('\\')
+  }
+}
+
+fn is_spacing(c: Char) -> Bool { c.is_space() or unicode.is_default_ignorable(c) }
 
 const sentence_marks = ascii_set(".,;:!?")
 const reply_marks = ascii_set("> \t")

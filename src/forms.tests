@@ -135,7 +135,7 @@ fn forms_of(bare: Str) -> List<Text> {
     " {bare}",
     "({bare}",
     "\"{bare}",
-    bare.replace("c/", "\n> c/"),
+    bare.replace("c/", "c\n> /"),
   ]
 }
 

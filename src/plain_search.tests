@@ -19,6 +19,8 @@ pub type Finding =
   | broken_link
   | unsearched(place: Text)
   | dead_end(DeadEnd)
+  | real_name(pasted: Text, real: Text)
+  | nothing  // that a reading which isn't believed could add
 
 pub data DeadEnd {
   reached: Text,  // the real path of the last thing that's there
@@ -36,21 +38,76 @@ pub data End {
 }
 
 // Returns every end, for the tree at /share.
-pub fn ends(pasted: Str, is_moved: Bool) -> List<End> {
-  all = starts(pasted).flat_map(ends_from)
-  if not needs_guess(all.filter(end => not end.is_guess)) { return all }
-  if is_moved {
-    return all + starts(pasted).flat_map(at => moved_ends(at, ""))
+pub fn ends(pasted: Str, is_moved: Bool, known: [Mark] = []) -> List<End> {
+  begun = starts(pasted, known)
+  var all = begun.flat_map(ends_from)
+  plain = all.filter(end => not end.is_guess)
+  var news = new_marks(plain, known)
+  if news.is_empty() and needs_guess(plain) {
+    all = if is_moved {
+      all + begun.flat_map(at => moved_ends(at, ""))
+    } else {
+      begun.flat_map(at => ends_from(Position { ..at, may_guess_name: at.guesses == 0 }))
+    }
   }
 
-  starts(pasted).flat_map(at => ends_from(Position { ..at, may_guess_name: at.guesses == 0 }))
+  if news.is_empty() { news = new_marks(all, known) }
+  if news.is_empty() { all } else { ends(pasted, is_moved, known + news) }
+}
+
+// Some wrapping, and the key of a pasted name that has it
+pub type Mark = (Text, Text)
+
+fn wrapping_in(name: Str, is_first: Bool = true) -> List<Text> {
+  var found = ["%20", `\`].filter(text => name.contains(text)).map(text => Text(text))
+  if not is_first or name == "" { return found }
+
+  if name.starts_with(" ") { found.push(" ") }
+  if name.starts_with("smb:") { found.push("smb:") }
+  if (name[0] == '"' and name.count(`"`) == 1) or (name[0] == '(' and is_lone_bracket(name, 0)) {
+    found.push("quote")
+  }
+
+  found
+}
+
+// The wrapping that has turned out to be in real names, at a cost that could be shown
+fn new_marks(met: [End], known: [Mark]) -> List<Mark> {
+  best = met.filter(end => end.finding is :exists(_, _)).map(end => end.cost).min()
+  var marks = List<Mark>()
+  for end in met {
+    :real_name(pasted, real) = end.finding else continue
+    if best is some(least) and end.cost > least + 2 { continue }
+    marks.extend(wrapping_in(real).map(wrapping => (wrapping, key(pasted))))
+  }
+
+  marks.filter(mark => not known.has(mark))
+}
+
+// Each mark in the path, with the number of names after it
+fn marks_in(path: Str) -> List<(Mark, Int)> {
+  parts = path.split('/').list()
+  var marks = List<(Mark, Int)>()
+  for at, part in parts {
+    after = parts[at + 1..].count(name => name != "")
+    marks.extend(wrapping_in(part, at == 0).map(wrapping => ((wrapping, key(part)), after)))
+  }
+
+  marks
+}
+
+// Returns none if the path is believed, or else the number of names after its last doubtful one.
+fn doubt(path: Str, barest: Str, known: [Mark]) -> Int? {
+  marks = marks_in(path)
+  allowed = marks_in(barest) + marks.filter(((mark, _)) => known.has(mark))
+  marks.filter(((mark, _)) => allowed.all(((other, _)) => other.0 != mark.0)).last()?.1
 }
 
 // Whether these ends would leave the path neither found, blocked nor stuck.
 fn needs_guess(plain: [End]) -> Bool {
   plain.all(end => match end.finding {
     :exists(_, _) => false
-    :dead_end(_) | :unsearched(_) => true
+    :dead_end(_) | :unsearched(_) | :real_name(_, _) | :nothing => true
     :refused(_) | :broken_link => plain.any(other => {
       other.finding is :dead_end(_) and other.cost < end.cost and other.found > end.found
     })
@@ -78,6 +135,7 @@ fn moved_ends(at: Position, folder: Str) -> List<End> {
     may_drop: false,
     may_insert: false,
     has_just_guessed: true,
+    doubt: at.doubt,
   })
 
   if not can_read("{folder}.") { return here + unsearched }
@@ -152,7 +210,7 @@ pub fn is_lone_bracket(text: Str, at: Int) -> Bool {
   stretches.all(stretch => stretch.count("(") != stretch.count(")"))
 }
 
-fn starts(pasted: Str) -> List<Position> {
+fn starts(pasted: Str, known: [Mark]) -> List<Position> {
   var all: List<(Text, Int)> = [(Text(pasted), 0)]
   for cleanup in cleanups {
     for (text, cost) in copy all {
@@ -162,8 +220,13 @@ fn starts(pasted: Str) -> List<Position> {
     }
   }
 
-  all.map(((path, cost)) => start(path, cost))
-    + all.flat_map(((path, cost)) => without_roots(path, cost))
+  (barest, _) = all.sorted_by(((path, cost)) => (path.size, path.count(`\`), cost))[0]
+  all.flat_map(((path, cost)) => {
+    ([start(path, cost)] + without_roots(path, cost)).map(at => Position {
+      ..at,
+      doubt: doubt(path, barest, known),
+    })
+  })
 }
 
 fn start(path: Str, cost: Int, guesses: Int = 0) -> Position {
@@ -269,15 +332,24 @@ data Position {
   may_insert: Bool = true,
   may_guess_name: Bool = false,
   has_just_guessed: Bool = false,
+  doubt: Int? = none,
 }
 
 fn Position.end(self, finding: Finding, extra_cost: Int = 0) -> End {
-  End {
+  end = End {
     path: @done + @rest,
     cost: @cost + extra_cost,
     is_guess: @guesses > 0,
     found: @found,
     finding,
+  }
+
+  if @doubt is none or @cost == 0 { return end }
+
+  match finding {
+    :unsearched(_) | :real_name(_, _) => end
+    :refused(place) => End { ..end, cost: 1000, finding: :unsearched(place) }
+    else => End { ..end, finding: :nothing }
   }
 }
 
@@ -300,6 +372,12 @@ fn ends_from(at: Position) -> List<End> {
     :ok(item) = lookup(at.done) else return [at.dead_end()]
     opens = can_read(at.done) and (item.kind == :file or lookup("{at.done}/.") is :ok(_))
     return [at.end(:exists(item.inode, opens))]
+  }
+
+  if at.cost > 0
+      and at.doubt is some(count)
+      and at.rest.split('/').filter(part => part != "").size <= count {
+    return []
   }
 
   name = at.rest.cut('/').0
@@ -330,6 +408,7 @@ fn ends_from(at: Position) -> List<End> {
       is_folder = lookup(at.done + real) is :ok(item) and item.kind == :folder
       if is_listed(at.done + real) and is_near(name, real, below == "" and not is_folder) {
         last_guess = Position { ..guessed, may_drop: false, may_insert: false }
+        all.push(last_guess.end(:real_name(name, real), 8))
         all.extend(step(Position { ..last_guess, rest: real + after, cost: at.cost + 8 }))
       }
     }
@@ -363,7 +442,8 @@ fn step(at: Position) -> List<End> {
   is_last = rest.trim_chars("/") == ""
   found = at.found + if at.is_in_tree and name is not "." | ".." { 1 } else { 0 }
   next = Position { ..at, done, rest, found, has_just_guessed: false }
-  match lookup(if is_last { done } else { "{done}/." }) {
+  met: List<End> = if is_listed(done) { [at.end(:real_name(name, name))] } else { [] }
+  met + match lookup(if is_last { done } else { "{done}/." }) {
     :ok(_) => {
       is_in_tree = "{real_path(done)}/".starts_with("/share/") or (at.is_in_tree and name != "..")
       ends_from(Position { ..next, is_in_tree })

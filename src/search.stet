@@ -12,6 +12,7 @@ import ./ranking { Answer, Unsearched }
 import ./reading { Reading, Reason }
 import ./roots { Root }
 import ./routes { Route, Routes }
+import ./sightings { Sightings }
 import ./tree { Tree }
 import ./walk { Leeway, Walk, is_dots }
 
@@ -52,9 +53,17 @@ pub fn investigate(
       and not ranking.exists_as_pasted(judged)
   }
 
-  var search = Search { tree, pasted, fallback }
-  readings = search.starting_readings()
+  var search = Search { tree, pasted, fallback, sightings: Sightings.new(tree.paths) }
+  var readings = search.starting_readings()
   search.start_rounds(readings)
+
+  // If a real name has what looked like wrapping, more readings are believed.
+  while search.sightings.revised(search.best) is some(sightings) {
+    search = Search { tree, pasted, fallback, sightings, listings: take search.listings }
+    readings = search.starting_readings()
+    search.start_rounds(readings)
+  }
+
   if search.has_ties { search.follow_ties(readings, limit) }
 
   answer = ranking.judge(search.endings.values(), search.unsearched.values())
@@ -66,6 +75,7 @@ type Search {
   tree: Tree,
   pasted: Text,
   fallback: Fallback = :near_names,
+  sightings: Sightings,
   endings: Map<Text, Ending> = Map(),          // the cheapest that was admitted, for each path
   unsearched: Map<Place, Unsearched> = Map(),  // the cheapest for each place
   best: Int? = none,                           // the cost of the best candidate so far
@@ -108,6 +118,7 @@ data Junction {
   leeway: Leeway,
   matched: Int,
   guesses: Int,
+  scout_tail: Size?,
 }
 
 // It only has a route if it led to a candidate.
@@ -120,7 +131,7 @@ fn Search.starting_readings(edit self) -> List<Reading> {
   claim every reading in result { reading.pasted == @pasted }
   claim result.size > 0 and result[0].cost == 0
 
-  cleaned = cleanup.readings(@pasted)
+  cleaned = @sightings.screen(cleanup.readings(@pasted))
   var rerooted = List<Reading>()
   for reading in cleaned {
     for root in roots.roots_of(reading.path, @tree.paths) {
@@ -169,7 +180,11 @@ fn Search.start_rounds(edit self, readings: [Reading]) {
   // These go first, so that no guess can cut their search short, however much they cost.
   plain = readings.filter(reading => reading.guess_count() == 0)
   @start_each(plain, Leeway.fixed())
-  if not @repeats_ties { @needs_guess = ranking.leads_nowhere(@endings.values()) }
+  if not @repeats_ties {
+    if @sightings.revised(@best) is not none { return }  // The search is about to start again.
+    @needs_guess = ranking.leads_nowhere(@endings.values())
+  }
+
   if @needs_guess {
     match @fallback {
       :near_names => @start_each(plain, Leeway.near_name())
@@ -300,6 +315,8 @@ fn Search.pass_through(edit self, folder: Item, walk: Walk) {
   claim @follows(old self)
   claim if (old self).is_first_walk(walk) { @has_uncorrected() }
 
+  if walk.is_spent() { return }
+
   // Links and .. can bring very many walks to one junction. A tie is the only one worth repeating,
   // and only if there's a candidate at the end of it.
   junction = Junction {
@@ -309,6 +326,7 @@ fn Search.pass_through(edit self, folder: Item, walk: Walk) {
     leeway: walk.leeway,
     matched: walk.matched,
     guesses: walk.reading.guess_count(),
+    scout_tail: walk.reading.scout_tail,
   }
 
   unread = sha256(walk.unread())
@@ -353,7 +371,11 @@ fn Search.branch(edit self, folder: Item, walk: Walk) {
   }
 
   if walk.leeway.may_guess_name and @can_afford(walk, :near_name) {
-    for name in @near_names(folder, walk) { @step(folder, walk.with_near_name(name)) }
+    for name in @near_names(folder, walk) {
+      guess = walk.with_near_name(name)
+      @sightings.note(walk.next_name(), name, guess.reading.cost)
+      @step(folder, guess)
+    }
   }
 
   // To call a blocked folder an added level would be to say that it isn't the one that was meant.
@@ -481,12 +503,17 @@ fn Search.step(edit self, folder: Item, walk: Walk) {
 
   name = walk.next_name()
   child = next_item(@tree, folder, walk) catch stop {
-    if ending.trouble(stop) != :dead_end { return @record(walk.advanced(), :stops(stop)) }
+    if ending.trouble(stop) != :dead_end {
+      @sightings.note(name, name, walk.reading.cost)
+      return @record(walk.advanced(), :stops(stop))
+    }
 
     // A guessed level that the next name doesn't bear out says nothing about the path.
     if not walk.is_unconfirmed() { @record(walk, :stops(stop)) }
     return
   }
+
+  @sightings.note(name, name, walk.reading.cost)
 
   // A folder that the tree links to counts as part of it.
   is_in_tree = @tree.holds(child) or (walk.is_in_tree and name != "..")
@@ -516,6 +543,13 @@ fn Search.record(edit self, walk: Walk, outcome: Outcome) {
   proved require walk.reading.pasted == @pasted
   claim @follows(old self)
   claim if walk.reading.cost == 0 { @has_uncorrected() }
+
+  // What stops a scout nearly always stops a cleaned reading too, and is ranked at that one's cost.
+  // So it's only listed if nothing is ranked, when it rules out calling the file missing.
+  if walk.reading.is_only_scouting() {
+    if outcome is :stops(stop) { @note_unsearched(Int.max_value(), stop) }
+    return
+  }
 
   ending = Ending { reading: walk.reading, outcome, matched: walk.matched, unread: walk.unread() }
   if ending.is_candidate() {

@@ -298,7 +298,7 @@ test "a path that's as cheap without a guess isn't called one, whichever is reco
   pasted = Reading.as_pasted("F")
   guess = pasted.rewritten(:added_level, "f")
   plain = pasted.corrected(List.filled(5, Reason.letter_case), 0, 1, "f")
-  var search = Search { tree, pasted: "F" }
+  var search = Search { tree, pasted: "F", sightings: Sightings.new([]) }
   for reading in each([guess, plain], [plain, guess]) { search.start(reading, Leeway.fixed()) }
   expect ranking.judge(search.endings.values(), []).verdict == :corrected
 }
@@ -558,7 +558,7 @@ test "a chain of more links than Linux follows is stuck" {
 
 // How many bytes of paths a search holds when it's done, apart from the folders' own.
 fn bytes_held(tree: Str, pasted: Str) -> Int {
-  var search = Search { tree: Tree.locate(tree), pasted }
+  var search = Search { tree: Tree.locate(tree), pasted, sightings: Sightings.new([]) }
   search.start_rounds(search.starting_readings())
   search.endings.keys().sum(path => path.size) + search.visits.keys().sum(unread => unread.size)
 }
@@ -606,4 +606,30 @@ test "a real name that looks wrapped is found, respelled and guessed like any ot
   expect found("{name}/gone") == "missing: {name}/gone"
   expect found("{name}/x/plan") == "guessed: " + ["{name}/plan", "x/plan"].sorted().join(", ")
   expect found("y/z/{name}") == "guessed: y/z/{name}.pdf"
+}
+
+test "so is the tree's own" {
+  name = each("b%20c", `b\c`, "> b")
+  make_tree(["{name}/plan"])
+  answer = investigate(Tree.locate("/share/{name}"), each("", "S:/") + "{name}/plan")
+  expect answer.verdict == :corrected and answer.ranked[0].reading.path == "plan"
+}
+
+test "it still ties with another guess, and still lists a locked folder that could hold it" {
+  make_tree(["Plans/f", "New%20Hires/f", "HR/", "HR = 000"])
+  expect found("Plans/New%20Hires/f") == "guessed: New%20Hires/f, Plans/f, ?/share/HR"
+}
+
+test "a locked folder that could hold such a name rules out missing" {
+  make_tree(["Staff/HR/", "Staff/HR = 000"])
+  expect found(`x\y\z/Staff/HR/a\b`).starts_with("unsure")
+  expect found(`x\y\z/Staff/HR/f`).starts_with("missing")
+}
+
+test "whatever the disk fails at, such a name isn't called missing" {
+  set_time_limit(120s)
+  make_tree(["Benefits/2027/a%20b"])
+  tree = Tree.locate("/share")
+  pasted = each("benefits/2027/a%20b", "Benefits/a%20b")
+  simulate(() => { expect investigate(tree, pasted).verdict != :missing })
 }

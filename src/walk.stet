@@ -48,6 +48,11 @@ pub fn Walk.is_at_last_name(self) -> Bool { @after_name().is_empty() }
 
 pub fn Walk.is_unconfirmed(self) -> Bool { @leeway.is_unconfirmed }
 
+// Whether it's a scout that has passed all the names that it was looking for.
+pub fn Walk.is_spent(self) -> Bool {
+  @reading.is_only_scouting() and @reading.scout_tail is some(tail) and @unread().size <= tail
+}
+
 // Returns the walk once its next name has been found.
 pub fn Walk.advanced(self) -> Walk {
   is_match = @is_in_tree and not is_dots(@next_name())

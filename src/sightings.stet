@@ -1,0 +1,84 @@
+// A reading that leaves some wrapping on is cheaper than one that takes it off, and could leave out
+// a name unread. So it's only believed once a real name is seen to have that kind of wrapping.
+// Until then it's a scout, which looks for such a name and adds nothing to the ranking.
+import ./cleanup { Wrapping }
+import ./names
+import ./ranking
+import ./reading { Reading }
+
+// A pasted name that looks wrapped
+data Clue { wrapping: Wrapping, key: Text }
+
+pub type Sightings {
+  confirmed: Set<Clue> = Set(),   // to be real, before this search
+  sought: Set<Clue> = Set(),      // by this one's scouts
+  costs: Map<Clue, Int> = Map(),  // of the cheapest way to each that has turned out to be real
+}
+
+// The names in the tree's own paths are real, and a root can take them without a walk.
+pub fn Sightings.new(tree_paths: [Text]) -> Sightings {
+  own = tree_paths.flat_map(path => path.split('/').map(name => Text(name)))
+  Sightings { confirmed: Set.of(own.flat_map(name => clues_between(name, name))) }
+}
+
+// Returns the same readings, with a scout in place of each that can't be believed yet.
+pub fn Sightings.screen(edit self, readings: [Reading]) -> List<Reading> {
+  claim result.size == readings.size
+  claim every at in 0..readings.size {
+    result[at].pasted == readings[at].pasted and result[at].cost == readings[at].cost
+  }
+
+  // What no cleanup takes off isn't wrapping. So one reading at least is always believed.
+  barest = readings.min_by(each => (each.path.char_count(), each.path.count(`\`))) else return []
+  lasting = Set.of(clues(barest).map(((clue, _)) => clue.wrapping))
+
+  var screened = List<Reading>()
+  for reading in readings {
+    all = clues(reading)
+    real = Set.of(all.filter(((clue, _)) => @confirmed.has(clue)).map(((clue, _)) => clue.wrapping))
+    open = all.filter(((clue, _)) => not lasting.has(clue.wrapping) and not real.has(clue.wrapping))
+    @sought.extend(open.map(((clue, _)) => clue))
+    screened.push(reading.scouting(open.map(((_, tail)) => tail).min()))
+  }
+
+  screened
+}
+
+// Each comes with the number of bytes that follow its name.
+fn clues(reading: Reading) -> List<(Clue, Size)> {
+  var found = List<(Clue, Size)>(), start = 0
+  for name in reading.path.split('/') {
+    for wrapping in Wrapping.all {
+      if (start == 0 or not wrapping.is_in_front) and wrapping.is_in(name) {
+        found.push((Clue { wrapping, key: names.key(name) }, reading.path.size - start - name.size))
+      }
+    }
+
+    start += name.size + 1
+  }
+
+  found
+}
+
+// Notes that a pasted name led to a real one, which is a spelling of it or is near it.
+pub fn Sightings.note(edit self, pasted: Str, real: Str, cost: Int) {
+  if @sought.is_empty() { return }
+
+  for clue in clues_between(pasted, real) {
+    if @sought.has(clue) { @costs[clue] = min(@costs.get(clue) else cost, cost) }
+  }
+}
+
+// What the real name bears out about the pasted one
+fn clues_between(pasted: Str, real: Str) -> List<Clue> {
+  Wrapping.all
+    .filter(wrapping => wrapping.is_in(real))
+    .map(wrapping => Clue { wrapping, key: names.key(pasted) })
+}
+
+// Returns what a new search should start with, or none if no real name calls for one. Those that
+// cost too much to be shown don't count, since whether they're seen depends on the search's order.
+pub fn Sightings.revised(self, best: Int?) -> Sightings? {
+  seen = @costs.keys().filter(clue => ranking.is_near(@costs[clue], best))
+  if seen.is_empty() { none } else { Sightings { confirmed: @confirmed.union(Set.of(seen)) } }
+}
