@@ -447,3 +447,11 @@ test "a real name with a percent sign comes before the name that it would decode
     expect reply_to("staff/Cy%20Ng/claim.pdf") == replied(1, `S:\Staff\Cy%20Ng\claim.pdf`)
   })
 }
+
+test "a top folder counts in a beginning whether its escapes are real or not" with scenarios {
+  with_plans(() => {
+    make_tree(["Benefits/Cy%20Ng/", "Benefits/a%20b.pdf"])
+    expect first_for("Cy%20Ng/Benefits/plan.pdf") == `7: S:\plan.pdf`
+    expect first_for("open%20enrollment/Benefits/a%20b.pdf") == `7: S:\a%20b.pdf`
+  })
+}
