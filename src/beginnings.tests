@@ -7,12 +7,13 @@ import ./trees { make_tree }
 
 with Fs, Disk, FileInfo, FileControl = FakeDisk.new()
 
+const top: List<Text> = ["plan", "Staff/Ann/", "New Hires/", "T:/", "Current -> Staff", "notes"]
+  + ["HR/", "HR = 000", "Cy%20Ng/", `In\Out/`, "a%20b", `a\b`]
+
 // Its own path, by either way, has names that are at its top too.
 fn make_benefits() -> Tree {
-  entries = [
-    "plan", "Staff/Ann/", "New Hires/", "T:/", "Current -> Staff", "HR/", "HR = 000", "notes",
-  ].map(entry => "staff/Benefits/{entry}")
-  make_tree(entries.map(entry => entry[..]) + ["current -> staff"])
+  for entry in top { make_tree(["staff/Benefits/{entry}"]) }
+  make_tree(["current -> staff"])
   Tree.locate("/share/current/Benefits")
 }
 
@@ -29,15 +30,19 @@ table Start  | text: Str                  | counts: Bool {
   other_path | "/share/staff/old/"        | true
 }
 
-table Level | text: Str  | counts: Bool {
-  stranger  | "Old"      | false
-  dot       | "."        | false
-  deeper    | "Ann"      | false
-  file      | "notes"    | false
-  folder    | "Staff"    | true
-  respelled | "newhires" | true
-  link      | "Current"  | true
-  locked    | "HR"       | true
+table Level | text: Str     | counts: Bool {
+  stranger  | "Old"         | false
+  dot       | "."           | false
+  deeper    | "Ann"         | false
+  file      | "notes"       | false
+  folder    | "Staff"       | true
+  respelled | "newhires"    | true
+  link      | "Current"     | true
+  locked    | "HR"          | true
+  escaped   | "new%20hires" | true
+  percent   | "cy%20ng"     | true
+  backslash | `In\Out`      | true
+  mixed     | `Old\Staff`   | true
 }
 
 type Levels = List<Level> where it.size <= 4
@@ -45,8 +50,9 @@ type Levels = List<Level> where it.size <= 4
 test "the top's file is Found just if no name that's left out is a folder there" (levels: Levels) {
   set_time_limit(120s)
   tree = make_benefits()
+  file = each("plan", "a%20b", `a\b`)
   for start in Start.all {
-    pasted = start.text + levels.map(level => "{level.text}/").join("") + "BENEFITS/plan"
+    pasted = start.text + levels.map(level => "{level.text}/").join("") + "BENEFITS/{file}"
     verdict = investigate(tree, pasted).verdict
     expect verdict is :corrected | :guessed | :blocked
     is_guess = start.counts or levels.any(level => level.counts)
