@@ -39,6 +39,7 @@ None.
 - A renamed folder can match any of its neighbors, so `Staff/Cy/claim.pdf` may offer `Staff/Ann/claim.pdf`. Both changes of level are shown.
 - A path's beginning, up to a folder with the tree's own name, counts as another computer's way to the tree. So does a lone `/`.
 - For the rule on beginnings, a link to a folder is a folder at the top, and a file isn't. A name counts if it may be one, since it can't be reached or the top can't be listed.
+- Those names count both as they were pasted and once they're cleaned up, so `Cy%20Ng` counts if the top has either that or `Cy Ng`.
 - The tree's own path is TREE as it was given, or its real path, in any spelling. It's only let off if the beginning starts with all of it, and a relative one only if it's the whole beginning.
 - Obstacles are ranked with the candidates, by what it cost to reach them, and the first gives the verdict. One isn't blamed if any cheaper reading got further without meeting it. If it's a refusal, it's then a place that couldn't be searched.
 - If a place both fails and refuses, the failure never stands in for the refusal.

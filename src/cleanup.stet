@@ -103,6 +103,8 @@ pub fn Wrapping.is_in(self, name: Str) -> Bool {
   }
 }
 
+pub fn looks_wrapped(name: Str) -> Bool { Wrapping.all.any(wrapping => wrapping.is_in(name)) }
+
 fn is_spacing(c: Char) -> Bool { c.is_space() or unicode.is_default_ignorable(c) }
 
 const sentence_marks = ascii_set(".,;:!?")
@@ -212,6 +214,9 @@ fn url_path(text: Str) -> Text {
 fn percent_decoded(text: Str) -> Text {
   system.decode_file_name(system.raw_name_bytes(text).percent_decode_lenient())
 }
+
+// The text with its escapes decoded and its slashes swapped, as far as any reading does that
+pub fn plainest(text: Str) -> Text { percent_decoded(percent_decoded(text)).replace(`\`, "/") }
 
 const shell_specials = ascii_set(" !\"#$&'()*,;<>?[]\{|}~`")
 

@@ -221,21 +221,38 @@ fn starts(pasted: Str, known: [Mark]) -> List<Position> {
   }
 
   (barest, _) = all.sorted_by(((path, cost)) => (path.size, path.count(`\`), cost))[0]
-  all.flat_map(((path, cost)) => {
-    ([start(path, cost)] + without_roots(path, cost)).map(at => Position {
-      ..at,
-      doubt: doubt(path, barest, known),
+  guessed_rests = all.flat_map(((path, _)) => {
+    is_believed = doubt(path, barest, known) is none
+    beginnings(path).filter_map(((counted, rest)) => {
+      shown = counted.filter(name => is_believed or not wrapping_in(name).is_empty())
+      if shown.any(name => may_be_top_folder(name)) { unescaped(rest) } else { none }
     })
   })
+
+  all.flat_map(((path, cost)) => {
+    var begun: List<Position> = [start(path, cost)]
+    for (_, rest) in beginnings(path) {
+      if not guessed_rests.has(unescaped(rest)) {
+        begun.push(start(if rest == "" { "." } else { rest }, cost + 2))
+      } else if rest != "" {
+        begun.push(start(rest, cost + 12, guesses: 1))
+      }
+    }
+
+    begun.map(at => Position { ..at, doubt: doubt(path, barest, known) })
+  })
 }
+
+fn unescaped(text: Str) -> Text { text.replace("%20", " ").replace(`\`, "/") }
 
 fn start(path: Str, cost: Int, guesses: Int = 0) -> Position {
   Position { done: "", rest: path, cost, guesses, is_in_tree: not path.starts_with("/") }
 }
 
-fn without_roots(path: Str, cost: Int) -> List<Position> {
+// For each that can be left out, its names that count, and the rest of the path
+fn beginnings(path: Str) -> List<(List<Text>, Text)> {
   parts = path.split('/').filter(part => part != "")
-  var rests = List<Position>(), rest = path.trim_start_chars("/")
+  var rests = List<(List<Text>, Text)>(), rest = path.trim_start_chars("/")
   for count in 0..=parts.size {
     is_root = (if path.starts_with("//") and parts.first() != "S:" {
       count is 1 | 2 and count < parts.size
@@ -245,12 +262,7 @@ fn without_roots(path: Str, cost: Int) -> List<Position> {
       or (count == 1 and parts[0] == "S:")
       or parts.find_where(part => key(part) == "share") == count - 1
       or parts.find_last_where(part => key(part) == "share") == count - 1
-    if is_root and counted_names(path, count).any(name => may_be_top_folder(name)) {
-      if rest != "" { rests.push(start(rest, cost + 12, guesses: 1)) }
-    } else if is_root {
-      rests.push(start(if rest == "" { "." } else { rest }, cost + 2))
-    }
-
+    if is_root { rests.push((counted_names(path, count), rest)) }
     rest = (rest.cut('/').1 else "").trim_start_chars("/")
   }
 

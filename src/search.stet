@@ -132,23 +132,36 @@ fn Search.starting_readings(edit self) -> List<Reading> {
   claim result.size > 0 and result[0].cost == 0
 
   cleaned = @sightings.screen(cleanup.readings(@pasted))
+  rooted = cleaned.map(reading => roots.roots_of(reading.path, @tree.paths))
+
+  // A folder's name may only show in one reading of a beginning, so they're all judged together.
+  var guessed_rests = Set<Text>()
+  for at, reading in cleaned {
+    for root in rooted[at] {
+      if @passes_own_folder(reading, root) { guessed_rests.add(rest_after(reading, root)) }
+    }
+  }
+
   var rerooted = List<Reading>()
-  for reading in cleaned {
-    for root in roots.roots_of(reading.path, @tree.paths) {
-      if @without_root(reading, root) is some(shorter) { rerooted.push(shorter) }
+  for at, reading in cleaned {
+    for root in rooted[at] {
+      is_guess = guessed_rests.has(rest_after(reading, root))
+      if without_root(reading, root, is_guess) is some(shorter) { rerooted.push(shorter) }
     }
   }
 
   (cleaned + rerooted).sorted_by(reading => reading.cost)
 }
 
-// A beginning that goes through one of the tree's own folders is more likely a part of the path.
-// To leave it out is a guess, like an added level, so it can't take the last name.
-fn Search.without_root(edit self, reading: Reading, root: Root) -> Reading? {
+// It's the same for every reading of one beginning.
+fn rest_after(reading: Reading, root: Root) -> Text { cleanup.plainest(reading.path[root.end..]) }
+
+// A guess is like an added level, so it can't take the last name.
+fn without_root(reading: Reading, root: Root, is_guess: Bool) -> Reading? {
   claim if result is some(shorter) { shorter.pasted == reading.pasted }
 
   is_whole_path = root.end == reading.path.size
-  if not root.passed.any(name => @may_be_top_folder(name)) {
+  if not is_guess {
     return reading.corrected([:other_root], 0, root.end, if is_whole_path { "." } else { "" })
   }
 
@@ -157,6 +170,13 @@ fn Search.without_root(edit self, reading: Reading, root: Root) -> Reading? {
   } else {
     reading.corrected([:other_root, :own_folder], 0, root.end, "")
   }
+}
+
+// A beginning that goes through one of the tree's own folders is more likely a part of the path.
+// A scout only speaks for its wrapped names, since behind `file:` it can't tell which is a server.
+fn Search.passes_own_folder(edit self, reading: Reading, root: Root) -> Bool {
+  passed = root.passed.filter(name => reading.scout_tail is none or cleanup.looks_wrapped(name))
+  passed.any(name => @may_be_top_folder(name))
 }
 
 fn Search.may_be_top_folder(edit self, name: Str) -> Bool {
