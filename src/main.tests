@@ -455,3 +455,23 @@ test "a top folder counts in a beginning whether its escapes are real or not" wi
     expect first_for("open%20enrollment/Benefits/a%20b.pdf") == `7: S:\a%20b.pdf`
   })
 }
+
+test "a link's own slashes may be swapped or encoded too" with scenarios {
+  with_plans(() => {
+    link = each(
+      `file:\\\`,
+      `file://\`,
+      "file:%2F%2F%2F",
+      "file%3A%2F%2F%2F",
+      `file://localhost\`,
+      "file://LOCALHOST/",
+    )
+    expect reply_to("{link}archive/Plans/SPD.pdf") == replied(1, `S:\Archive\Plans\SPD.pdf`)
+  })
+}
+
+test "a reply mark doesn't take the space off the end of a name" with scenarios {
+  with_tree(["f", "f "], () => {
+    expect run_command("/share", input: "> f ").stdout.contains("\n1. “f ”\n")
+  })
+}
