@@ -33,7 +33,7 @@ fn places(endings: [Ending]) -> List<Text> {
 }
 
 // Some are spellings of others, some are near, and one is the tree's own.
-const names: List<Text> = ["a", "A", "b c", "B C", "share", "Mark", "Mary", "f 17", "f 2017"]
+const names: List<Text> = ["a", "A", "a ", "b c", "B C", "share", "Mark", "Mary", "f 17", "f 2017"]
 
 fn pick(edit rng: random.Rng, choices: [Text]) -> Text { choices[rng.below(choices.size)] }
 
@@ -103,12 +103,12 @@ fn as_link(path: Str) -> Text {
   }
 }
 
-// Swaps every other slash, or every one.
-fn with_backslashes(path: Str, first: Int, step: Int) -> Text {
+// Swaps every other slash.
+fn with_backslashes(path: Str, first: Int) -> Text {
   var text = ""
   for at, name in path.split('/') {
     if at > 0 {
-      text.add(if at % step == first { `\` } else { "/" })
+      text.add(if at % 2 == first { `\` } else { "/" })
     }
 
     text.add(name)
@@ -117,30 +117,35 @@ fn with_backslashes(path: Str, first: Int, step: Int) -> Text {
   text
 }
 
-fn forms_of(bare: Str) -> List<Text> {
-  (odd, even) = (with_backslashes(bare, 1, 2), with_backslashes(bare, 0, 2))
-  escaped = bare.replace(" ", "%20")
+fn encodings(text: Str) -> List<Text> {
+  (odd, even) = (with_backslashes(text, 1), with_backslashes(text, 0))
+  escaped = text.replace(" ", "%20")
   [
-    as_link(bare),
-    as_link(escaped),
+    text,
     escaped,
     escaped.replace("%", "%25"),
-    bare.percent_encode(),
+    text.percent_encode(),
     odd,
-    even,
+    even.replace(" ", "%20"),
     odd.replace(`\`, "%5C"),
-    "> {bare}",
-    ">>{even.replace(" ", "%20")}",
-    "> {as_link(escaped)}",
-    " {bare}",
-    "({bare}",
-    "\"{bare}",
-    bare.replace("c/", "c\n> /"),
   ]
 }
 
+fn forms_of(bare: Str) -> List<Text> {
+  var forms = encodings(bare) + encodings(as_link(bare)) + [">>{bare}", "({bare}", "\"{bare}"]
+  forms.extend(
+    [Text(bare), with_backslashes(bare, 0), as_link(bare).replace(" ", "%20")].map(
+      form => "> {form}"
+    )
+  )
+
+  // These can't show whether a final space is the path's own.
+  if not bare.ends_with(" ") { forms.extend([" {bare}", bare.replace("c/", "c\n> /")]) }
+  forms
+}
+
 const all_roots: List<Text> = [
-  "", "", "", "S:/", "//a/dept/", "/share/", "/mnt/dept/", "/old/share/",
+  "", "", "", "/", "S:/", "//a/dept/", "/share/", "/mnt/dept/", "/old/share/",
 ]
 
 test "a path gets the same answer however it's written" (seed: u64) {
