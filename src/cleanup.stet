@@ -20,6 +20,7 @@ const stages: List<Reason> = [
   :percent,
   :shell_escapes,
   :slashes,
+  :url,
   :final_slash,
 ]
 
@@ -96,7 +97,7 @@ pub fn Wrapping.is_in(self, name: Str) -> Bool {
     } else {
       first is '(' | '[' and brackets.strays(name).has(0)
     }
-    :scheme => url_path(name) != name
+    :scheme => after_scheme(name) is not none
     :line_break => name.has('\n') or name.has('\r')
     :percent => name.has('%') and percent_decoded(name) != name
     :backslash => name.has('\\')
@@ -203,11 +204,22 @@ fn without_lone_ends(text: Str, strays: Set<Int>) -> Str {
 
 // A URL that names another machine becomes //server/share/…
 fn url_path(text: Str) -> Text {
-  (scheme, some(rest)) = text.cut(':') else return text
-  if not ["file", "smb", "cifs", "afp", "nfs"].has(scheme.lower_ascii()) { return text }
+  rest = after_scheme(text) else return text
 
-  if rest.starts_with("///") { return rest[2..] }
-  if rest.starts_with("//localhost/") { rest.trim_prefix("//localhost") } else { rest }
+  // Its first slashes say which machine it names. If they're swapped or encoded, it's read later.
+  start = local_path_start(rest)
+  if start == local_path_start(plainest(rest)) { rest[start..] } else { text }
+}
+
+fn after_scheme(text: Str) -> Str? {
+  (scheme, rest) = text.cut(':')
+  if ["file", "smb", "cifs", "afp", "nfs"].has(scheme.lower_ascii()) { rest } else { none }
+}
+
+fn local_path_start(rest: Str) -> Size {
+  lower = rest.lower_ascii()
+  machine = ["//", "//localhost"].first_where(prefix => lower.starts_with("{prefix}/"))
+  machine?.size else 0
 }
 
 // A percent sign that doesn't begin an escape stays as it is.
