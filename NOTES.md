@@ -24,7 +24,7 @@ None.
 - A round or square bracket at either end that has no partner in the paste comes off like a lone quote. A missing name is shown with its own pairs whole.
 - Percent escapes, backslashes and line breaks, and a space, a reply mark, a lone quote or bracket or a URL's scheme in front, are only left in a path if a real name has that kind of wrapping. That name has to be in the tree's own path, or be a spelling of a pasted name or near one, and cost at most 2 more than the best path that exists. Each kind is judged by itself, and once it's left in, any name that has it can be left out or guessed.
 - A folder that refuses entry and could hold such a name still rules out "Missing".
-- A paste of one line has its reply marks "removed", even if there are blank lines around it. Only several lines are "joined".
+- A paste of one line has its reply marks "removed", even if there are blank lines around it. Only several lines are "joined". A space at its very end isn't removed with them.
 - A misspelled letter or a missing accent is never a plain correction: `resume` is only a near name for `résumé`. An `https:` link isn't read as a URL.
 - Renamed folders are still listed after a near name that's blocked, since that name is only a guess. So if `Jensen` refuses entry, `Staff/Jnesen/claim.pdf` lists the other employees' claims after the refusal. The exact name `Jensen` lists none.
 - An extension's digits count like any others, so `rates.2026` isn't near `rates.2027`.
