@@ -96,11 +96,14 @@ fn marks_in(path: Str) -> List<(Mark, Int)> {
   marks
 }
 
-// Returns none if the path is believed, or else the number of names after its last doubtful one.
+// Returns none if the path is believed. Or else it can't be, with this few names left to walk.
 fn doubt(path: Str, barest: Str, known: [Mark]) -> Int? {
   marks = marks_in(path)
   allowed = marks_in(barest) + marks.filter(((mark, _)) => known.has(mark))
-  marks.filter(((mark, _)) => allowed.all(((other, _)) => other.0 != mark.0)).last()?.1
+  doubtful = marks.filter(((mark, _)) => allowed.all(((other, _)) => other.0 != mark.0))
+  doubtful
+    .filter_map(((mark, _)) => doubtful.last_where(((other, _)) => other.0 == mark.0)?.1)
+    .max()
 }
 
 // Whether these ends would leave the path neither found, blocked nor stuck.

@@ -633,3 +633,8 @@ test "whatever the disk fails at, such a name isn't called missing" {
   pasted = each("benefits/2027/a%20b", "Benefits/a%20b")
   simulate(() => { expect investigate(tree, pasted).verdict != :missing })
 }
+
+test "but not if it's only reached by leaving out other wrapping" {
+  make_tree(["Staff/HR/", "Staff/HR = 000"])
+  expect found("file://Staff/x/y/z/a%20b").starts_with("missing")
+}

@@ -38,7 +38,10 @@ pub fn Sightings.screen(edit self, readings: [Reading]) -> List<Reading> {
     real = Set.of(all.filter(((clue, _)) => @confirmed.has(clue)).map(((clue, _)) => clue.wrapping))
     open = all.filter(((clue, _)) => not lasting.has(clue.wrapping) and not real.has(clue.wrapping))
     @sought.extend(open.map(((clue, _)) => clue))
-    screened.push(reading.scouting(open.map(((_, tail)) => tail).min()))
+
+    // It needs a real name for each kind, so it's spent once it has passed all those of any kind.
+    last_tails = Map.of_pairs(open.map(((clue, tail)) => (clue.wrapping, tail)))
+    screened.push(reading.scouting(last_tails.values().max()))
   }
 
   screened
