@@ -475,3 +475,16 @@ test "a reply mark doesn't take the space off the end of a name" with scenarios 
     expect run_command("/share", input: "> f ").stdout.contains("\n1. “f ”\n")
   })
 }
+
+test "a backslash that could be a shell's escape or a slash loses no folder" with scenarios {
+  with_plans(() => {
+    make_tree(["Benefits/#Old/Plans/SPD.pdf", "Benefits/Staff/Ann/claim.pdf", "Benefits/Plan#1"])
+    expect reply_to(`//fs01/dept\#Old/Plans/SPD.pdf`) == replied(1, `S:\#Old\Plans\SPD.pdf`)
+    expect not reply_to(`Staff/Ann\ Lee/claim.pdf`).stdout.contains("Ann/claim.pdf")
+
+    // A real name bears out the less likely reading.
+    expect reply_to(`Plan\#1`) == replied(1, `S:\Plan#1`)
+    expect reply_to(`Plans\ SPD.pdf`) == replied(1, `S:\Plans\SPD.pdf`)
+    expect reply_to(`/Volumes/R\&D/Plans/SPD.pdf`) == replied(1, `S:\Plans\SPD.pdf`)
+  })
+}
