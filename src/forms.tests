@@ -35,7 +35,9 @@ fn places(endings: [Ending]) -> List<Text> {
 }
 
 // Some are spellings of others, some are near, and one is the tree's own.
-const names: List<Text> = ["a", "A", "a ", "b c", "B C", "share", "Mark", "Mary", "f 17", "f 2017"]
+const names: List<Text> = [
+  "a", "A", "a ", "#a", "b c", "B C", "share", "Mark", "Mary", "f 17", "f 2017",
+]
 
 fn pick(edit rng: random.Rng, choices: [Text]) -> Text { choices[rng.below(choices.size)] }
 
@@ -142,7 +144,10 @@ fn forms_of(bare: Str) -> List<Text> {
   )
 
   // These can't show whether a final space is the path's own.
-  if not bare.ends_with(" ") { forms.extend([" {bare}", bare.replace("c/", "c\n> /")]) }
+  if not bare.ends_with(" ") {
+    forms.extend([" {bare}", bare.replace(" c", `\ c`), bare.replace("c/", "c\n> /")])
+  }
+
   forms
 }
 
