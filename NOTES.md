@@ -1,7 +1,7 @@
 # Notes
 
 ## Open questions
-None.
+- When every backslash in a paste could be a shell's escape, is it one, or a slash? `Ann\ Lee` and `dept\#Old` can each be read both ways, so rule 10 can't hold for both readings. For now they're slashes if each comes before one of `! # $ ( [ { ~`, which often begin a name, and otherwise they're escapes. The other reading is only believed if a real name bears it out. So with its only backslash before a folder called `'90s`, a path can still lose that folder to the share's name.
 
 ## What must always hold
 1. If what I pasted exists exactly as I pasted it, that comes first, even if it begins or ends with a bracket.

@@ -79,27 +79,29 @@ fn new_marks(met: [End], known: [Mark]) -> List<Mark> {
     :real_name(pasted, real) = end.finding else continue
     if best is some(least) and end.cost > least + 2 { continue }
     marks.extend(wrapping_in(real).map(wrapping => (wrapping, key(pasted))))
+    marks.push(("unlikely", key(pasted)))
   }
 
   marks.filter(mark => not known.has(mark))
 }
 
 // Each mark in the path, with the number of names after it
-fn marks_in(path: Str) -> List<(Mark, Int)> {
+fn marks_in(path: Str, unlikely: [Text]) -> List<(Mark, Int)> {
   parts = path.split('/').list()
   var marks = List<(Mark, Int)>()
   for at, part in parts {
     after = parts[at + 1..].count(name => name != "")
     marks.extend(wrapping_in(part, at == 0).map(wrapping => ((wrapping, key(part)), after)))
+    if unlikely.has(part) { marks.push((("unlikely", key(part)), after)) }
   }
 
   marks
 }
 
 // Returns none if the path is believed. Or else it can't be, with this few names left to walk.
-fn doubt(path: Str, barest: Str, known: [Mark]) -> Int? {
-  marks = marks_in(path)
-  allowed = marks_in(barest) + marks.filter(((mark, _)) => known.has(mark))
+fn doubt(path: Str, unlikely: [Text], barest: Str, known: [Mark]) -> Int? {
+  marks = marks_in(path, unlikely)
+  allowed = marks_in(barest, []) + marks.filter(((mark, _)) => known.has(mark))
   doubtful = marks.filter(((mark, _)) => allowed.all(((other, _)) => other.0 != mark.0))
   doubtful
     .filter_map(((mark, _)) => doubtful.last_where(((other, _)) => other.0 == mark.0)?.1)
@@ -187,7 +189,8 @@ fn cleaned(cleanup: Cleanup, text: Str) -> List<Text> {
     :percent => [text.replace("%20", " ")]
     :shell => {
       escapes = [`\ `, `\"`, `\(`, `\)`].sum(escape => text.count(escape))
-      if text.count(`\`) == escapes { [text.replace(`\`, "")] } else { [] }
+      is_root = escapes == 1 and text.starts_with(`\(`)
+      if text.count(`\`) == escapes and not is_root { [text.replace(`\`, "")] } else { [] }
     }
     :slashes => [text.replace(`\`, "/")]
     :final_slash => [text.trim_end_chars("/")]
@@ -213,26 +216,44 @@ pub fn is_lone_bracket(text: Str, at: Int) -> Bool {
   stretches.all(stretch => stretch.count("(") != stretch.count(")"))
 }
 
+// The names that come of taking the text's backslashes the less likely way
+fn unlikely_names(cleanup: Cleanup, text: Str) -> List<Text> {
+  if cleaned(:shell, text).is_empty() { return [] }
+
+  are_slashes = text.count(`\`) == text.count(`\(`)
+  joined = text.split('/').filter(name => name.has('\\'))
+  match cleanup {
+    :shell if are_slashes =>
+      joined.filter(name => name[1..].has('\\')).map(name => name.replace(`\`, ""))
+    :slashes if not are_slashes =>
+      joined.flat_map(name => name.split('\\').list()[1..].map(part => Text(part)))
+    else => []
+  }
+}
+
 fn starts(pasted: Str, known: [Mark]) -> List<Position> {
-  var all: List<(Text, Int)> = [(Text(pasted), 0)]
+  var all: List<(Text, Int, List<Text>)> = [(Text(pasted), 0, [])]
   for cleanup in cleanups {
-    for (text, cost) in copy all {
+    for (text, cost, unlikely) in copy all {
       for path in cleaned(cleanup, text) {
-        if path != text and path != "" { all.push_unique((path, cost + 1)) }
+        if path != text and path != "" {
+          all.push_unique((path, cost + 1, unlikely + unlikely_names(cleanup, text)))
+        }
       }
     }
   }
 
-  (barest, _) = all.sorted_by(((path, cost)) => (path.size, path.count(`\`), cost))[0]
-  guessed_rests = all.flat_map(((path, _)) => {
-    is_believed = doubt(path, barest, known) is none
+  likely = all.filter(((_, _, unlikely)) => unlikely.is_empty())
+  (barest, _, _) = likely.sorted_by(((path, cost, _)) => (path.size, path.count(`\`), cost))[0]
+  guessed_rests = all.flat_map(((path, _, unlikely)) => {
+    is_believed = doubt(path, unlikely, barest, known) is none
     beginnings(path).filter_map(((counted, rest)) => {
       shown = counted.filter(name => is_believed or not wrapping_in(name).is_empty())
       if shown.any(name => may_be_top_folder(name)) { unescaped(rest) } else { none }
     })
   })
 
-  all.flat_map(((path, cost)) => {
+  all.flat_map(((path, cost, unlikely)) => {
     var begun: List<Position> = [start(path, cost)]
     for (_, rest) in beginnings(path) {
       if not guessed_rests.has(unescaped(rest)) {
@@ -242,7 +263,7 @@ fn starts(pasted: Str, known: [Mark]) -> List<Position> {
       }
     }
 
-    begun.map(at => Position { ..at, doubt: doubt(path, barest, known) })
+    begun.map(at => Position { ..at, doubt: doubt(path, unlikely, barest, known) })
   })
 }
 

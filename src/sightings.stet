@@ -6,8 +6,10 @@ import ./names
 import ./ranking
 import ./reading { Reading }
 
-// A pasted name that looks wrapped
-data Clue { wrapping: Wrapping, key: Text }
+// A pasted name that makes its reading doubtful
+data Clue { doubt: Doubt, key: Text }
+
+type Doubt = wrapped(Wrapping) | unlikely_backslash
 
 pub type Sightings {
   confirmed: Set<Clue> = Set(),   // to be real, before this search
@@ -17,7 +19,9 @@ pub type Sightings {
 
 // The names in the tree's own paths are real, and a root can take them without a walk.
 pub fn Sightings.new(tree_paths: [Text]) -> Sightings {
-  own = tree_paths.flat_map(path => path.split('/').map(name => Text(name)))
+  own = tree_paths.flat_map(
+    path => path.split('/').filter(name => name != "").map(name => Text(name))
+  )
   Sightings { confirmed: Set.of(own.flat_map(name => clues_between(name, name))) }
 }
 
@@ -29,18 +33,20 @@ pub fn Sightings.screen(edit self, readings: [Reading]) -> List<Reading> {
   }
 
   // What no cleanup takes off isn't wrapping. So one reading at least is always believed.
-  barest = readings.min_by(each => (each.path.char_count(), each.path.count(`\`))) else return []
-  lasting = Set.of(clues(barest).map(((clue, _)) => clue.wrapping))
+  likely = readings.filter(reading => cleanup.unlikely_names(reading).is_empty())
+  barest = likely.min_by(each => (each.path.char_count(), each.path.count(`\`)))
+    else panic("the paste itself is likely")
+  lasting = Set.of(clues(barest).map(((clue, _)) => clue.doubt))
 
   var screened = List<Reading>()
   for reading in readings {
     all = clues(reading)
-    real = Set.of(all.filter(((clue, _)) => @confirmed.has(clue)).map(((clue, _)) => clue.wrapping))
-    open = all.filter(((clue, _)) => not lasting.has(clue.wrapping) and not real.has(clue.wrapping))
+    real = Set.of(all.filter(((clue, _)) => @confirmed.has(clue)).map(((clue, _)) => clue.doubt))
+    open = all.filter(((clue, _)) => not lasting.has(clue.doubt) and not real.has(clue.doubt))
     @sought.extend(open.map(((clue, _)) => clue))
 
     // It needs a real name for each kind, so it's spent once it has passed all those of any kind.
-    last_tails = Map.of_pairs(open.map(((clue, tail)) => (clue.wrapping, tail)))
+    last_tails = Map.of_pairs(open.map(((clue, tail)) => (clue.doubt, tail)))
     screened.push(reading.scouting(last_tails.values().max()))
   }
 
@@ -49,11 +55,17 @@ pub fn Sightings.screen(edit self, readings: [Reading]) -> List<Reading> {
 
 // Each comes with the number of bytes that follow its name.
 fn clues(reading: Reading) -> List<(Clue, Size)> {
+  unlikely = cleanup.unlikely_names(reading)
   var found = List<(Clue, Size)>(), start = 0
   for name in reading.path.split('/') {
-    for wrapping in Wrapping.all {
-      if (start == 0 or not wrapping.is_in_front) and wrapping.is_in(name) {
-        found.push((Clue { wrapping, key: names.key(name) }, reading.path.size - start - name.size))
+    for doubt in doubts_about(name) {
+      applies = match doubt {
+        :wrapped(wrapping) => start == 0 or not wrapping.is_in_front
+        :unlikely_backslash => unlikely.has(name)
+      }
+
+      if applies {
+        found.push((Clue { doubt, key: names.key(name) }, reading.path.size - start - name.size))
       }
     }
 
@@ -61,6 +73,12 @@ fn clues(reading: Reading) -> List<(Clue, Size)> {
   }
 
   found
+}
+
+// Those that a name could raise, or settle if it's real
+fn doubts_about(name: Str) -> List<Doubt> {
+  Wrapping.all.filter(wrapping => wrapping.is_in(name)).map(wrapping => Doubt.wrapped(wrapping))
+    + [Doubt.unlikely_backslash]
 }
 
 // Notes that a pasted name led to a real one, which is a spelling of it or is near it.
@@ -74,9 +92,7 @@ pub fn Sightings.note(edit self, pasted: Str, real: Str, cost: Int) {
 
 // What the real name bears out about the pasted one
 fn clues_between(pasted: Str, real: Str) -> List<Clue> {
-  Wrapping.all
-    .filter(wrapping => wrapping.is_in(real))
-    .map(wrapping => Clue { wrapping, key: names.key(pasted) })
+  doubts_about(real).map(doubt => Clue { doubt, key: names.key(pasted) })
 }
 
 // Returns what a new search should start with, or none if no real name calls for one. Those that
