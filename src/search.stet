@@ -54,16 +54,7 @@ pub fn investigate(
   }
 
   var search = Search { tree, pasted, fallback, sightings: Sightings.new(tree.paths) }
-  var readings = search.starting_readings()
-  search.start_rounds(readings)
-
-  // If a real name has what looked like wrapping, more readings are believed.
-  while search.sightings.revised(search.best) is some(sightings) {
-    search = Search { tree, pasted, fallback, sightings, listings: take search.listings }
-    readings = search.starting_readings()
-    search.start_rounds(readings)
-  }
-
+  readings = search.run()
   if search.has_ties { search.follow_ties(readings, limit) }
 
   answer = ranking.judge(search.endings.values(), search.unsearched.values())
@@ -125,6 +116,28 @@ data Junction {
 data Visit { cost: Int, route: Route? }
 
 data Listing { names_by_key: Map<Text, List<Text>> = Map(), possible_folders: List<Text> = [] }
+
+// Walks every reading, and returns them.
+fn Search.run(edit self) -> List<Reading> {
+  proved require @is_new()
+  claim @pasted == old @pasted and @has_uncorrected()
+  claim every reading in result { reading.pasted == @pasted }
+
+  readings = @starting_readings()
+  @start_rounds(readings)
+
+  // If a real name has what looked like wrapping, it starts again with more readings believed.
+  sightings = @sightings.revised(@best) else return readings
+  self = Search {
+    tree: @tree,
+    pasted: @pasted,
+    fallback: @fallback,
+    sightings,
+    listings: @listings,
+  }
+
+  @run()
+}
 
 // Returns the readings that walks start from, cheapest first.
 fn Search.starting_readings(edit self) -> List<Reading> {
