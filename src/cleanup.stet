@@ -129,8 +129,7 @@ fn unpunctuated(text: Str) -> List<Text> {
 
 // Joins the lines, without their indents or the > that marks a quoted reply.
 fn unwrapped(text: Str, joint: Str) -> Text {
-  // With no line ending after it, a final space is as likely the name's own as it is without a
-  // mark.
+  // A reply mark makes a final space no less likely to be the name's own.
   if unwrapping_reason(text) == :reply_marks and not Wrapping.line_break.is_in(text) {
     return text.trim_start_chars(reply_marks)
   }

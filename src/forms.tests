@@ -56,8 +56,9 @@ fn make_drawn_tree(edit rng: random.Rng, paths: [List<Text>]) -> List<Text> {
     "{path[..rng.between(1, path.size)].join("/")} = {pick(edit rng, ["000", "000", "100"])}"
   })
 
+  top: List<Text> = if rng.chance(0.1) { [". = 100"] } else { [] }
   make_tree([])
-  (lines + locks).filter(line => {
+  (lines + locks + top).filter(line => {
     make_tree([line]) catch _ { return false }
     true
   })

@@ -248,8 +248,7 @@ fn starts(pasted: Str, known: [Mark]) -> List<Position> {
   guessed_rests = all.flat_map(((path, _, unlikely)) => {
     is_believed = doubt(path, unlikely, barest, known) is none
     beginnings(path).filter_map(((counted, rest)) => {
-      shown = counted.filter(name => is_believed or not wrapping_in(name).is_empty())
-      if shown.any(name => may_be_top_folder(name)) { unescaped(rest) } else { none }
+      if counted.any(name => may_be_top_folder(name, is_believed)) { unescaped(rest) } else { none }
     })
   })
 
@@ -305,11 +304,14 @@ fn counted_names(path: Str, count: Int) -> List<Text> {
   counted
 }
 
-// What can't be reached may be a folder.
-fn may_be_top_folder(name: Str) -> Bool {
-  not can_read(".") or names.any(real => {
+// What can't be reached may be a folder. In a path that isn't believed, it has to look wrapped.
+fn may_be_top_folder(name: Str, is_believed: Bool) -> Bool {
+  if not can_read(".") { return is_believed }
+
+  names.any(real => {
     key(real) == key(name)
       and is_listed(real)
+      and (is_believed or not wrapping_in(real).is_empty())
       and not (lookup(real) is :ok(item) and item.kind != :folder)
   })
 }

@@ -186,16 +186,14 @@ fn without_root(reading: Reading, root: Root, is_guess: Bool) -> Reading? {
 }
 
 // A beginning that goes through one of the tree's own folders is more likely a part of the path.
-// A scout only speaks for its wrapped names, since behind `file:` it can't tell which is a server.
 fn Search.passes_own_folder(edit self, reading: Reading, root: Root) -> Bool {
-  passed = root.passed.filter(name => reading.scout_tail is none or cleanup.looks_wrapped(name))
-  passed.any(name => @may_be_top_folder(name))
-}
-
-fn Search.may_be_top_folder(edit self, name: Str) -> Bool {
+  // A scout takes `file:` or a server for a folder, so it only speaks for real wrapped names.
+  is_believed = reading.scout_tail is none
   top = @tree.top() catch _ { return false }  // Every reading is blocked there.
-  spellings = @spellings(top, name) catch _ { return true }
-  spellings.any(real => may_be_folder(top, real))
+  root.passed.any(name => {
+    spellings = @spellings(top, name) catch _ { return is_believed }
+    spellings.any(real => (is_believed or cleanup.looks_wrapped(real)) and may_be_folder(top, real))
+  })
 }
 
 fn may_be_folder(folder: Item, name: Str) -> Bool {

@@ -638,3 +638,8 @@ test "but not if it's only reached by leaving out other wrapping" {
   make_tree(["Staff/HR/", "Staff/HR = 000"])
   expect found("file://Staff/x/y/z/a%20b").starts_with("missing")
 }
+
+test "wrapping isn't taken for a folder at the top, even if that can't be listed" {
+  make_tree(["plan", ". = 100"])
+  expect found(each("", "> ", "file:///") + "S:/share/plan").starts_with("corrected: plan")
+}
