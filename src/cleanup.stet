@@ -18,6 +18,7 @@ const stages: List<Reason> = [
   :url,
   :percent,
   :percent,
+  :outer_space,
   :shell_escapes,
   :slashes,
   :url,

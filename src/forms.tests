@@ -26,8 +26,6 @@ fn gist(pasted: Str, fallback: Fallback) -> Gist {
 fn places(endings: [Ending]) -> List<Text> {
   Set.of(endings.map(ending => match ending.outcome {
     :opens(item) | :exists(item, _) => item.real
-    // A missing name keeps a final space that was escaped, since that can't be the message's.
-    :stops(:absent(folder, name)) => "{folder} lacks {name.trim_end()}"
     :stops(stop) => "stops at {stop.place()}"
   }))
     .keys()

@@ -163,6 +163,7 @@ const cleanups: List<Cleanup> = [
   :spaces,
   :url,
   :percent,
+  :spaces,
   :shell,
   :slashes,
   :final_slash,
