@@ -69,6 +69,12 @@ expect_lines 5000 'guessed that it was moved'
 
 ask 5 'gone.pdf' --moved
 
+# A real name with an escape in it makes the search start again. Thousands of others don't.
+touch "share/Staff/Person77/Claims/a%20b"
+ask 7 " \"'file:///$(repeat 6400 x%20/)share/old/
+a%20b'.\". " --moved
+expect_lines 1 '^1\. “Staff/Person77/Claims/a%20b”'
+
 # Nobody can say what's in a folder that's past Linux's limit.
 (cd share/d && mkdir -p "$(repeat 2039 d/)too-deep/to")
 ask 6 'gone.pdf' --moved

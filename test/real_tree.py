@@ -141,6 +141,11 @@ def check_all():
     expect("a/b/Plan", GUESSED, ["Drop/Plan"], f"“{TREE}/Listed” refuses entry", "--moved")
     expect("Forms/march.pdf", UNSURE, ["Forms/march.pdf"], f"“{TREE}/HR” refuses entry", "--moved")
 
+    expect("file://S:/hr/Drop/Plan", BLOCKED, ["HR/Drop/Plan"], f"“{TREE}/HR” refuses entry")
+    expect("//fs01/dept\\HR/Drop/Plan", BLOCKED, ["HR/Drop/Plan"], f"“{TREE}/HR” refuses entry")
+    expect("> file:///S:/%48R/share/Drop/Plan", BLOCKED, ["HR/share/Drop/Plan", "Drop/Plan"])
+    expect("/home/hr/share/Drop/Plan", GUESSED, ["Drop/Plan", "HR/share/Drop/Plan"], "left out a folder")
+
     check_reply("current/../2026/plan summary.pdf", r"Benefits\2026\Plan Summary.pdf")
     check_reply("Curent/", r"Benefits\2027")
     check_reply("a/b/Plan", r"Drop\Plan", "--moved")
