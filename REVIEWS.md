@@ -122,3 +122,6 @@ Why it's wrong: README.md says that near names have the same digits, and the sen
 - A file under another program's lease or lock, and one that's swapped with a pipe and a link during 500 runs.
 - Files dated 1601 or far in the future, and 10,000 ties with only 32 file descriptors.
 - Messy pastes on a folder of 300,000 accented names that 20,000 links lead to, with and without `--moved`. None took over 4 s or 220 MB.
+
+## Since those reviews
+Bugs 1 to 4, 6 and 7 are fixed, and so is the first point of bug 8. Bug 5 and the other two points of bug 8 are still open.
