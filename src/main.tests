@@ -488,3 +488,30 @@ test "a backslash that could be a shell's escape or a slash loses no folder" wit
     expect reply_to(`/Volumes/R\&D/Plans/SPD.pdf`) == replied(1, `S:\Plans\SPD.pdf`)
   })
 }
+
+const odd_names: List<Text> = [
+  "plan.pdf",
+  "(plan.pdf)",
+  "-old.pdf",
+  "New Hires/SPD.pdf",
+  "Plans/SPD.pdf",
+  "#Old/Plans/SPD.pdf",
+  "Plans/2027/Rates.xlsx",
+  "Claims/Claim 2017.pdf",
+  "Staff/O'Neil/claim.pdf",
+]
+
+test "everyday pastes get the right line among names that could be mistaken for them"
+    with scenarios {
+  with_tree(odd_names.map(name => "Benefits/{name}").map(entry => entry[..]), () => {
+    expect reply_to("(plan.pdf)") == replied(0, `S:\(plan.pdf)`)
+    expect reply_to("[the plan](smb://fs01/dept/New%2520Hires/SPD.pdf).")
+      == replied(1, `S:\New Hires\SPD.pdf`)
+    expect reply_to(`/Volumes/dept/New\ Hires/SPD.pdf`) == replied(1, `S:\New Hires\SPD.pdf`)
+    expect reply_to(`//fs01/dept\#Old/Plans/SPD.pdf`) == replied(1, `S:\#Old\Plans\SPD.pdf`)
+    expect reply_to("“Staff /O’Neil/claim.pdf”\r\n") == replied(1, `S:\Staff\O'Neil\claim.pdf`)
+    expect reply_to("2027/Rates.xlsx") == replied(7, `S:\Plans\2027\Rates.xlsx`, guess)
+    expect run_command("/share/Benefits Claims/Claim%2017.pdf").exit_code == 5
+    expect run_command(`--reply 'S:\' /share/Benefits -- -OLD.pdf`) == replied(1, `S:\-old.pdf`)
+  })
+}
