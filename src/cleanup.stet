@@ -2,8 +2,8 @@
 import system
 import unicode
 import ./brackets
+import ./path_parts { is_dots }
 import ./reading { Reading, Reason }
-import ./walk { is_dots }
 
 // The cleanups, from the outside of the text inward. Those that appear twice can be nested, as in
 // ("a.pdf".) or a link that was encoded again when it was forwarded.

@@ -6,6 +6,7 @@ import file_details
 import io
 import system { FileKind, FsError }
 import unix { FileInfo, Metadata }
+import ./path_parts { is_dots, names_in }
 
 // Linux refuses a longer path before it looks at any of its names.
 pub const max_path_bytes = 4095
@@ -70,8 +71,7 @@ pub fn follow(folder: Item, path: Str) -> Item { follow_behind([], folder, path)
 // `links` are the ones whose targets are being followed, outermost first.
 fn follow_behind(links: [Link], folder: Item, path: Str) -> Item {
   var item = if path.starts_with("/") { root() } else { copy folder }
-  for name in path.split('/') {
-    if name.is_empty() { continue }
+  for name in names_in(path) {
     enter(item)
     item = child_behind(links, item, name)
   }
@@ -125,11 +125,7 @@ pub fn child_itself(folder: Item, name: Str) -> Item {
     }
   }
 
-  item_of(
-    path,
-    if name == "." or name == ".." { real_path(path) else place } else { place },
-    metadata,
-  )
+  item_of(path, if is_dots(name) { real_path(path) else place } else { place }, metadata)
 }
 
 // Why a path stops at the name that takes it over Linux's limit.
@@ -145,7 +141,7 @@ pub fn past_limit(folder: Item, name: Str) -> Stop {
 // For a path that's too long to ask about, only the folder's listing can say.
 fn may_have(folder: Item, name: Str) -> Bool {
   listed = entries(folder) catch _ { return true }
-  name is "." | ".." or listed.any(entry => entry.text() == name)
+  is_dots(name) or listed.any(entry => entry.text() == name)
 }
 
 // The kernel follows the link. Only if it can't is the target walked here, to find out why.

@@ -1,7 +1,8 @@
 // Reads a path as that of a file which has been moved to another folder of the tree.
 import ./names
+import ./path_parts { is_dots, parts_of }
 import ./reading { Reading, Reason }
-import ./walk { Leeway, Walk, is_dots }
+import ./walk { Leeway, Walk }
 
 // A move costs this much more for each pasted folder that isn't among the real ones.
 const lost_folder_cost = 5
@@ -31,16 +32,22 @@ pub type Move {
 pub fn Move.of(reading: Reading) -> Move? {
   if reading.path.starts_with("/") { return none }
 
-  trimmed = reading.path.trim_end_chars("/")
-  name_start = (trimmed.find_last('/') else -1) + 1
-  name = trimmed[name_start..]
-  if is_dots(name) { return none }
+  parts = parts_of(reading.path)
+  last = try parts.last()
+  if is_dots(last.name) { return none }
 
-  pasted =
-    trimmed[..name_start].split('/').filter(part => not part.is_empty() and not is_dots(part))
   var folders = Map<Text, Int>()
-  for folder in pasted { folders.increment(names.key(folder)) }
-  Move { reading, key: names.key(name), name_start, folders, folder_count: pasted.size }
+  for folder in parts[..parts.size - 1] {
+    if not is_dots(folder.name) { folders.increment(names.key(folder.name)) }
+  }
+
+  Move {
+    reading,
+    key: names.key(last.name),
+    name_start: last.start,
+    folders,
+    folder_count: folders.values().sum(),
+  }
 }
 
 // What it costs if every pasted folder is among the real ones.

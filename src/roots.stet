@@ -1,6 +1,6 @@
 // Recognizes the way that someone else's computer reaches the top of the shared tree.
 import ./names
-import ./walk { is_dots }
+import ./path_parts { is_dots, names_in, parts_of }
 
 pub data Root {
   end: Int,            // in the path
@@ -9,7 +9,7 @@ pub data Root {
 
 // Returns each such beginning of the path. `tree_paths` lead to the top on this computer.
 pub fn roots_of(path: Str, tree_paths: [Text]) -> List<Root> {
-  parts = named_parts(path)
+  parts = parts_of(path)
   keys = parts.map(part => names.key(part.name))
 
   // A drive has no shares, however many slashes a link puts before it.
@@ -44,7 +44,7 @@ pub fn roots_of(path: Str, tree_paths: [Text]) -> List<Root> {
     passed = parts[start..max(count - 1, start)].map(part => part.name)
     Root {
       end: parts.get(count)?.start else path.size,
-      passed: passed.filter(name => not is_dots(name)),
+      passed: passed.filter(name => not is_dots(name)).map(name => Text(name)),
     }
   })
 }
@@ -59,21 +59,9 @@ fn own_size(own: Str, path: Str, beginning: [Text]) -> Size? {
   if compared == keys and not keys.is_empty() { keys.size } else { none }
 }
 
-fn keys_of(path: Str) -> List<Text> { named_parts(path).map(part => names.key(part.name)) }
+fn keys_of(path: Str) -> List<Text> { names_in(path).map(name => names.key(name)) }
 
 // Where Linux and macOS mount a share
 const mount_folders: List<Text> = ["mnt", "media", "volumes"]
 
 fn is_drive(name: Str) -> Bool { name.bytes is [letter, ':'] and letter.is_letter() }
-
-data Part { name: Text, start: Int }
-
-fn named_parts(path: Str) -> List<Part> {
-  var parts = List<Part>(), start = 0
-  for name in path.split('/') {
-    if not name.is_empty() { parts.push(Part { name, start }) }
-    start += name.size + 1
-  }
-
-  parts
-}

@@ -8,13 +8,14 @@ import ./guesses { Guesses }
 import ./moves { Move, Way }
 import ./names
 import ./near { Outline }
+import ./path_parts { is_dots }
 import ./ranking { Answer, Unsearched }
 import ./reading { Reading, Reason }
 import ./roots { Root }
 import ./routes { Route, Routes }
 import ./sightings { Sightings }
 import ./tree { Tree }
-import ./walk { Leeway, Walk, is_dots }
+import ./walk { Leeway, Walk }
 
 // What's tried, besides levels, if the path leads nowhere without a guess
 pub type Fallback = near_names | moved_files

@@ -3,6 +3,7 @@
 // Until then it's a scout, which looks for such a name and adds nothing to the ranking.
 import ./cleanup { Wrapping }
 import ./names
+import ./path_parts { names_in, parts_of }
 import ./ranking
 import ./reading { Reading }
 
@@ -19,9 +20,7 @@ pub type Sightings {
 
 // The names in the tree's own paths are real, and a root can take them without a walk.
 pub fn Sightings.new(tree_paths: [Text]) -> Sightings {
-  own = tree_paths.flat_map(
-    path => path.split('/').filter(name => name != "").map(name => Text(name))
-  )
+  own = tree_paths.flat_map(path => names_in(path))
   Sightings { confirmed: Set.of(own.flat_map(name => clues_between(name, name))) }
 }
 
@@ -56,20 +55,19 @@ pub fn Sightings.screen(edit self, readings: [Reading]) -> List<Reading> {
 // Each comes with the number of bytes that follow its name.
 fn clues(reading: Reading) -> List<(Clue, Size)> {
   unlikely = cleanup.unlikely_names(reading)
-  var found = List<(Clue, Size)>(), start = 0
-  for name in reading.path.split('/') {
-    for doubt in doubts_about(name) {
+  var found = List<(Clue, Size)>()
+  for part in parts_of(reading.path) {
+    tail = reading.path.size - part.start - part.name.size
+    for doubt in doubts_about(part.name) {
       applies = match doubt {
-        :wrapped(wrapping) => start == 0 or not wrapping.is_in_front
-        :unlikely_backslash => unlikely.has(name)
+        :wrapped(wrapping) => part.start == 0 or not wrapping.is_in_front
+        :unlikely_backslash => unlikely.has(part.name)
       }
 
       if applies {
-        found.push((Clue { doubt, key: names.key(name) }, reading.path.size - start - name.size))
+        found.push((Clue { doubt, key: names.key(part.name) }, tail))
       }
     }
-
-    start += name.size + 1
   }
 
   found

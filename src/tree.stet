@@ -1,7 +1,7 @@
 // The shared tree, where relative paths start.
 import ./disk { Item, Stop }
 import ./ending
-import ./walk { is_dots }
+import ./path_parts { is_dots, names_in }
 
 // A tree below a folder that refuses entry is still a tree. Every path in it is blocked.
 type Top = reached(Item) | blocked(Stop)
@@ -48,8 +48,7 @@ pub fn Tree.names_down_to(self, item: Item) -> List<Text>? {
   // A real path keeps its links and dots if Linux couldn't resolve it, as when it's very deep. They
   // could lead out of the tree.
   var names = List<Text>(), reached = copy top
-  for name in item.real[top.real.size..].split('/') {
-    if name.is_empty() { continue }
+  for name in names_in(item.real[top.real.size..]) {
     reached = disk.child_itself(reached, name) catch _ { return none }
     if is_dots(name) or reached.kind == :link { return none }
     names.push(name)

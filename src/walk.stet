@@ -1,4 +1,5 @@
 // A reading that has been followed part of the way, and the corrections that can be made there.
+import ./path_parts { is_dots }
 import ./reading { Reading, Reasons }
 
 pub data Walk {
@@ -24,8 +25,6 @@ pub fn Leeway.fixed() -> Leeway { Leeway { may_drop: false, may_insert: false } 
 pub fn Leeway.any_level() -> Leeway { Leeway { may_drop: true, may_insert: true } }
 
 pub fn Leeway.near_name() -> Leeway { Leeway { ..Leeway.fixed(), may_guess_name: true } }
-
-pub fn is_dots(name: Str) -> Bool { name == "." or name == ".." }
 
 // The rest of the path, from its next name.
 pub fn Walk.unread(self) -> Str { @reading.path[@at..].trim_start_chars("/") }
