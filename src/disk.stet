@@ -131,17 +131,17 @@ pub fn child_itself(folder: Item, name: Str) -> Item {
 // Why a path stops at the name that takes it over Linux's limit.
 pub fn past_limit(folder: Item, name: Str) -> Stop {
   if name.size > max_path_bytes { return :bad_name(folder.real, name) }
-  if may_have(folder, name) {
-    :too_long(join(folder.real, name))
-  } else {
+  if is_known_absent(folder, name) {
     :absent(folder.real, name)
+  } else {
+    :too_long(join(folder.real, name))
   }
 }
 
 // For a path that's too long to ask about, only the folder's listing can say.
-fn may_have(folder: Item, name: Str) -> Bool {
-  listed = entries(folder) catch _ { return true }
-  is_dots(name) or listed.any(entry => entry.text() == name)
+fn is_known_absent(folder: Item, name: Str) -> Bool {
+  listed = entries(folder) catch _ { return false }
+  not is_dots(name) and not listed.any(entry => entry.text() == name)
 }
 
 // The kernel follows the link. Only if it can't is the target walked here, to find out why.

@@ -373,8 +373,8 @@ fn worth_listing(places: [Unsearched], first_cost: Int?) -> List<Stop> {
     }
   }
 
-  near = places.filter(place => not (first_cost is some(cost) and cost < place.cost))
-  distinct_stops(near)
+  promising = places.filter(place => not (first_cost is some(cost) and cost < place.cost))
+  distinct_stops(promising)
 }
 
 fn distinct_stops(places: [Unsearched]) -> List<Stop> {
@@ -422,7 +422,7 @@ fn shortlist(leads: [Ending]) -> List<Ending> {
   }
 
   best = leads.filter(ending => ending.is_candidate()).map(ending => ending.cost()).min()
-  kept = without_detours(leads.filter(ending => is_near(ending.cost(), best)))
+  kept = without_detours(leads.filter(ending => is_within_margin(ending.cost(), best)))
   prove if leads.min_by(lead => lead.reading.cost) is some(cheapest) { kept.has(cheapest) }
   in_order(kept)
 }
@@ -435,7 +435,7 @@ spec fn covers(kept: [Ending], ending: Ending) -> Bool {
 }
 
 // Whether something that costs this much is worth showing beside the best candidate.
-pub fn is_near(cost: Int, best: Int?) -> Bool {
+pub fn is_within_margin(cost: Int, best: Int?) -> Bool {
   if best is some(least) { cost - margin <= least } else { true }
 }
 

@@ -4,7 +4,6 @@ import unicode
 import ./cleanup
 import ./disk { Item, Stop }
 import ./ending { Ending, Outcome, Place }
-import ./guesses { Guesses }
 import ./moves { Move, Way }
 import ./names
 import ./near { Outline }
@@ -13,6 +12,7 @@ import ./ranking { Answer, Unsearched }
 import ./reading { Reading, Reason }
 import ./roots { Root }
 import ./routes { Route, Routes }
+import ./sieve { Sieve }
 import ./sightings { Sightings }
 import ./tree { Tree }
 import ./walk { Leeway, Walk }
@@ -75,7 +75,7 @@ type Search {
   has_ties: Bool = false,  // whether any met on the way to a candidate
   repeats_ties: Bool = false,
   needs_guess: Bool = false,  // whether the path is neither found, blocked nor stuck without one
-  guesses: Guesses = Guesses.new(),
+  sieve: Sieve = Sieve.new(),
   visits: Map<Unread, Map<Junction, Visit>> = Map(),
   listings: Map<Text, Listing> = Map(),                // by real path
   outlines: Map<Text, List<(Text, Outline)>> = Map(),  // of the names in a folder, by its real path
@@ -275,7 +275,7 @@ fn Search.start(edit self, reading: Reading, leeway: Leeway) {
   claim @follows(old self)
   claim if (old self).is_new() and reading.cost == 0 { @has_uncorrected() }
 
-  if not ranking.is_near(reading.cost, @best) { return }
+  if not ranking.is_within_margin(reading.cost, @best) { return }
 
   is_absolute = reading.path.starts_with("/")
   walk = Walk { reading, leeway, is_in_tree: not is_absolute }
@@ -309,7 +309,8 @@ fn Search.search_below(edit self, folder: Item, way: Way, moves: [Move], least_c
 
   mark = @routes.mark()
   for move in moves {
-    if @may_have(folder.real, move.key) and ranking.is_near(move.cost(way), @best) {
+    if @may_have_spelling(folder.real, move.key)
+        and ranking.is_within_margin(move.cost(way), @best) {
       @pass_through(folder, move.walk(way))
     }
   }
@@ -399,7 +400,7 @@ fn Search.branch(edit self, folder: Item, walk: Walk) {
 
   respellings = @respellings(folder, walk)
   for respelled in respellings {
-    if ranking.is_near(respelled.reading.cost, @best) { @step(folder, respelled) }
+    if ranking.is_within_margin(respelled.reading.cost, @best) { @step(folder, respelled) }
   }
 
   if walk.leeway.may_guess_name and @can_afford(walk, :near_name) {
@@ -420,7 +421,7 @@ fn Search.branch(edit self, folder: Item, walk: Walk) {
 }
 
 fn Search.can_afford(self, walk: Walk, reason: Reason) -> Bool {
-  ranking.is_near(walk.reading.cost + reason.cost, @best)
+  ranking.is_within_margin(walk.reading.cost + reason.cost, @best)
 }
 
 fn is_refused(folder: Item, name: Str) -> Bool {
@@ -438,7 +439,7 @@ fn Search.insert_levels(edit self, folder: Item, walk: Walk) {
   wanted = names.key(walk.next_name())
   for name in subfolders {
     // Many readings may try the same subfolders, and each question is slow on a file server.
-    if not @may_have(disk.join(folder.real, name), wanted) { continue }
+    if not @may_have_spelling(disk.join(folder.real, name), wanted) { continue }
 
     {
       subfolder = disk.child(folder, name)
@@ -502,7 +503,7 @@ fn has_folder(folder: Item, name: Str) -> Bool {
 }
 
 // Whether the folder at this real path has a name with this key, or hasn't been listed.
-fn Search.may_have(self, folder: Str, key: Str) -> Bool {
+fn Search.may_have_spelling(self, folder: Str, key: Str) -> Bool {
   listing = @listings.get(folder) else return true
   listing.names_by_key.has(key)
 }
@@ -598,7 +599,7 @@ fn Search.record(edit self, walk: Walk, outcome: Outcome) {
     return
   }
 
-  if @guesses.admit(ending) { @endings[walk.reading.path] = ending }
+  if @sieve.admit(ending) { @endings[walk.reading.path] = ending }
 }
 
 // Of two equally cheap ways to one path, the one without a guess gives the verdict.

@@ -96,6 +96,6 @@ fn clues_between(pasted: Str, real: Str) -> List<Clue> {
 // Returns what a new search should start with, or none if no real name calls for one. Those that
 // cost too much to be shown don't count, since whether they're seen depends on the search's order.
 pub fn Sightings.revised(self, best: Int?) -> Sightings? {
-  seen = @costs.keys().filter(clue => ranking.is_near(@costs[clue], best))
+  seen = @costs.keys().filter(clue => ranking.is_within_margin(@costs[clue], best))
   if seen.is_empty() { none } else { Sightings { confirmed: @confirmed.union(Set.of(seen)) } }
 }

@@ -22,11 +22,11 @@ fn ending_of(drawn: Drawn, path: Str) -> Ending {
 }
 
 test "the answer is the same without the endings that aren't admitted" (all: List<Drawn>) {
-  var guesses = Guesses.new(), endings = List<Ending>(), admitted = List<Ending>()
+  var sieve = Sieve.new(), endings = List<Ending>(), admitted = List<Ending>()
   for index, drawn in all {
     ending = ending_of(drawn, "{index}")
     endings.push(ending)
-    if guesses.admit(ending) { admitted.push(ending) }
+    if sieve.admit(ending) { admitted.push(ending) }
   }
 
   (whole, sifted) = (ranking.judge(endings, []), ranking.judge(admitted, []))

@@ -3,15 +3,15 @@
 import ./ending { Ending, Place }
 import ./ranking { Distance, distance }
 
-pub type Guesses {
+pub type Sieve {
   folders: Map<(Distance, Int), List<Text>> = Map(),  // of dead ends, by distance and cost
   costs: Map<(Distance, Place), Int> = Map(),         // of the cheapest way to each obstacle
 }
 
-pub fn Guesses.new() -> Guesses { Guesses {} }
+pub fn Sieve.new() -> Sieve { Sieve {} }
 
 // Returns whether the ending could change the answer, given those that were admitted before it.
-pub fn Guesses.admit(edit self, ending: Ending) -> Bool {
+pub fn Sieve.admit(edit self, ending: Ending) -> Bool {
   claim if ending.is_candidate() or ending.reading.corrections.is_empty() { result }
 
   if ending.is_candidate() or ending.reading.guess_count() == 0 { return true }
