@@ -5,23 +5,34 @@ import ./brackets
 import ./path_parts { is_dots }
 import ./reading { Reading, Reason }
 
-// The cleanups, from the outside of the text inward. Those that appear twice can be nested, as in
-// ("a.pdf".) or a link that was encoded again when it was forwarded.
-const stages: List<Reason> = [
+type Stage =
+  | outer_space
+  | lines  // their breaks, indents and reply marks
+  | punctuation
+  | quotes
+  | url
+  | percent
+  | shell_escapes
+  | slashes
+  | final_slash
+
+// They go from the outside of the text inward. A stage comes again wherever an earlier one can
+// uncover more for it to do, as each example shows.
+const stages: List<Stage> = [
   :outer_space,
-  :line_break,
+  :lines,
   :punctuation,
   :quotes,
-  :punctuation,
-  :quotes,
-  :outer_space,
+  :punctuation,  // ("a.pdf".)
+  :quotes,       // ("a.pdf")
+  :outer_space,  // " a.pdf "
   :url,
   :percent,
-  :percent,
-  :outer_space,
+  :percent,      // a%2520b.pdf, which was encoded again when it was forwarded
+  :outer_space,  // a.pdf%20
   :shell_escapes,
   :slashes,
-  :url,
+  :url,  // file%3A%2F%2F%2Fa.pdf
   :final_slash,
 ]
 
@@ -36,8 +47,8 @@ pub fn readings(pasted: Str) -> List<Reading> {
     invariant are_readings_of(by_path, pasted)
 
     for earlier in by_path.values() {
-      reason = if stage == :line_break { unwrapping_reason(earlier.path) } else { stage }
-      for path in cleaned(stage, earlier.path) {
+      (reason, paths) = cleaned(stage, earlier.path)
+      for path in paths {
         if path.is_empty() { continue }
         if by_path.get(path) is some(known) and known.cost <= earlier.cost + reason.cost {
           continue
@@ -58,20 +69,19 @@ spec fn are_readings_of(by_path: Map<Text, Reading>, pasted: Str) -> Bool {
     and every _, reading in by_path { reading.pasted == pasted }
 }
 
-// Returns what the cleanup could make of the text, which may be just the same text.
-fn cleaned(stage: Reason, text: Str) -> List<Text> {
+// Returns the reason to give for the stage, and what it could make of the text, which may be just
+// the same text.
+fn cleaned(stage: Stage, text: Str) -> (Reason, List<Text>) {
   match stage {
-    :outer_space => [unicode.trim_where(text, is_spacing)]
-    // A line may have been broken at a space, or in the middle of a word.
-    :line_break => [unwrapped(text, ""), unwrapped(text, " ")]
-    :punctuation => unpunctuated(text)
-    :quotes => unquoted(text)
-    :url => [url_path(text)]
-    :percent => [percent_decoded(text)]
-    :shell_escapes => [shell_unescaped(text)]
-    :slashes => [text.replace(`\`, "/")]
-    :final_slash => [text.trim_end_chars("/")]
-    else => panic("only the stages are cleanups")
+    :outer_space => (:outer_space, [unicode.trim_where(text, is_spacing)])
+    :lines => as_one_line(text)
+    :punctuation => (:punctuation, unpunctuated(text))
+    :quotes => (:quotes, unquoted(text))
+    :url => (:url, [url_path(text)])
+    :percent => (:percent, [percent_decoded(text)])
+    :shell_escapes => (:shell_escapes, [shell_unescaped(text)])
+    :slashes => (:slashes, [text.replace(`\`, "/")])
+    :final_slash => (:final_slash, [text.trim_end_chars("/")])
   }
 }
 
@@ -99,7 +109,7 @@ pub fn Wrapping.is_in(self, name: Str) -> Bool {
       first is '(' | '[' and brackets.strays(name).has(0)
     }
     :scheme => after_scheme(name) is not none
-    :line_break => name.has('\n') or name.has('\r')
+    :line_break => has_line_break(name)
     :percent => name.has('%') and percent_decoded(name) != name
     :backslash => name.has('\\')
   }
@@ -128,23 +138,29 @@ fn unpunctuated(text: Str) -> List<Text> {
   paths
 }
 
-// Joins the lines, without their indents or the > that marks a quoted reply.
-fn unwrapped(text: Str, joint: Str) -> Text {
-  // A reply mark makes a final space no less likely to be the name's own.
-  if unwrapping_reason(text) == :reply_marks and not Wrapping.line_break.is_in(text) {
-    return text.trim_start_chars(reply_marks)
+// The reason depends on the text, since one line has nothing to be joined to.
+fn as_one_line(text: Str) -> (Reason, List<Text>) {
+  inner = text.trim()
+  if has_line_break(inner) {
+    // A line may have been broken at a space, or in the middle of a word.
+    (:line_break, [joined_lines(text, ""), joined_lines(text, " ")])
+  } else if not inner.starts_with(">") {
+    (:outer_space, [joined_lines(text, "")])
+  } else if has_line_break(text) {
+    (:reply_marks, [joined_lines(text, "")])
+  } else {
+    // A reply mark makes a final space no less likely to be the name's own.
+    (:reply_marks, [text.trim_start_chars(reply_marks)])
   }
+}
 
+fn has_line_break(text: Str) -> Bool { text.has('\n') or text.has('\r') }
+
+// Leaves out blank lines, the space at each line's ends, and the > that marks a quoted reply.
+fn joined_lines(text: Str, joint: Str) -> Text {
   lines =
     text.split_in(ascii_set("\r\n")).map(line => line.trim_start_chars(reply_marks).trim_end())
   lines.filter(line => not line.is_empty()).join(joint)
-}
-
-// Says what unwrapping does to this text. One line has nothing to be joined to.
-fn unwrapping_reason(text: Str) -> Reason {
-  inner = text.trim()
-  if inner.has('\n') or inner.has('\r') { return :line_break }
-  if inner.starts_with(">") { :reply_marks } else { :outer_space }
 }
 
 const quote_pairs: List<(Text, Text)> = [

@@ -30,6 +30,10 @@ test reasons_for {
   `a\(old)\b`, "a(old)/b"              => none
   "a.pdf/", "a.pdf"                    => [:final_slash]
   "<file:///a%5Cb\n%20c>", "/a/b c"    => [:line_break, :quotes, :url, :percent, :slashes]
+  `("a.pdf".)`, "a.pdf"                => [:quotes, :punctuation, :quotes]
+  `" a.pdf "`, "a.pdf"                 => [:quotes, :outer_space]
+  "a.pdf%20", "a.pdf"                  => [:percent, :outer_space]
+  "file%3A%2F%2F%2Fa.pdf", "/a.pdf"    => [:percent, :url]
   `"50%25"`, "50%25"                   => [:quotes]
 }
 
