@@ -1,6 +1,7 @@
 // Undoes what a message does to a path. This looks only at the text, and never at the disk.
 import system
 import unicode
+import ./backslashes
 import ./brackets
 import ./path_parts { is_dots }
 import ./reading { Reading, Reason }
@@ -79,8 +80,8 @@ fn cleaned(stage: Stage, text: Str) -> (Reason, List<Text>) {
     :quotes => (:quotes, unquoted(text))
     :url => (:url, [url_path(text)])
     :percent => (:percent, [percent_decoded(text)])
-    :shell_escapes => (:shell_escapes, [shell_unescaped(text)])
-    :slashes => (:slashes, [text.replace(`\`, "/")])
+    :shell_escapes => (:shell_escapes, [backslashes.as_escapes(text)])
+    :slashes => (:slashes, [backslashes.as_slashes(text)])
     :final_slash => (:final_slash, [text.trim_end_chars("/")])
   }
 }
@@ -250,42 +251,6 @@ fn percent_decoded(text: Str) -> Text {
 }
 
 // The text with its escapes decoded and its slashes swapped, as far as any reading does that
-pub fn plainest(text: Str) -> Text { percent_decoded(percent_decoded(text)).replace(`\`, "/") }
-
-const shell_specials = ascii_set(" !\"#$&'()*,;<>?[]\{|}~`")
-
-// A name seldom begins with any of the others.
-const name_starters = ascii_set("!#$([\{~")
-
-// Turns a\ b into a b. If any backslash escapes nothing special, they're all Windows slashes. So is
-// the one in \#a, which leads to the same name that way.
-fn shell_unescaped(text: Str) -> Text {
-  is_root = text.find_last('\\') == 0 and backslashes_precede(text, name_starters)
-  if backslashes_precede(text, shell_specials) and not is_root {
-    text.replace(`\`, "")
-  } else {
-    text
-  }
-}
-
-fn backslashes_precede(text: Str, set: AsciiSet) -> Bool {
-  text.split('\\').list()[1..].all(part => part.get(0) is some(first) and set.has(first))
-}
-
-// If all the backslashes could be escapes, they could be slashes too. Returns the names that only
-// come of taking them the less likely way, if this reading did.
-pub fn unlikely_names(reading: Reading) -> Set<Text> {
-  change = reading.corrections.first_where(each => each.reasons is [:shell_escapes | :slashes])
-    else return Set()
-  before = change.removed
-  if not backslashes_precede(before, shell_specials) { return Set() }
-
-  were_swapped = change.reasons is [:slashes]
-  if were_swapped == backslashes_precede(before, name_starters) { return Set() }
-  if were_swapped {
-    return Set.of(before.split('\\').list()[1..].map(part => Text(part.cut('/').0)))
-  }
-
-  joined = before.split('/').filter(name => name.find_last('\\') is some(at) and at > 0)
-  Set.of(joined.map(name => name.replace(`\`, "")))
+pub fn plainest(text: Str) -> Text {
+  backslashes.as_slashes(percent_decoded(percent_decoded(text)))
 }

@@ -1,6 +1,7 @@
 // A reading that leaves some wrapping on is cheaper than one that takes it off, and could leave out
 // a name unread. So it's only believed once a real name is seen to have that kind of wrapping.
 // Until then it's a scout, which looks for such a name and adds nothing to the ranking.
+import ./backslashes
 import ./cleanup { Wrapping }
 import ./names
 import ./path_parts { names_in, parts_of }
@@ -10,7 +11,11 @@ import ./reading { Reading }
 // A pasted name that makes its reading doubtful
 data Clue { doubt: Doubt, key: Text }
 
-type Doubt = wrapped(Wrapping) | unlikely_backslash
+type Doubt =
+  | wrapped(Wrapping)
+  // The name only comes of taking a backslash the less likely way, as dept#Old does from
+  // dept\#Old. Nothing in the name shows that, but it could be left out unread just the same.
+  | unlikely_backslash
 
 pub type Sightings {
   confirmed: Set<Clue> = Set(),   // to be real, before this search
@@ -32,7 +37,7 @@ pub fn Sightings.screen(edit self, readings: [Reading]) -> List<Reading> {
   }
 
   // What no cleanup takes off isn't wrapping. So one reading at least is always believed.
-  likely = readings.filter(reading => cleanup.unlikely_names(reading).is_empty())
+  likely = readings.filter(reading => unlikely_names(reading).is_empty())
   barest = likely.min_by(each => (each.path.char_count(), each.path.count(`\`)))
     else panic("the paste itself is likely")
   lasting = Set.of(clues(barest).map(((clue, _)) => clue.doubt))
@@ -54,7 +59,7 @@ pub fn Sightings.screen(edit self, readings: [Reading]) -> List<Reading> {
 
 // Each comes with the number of bytes that follow its name.
 fn clues(reading: Reading) -> List<(Clue, Size)> {
-  unlikely = cleanup.unlikely_names(reading)
+  unlikely = unlikely_names(reading)
   var found = List<(Clue, Size)>()
   for part in parts_of(reading.path) {
     tail = reading.path.size - part.start - part.name.size
@@ -71,6 +76,22 @@ fn clues(reading: Reading) -> List<(Clue, Size)> {
   }
 
   found
+}
+
+// Returns the names that only come of taking backslashes the less likely way, if this reading did.
+fn unlikely_names(reading: Reading) -> Set<Text> {
+  change = reading.corrections.first_where(each => each.reasons is [:shell_escapes | :slashes])
+    else return Set()
+  before = change.removed
+  match (backslashes.meaning(before), change.reasons[0]) {
+    (:likely_escapes, :slashes) =>
+      Set.of(before.split('\\').list()[1..].map(part => Text(part.cut('/').0)))
+    (:likely_slashes, :shell_escapes) => {
+      joined = names_in(before).filter(name => name.find_last('\\') is some(at) and at > 0)
+      Set.of(joined.map(name => name.replace(`\`, "")))
+    }
+    else => Set()
+  }
 }
 
 // Those that a name could raise, or settle if it's real
