@@ -109,6 +109,11 @@ fn child_behind(links: [Link], folder: Item, name: Str) -> Item {
   if item.kind == :link { through_link(links, folder, name) } else { item }
 }
 
+// What `child` would find, or none if it can't be reached.
+pub fn kind_of(folder: Item, name: Str) -> FileKind? {
+  child(folder, name).kind catch _ { none }
+}
+
 // The same as `child`, except that a link isn't followed.
 pub fn child_itself(folder: Item, name: Str) -> Item {
   path = join(folder.path, name)

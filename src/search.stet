@@ -4,9 +4,9 @@ import unicode
 import ./cleanup
 import ./disk { Item, Stop }
 import ./ending { Ending, Outcome, Place }
+import ./listings { Listings }
 import ./moves { Move, Way }
 import ./names
-import ./near { Outline }
 import ./path_parts { is_dots }
 import ./ranking { Answer, Unsearched }
 import ./reading { Reading, Reason }
@@ -77,8 +77,7 @@ type Search {
   needs_guess: Bool = false,  // whether the path is neither found, blocked nor stuck without one
   sieve: Sieve = Sieve.new(),
   visits: Map<Unread, Map<Junction, Visit>> = Map(),
-  listings: Map<Text, Listing> = Map(),                // by real path
-  outlines: Map<Text, List<(Text, Outline)>> = Map(),  // of the names in a folder, by its real path
+  listings: Listings = Listings.new(),
 }
   claim every _, ending in @endings { ending.reading.pasted == @pasted }
 
@@ -115,8 +114,6 @@ data Junction {
 
 // It only has a route if it led to a candidate.
 data Visit { cost: Int, route: Route? }
-
-data Listing { names_by_key: Map<Text, List<Text>> = Map(), possible_folders: List<Text> = [] }
 
 // Walks every reading, and returns them.
 fn Search.run(edit self) -> List<Reading> {
@@ -192,14 +189,12 @@ fn Search.passes_own_folder(edit self, reading: Reading, root: Root) -> Bool {
   is_believed = reading.scout_tail is none
   top = @tree.top() catch _ { return false }  // Every reading is blocked there.
   root.passed.any(name => {
-    spellings = @spellings(top, name) catch _ { return is_believed }
-    spellings.any(real => (is_believed or cleanup.looks_wrapped(real)) and may_be_folder(top, real))
+    spellings = @listings.spellings(top, name) catch _ { return is_believed }
+    spellings.any(
+      real => (is_believed or cleanup.looks_wrapped(real))
+        and disk.kind_of(top, real) is none | some(:folder)
+    )
   })
-}
-
-fn may_be_folder(folder: Item, name: Str) -> Bool {
-  child = disk.child(folder, name) catch _ { return true }
-  child.kind == :folder
 }
 
 fn Search.start_rounds(edit self, readings: [Reading]) {
@@ -302,14 +297,14 @@ fn Search.search_below(edit self, folder: Item, way: Way, moves: [Move], least_c
   claim @follows(old self)
 
   disk.enter(folder) catch stop { return @note_unsearched(least_cost, stop) }
-  subfolders = @possible_folders(folder) catch stop {
+  subfolders = @listings.possible_folders(folder) catch stop {
     @note_unsearched(least_cost, stop)
     []
   }
 
   mark = @routes.mark()
   for move in moves {
-    if @may_have_spelling(folder.real, move.key)
+    if @listings.may_have_spelling(folder.real, move.key)
         and ranking.is_within_margin(move.cost(way), @best) {
       @pass_through(folder, move.walk(way))
     }
@@ -404,7 +399,7 @@ fn Search.branch(edit self, folder: Item, walk: Walk) {
   }
 
   if walk.leeway.may_guess_name and @can_afford(walk, :near_name) {
-    for name in @near_names(folder, walk) {
+    for name in @listings.near_names(folder, walk.next_name(), walk.is_at_last_name()) {
       guess = walk.with_near_name(name)
       @sightings.note(walk.next_name(), name, guess.reading.cost)
       @step(folder, guess)
@@ -435,11 +430,11 @@ fn Search.insert_levels(edit self, folder: Item, walk: Walk) {
   claim @follows(old self)
 
   cost = walk.reading.cost + Reason.skipped_level.cost
-  subfolders = @possible_folders(folder) catch stop { return @note_unsearched(cost, stop) }
+  subfolders = @listings.possible_folders(folder) catch stop { return @note_unsearched(cost, stop) }
   wanted = names.key(walk.next_name())
   for name in subfolders {
     // Many readings may try the same subfolders, and each question is slow on a file server.
-    if not @may_have_spelling(disk.join(folder.real, name), wanted) { continue }
+    if not @listings.may_have_spelling(disk.join(folder.real, name), wanted) { continue }
 
     {
       subfolder = disk.child(folder, name)
@@ -457,7 +452,7 @@ fn Search.respellings(edit self, folder: Item, walk: Walk) -> List<Walk> {
   claim every respelled in result { respelled.reading.pasted == walk.reading.pasted }
 
   name = walk.next_name()
-  spellings = @spellings(folder, name) catch stop {
+  spellings = @listings.spellings(folder, name) catch stop {
     @note_unsearched(walk.reading.cost + 1, stop)
 
     // Without a listing, this is the one spelling that can be guessed.
@@ -468,64 +463,6 @@ fn Search.respellings(edit self, folder: Item, walk: Walk) -> List<Walk> {
   spellings
     .filter_map(real => walk.respelled(try names.difference(name, real), real))
     .sorted_by(respelled => respelled.reading.cost)
-}
-
-// Returns the names that are near the next one, unless the folder has a spelling of that.
-fn Search.near_names(edit self, folder: Item, walk: Walk) -> List<Text> {
-  claim @follows(old self)
-
-  // A folder that couldn't be listed has been noted already.
-  listing = @listings.get(folder.real) else return []
-  name = walk.next_name()
-  if listing.names_by_key.has(names.key(name)) or has_name(folder, name) { return [] }
-
-  pasted = near.outline(name)
-  outlines = @outlines.get_or_insert_by(folder.real, () => listing.outlines())
-  outlines.filter_map(((real, outline)) => match try near.nearness(pasted, outline) {
-    :by_extension if not walk.is_at_last_name() or has_folder(folder, real) => none
-    else => real
-  })
-}
-
-fn Listing.outlines(self) -> List<(Text, Outline)> {
-  @names_by_key.values().flat_map(alike => alike.map(name => (name, near.outline(name))))
-}
-
-fn has_name(folder: Item, name: Str) -> Bool {
-  _ = disk.child(folder, name) catch _ { return false }
-  true
-}
-
-// What can't be reached may be a file, and then the walk says what's in the way.
-fn has_folder(folder: Item, name: Str) -> Bool {
-  child = disk.child(folder, name) catch _ { return false }
-  child.kind == :folder
-}
-
-// Whether the folder at this real path has a name with this key, or hasn't been listed.
-fn Search.may_have_spelling(self, folder: Str, key: Str) -> Bool {
-  listing = @listings.get(folder) else return true
-  listing.names_by_key.has(key)
-}
-
-fn Search.spellings(edit self, folder: Item, name: Str) -> List<Text> {
-  listing = @listings.get_or_insert_by(folder.real, () => list(folder))
-  listing.names_by_key.get(names.key(name)) else []
-}
-
-fn Search.possible_folders(edit self, folder: Item) -> List<Text> {
-  @listings.get_or_insert_by(folder.real, () => list(folder)).possible_folders
-}
-
-fn list(folder: Item) -> Listing {
-  var listing = Listing {}
-  for entry in disk.entries(folder).sorted_by(entry => entry.name[..]) {
-    name = entry.text()
-    listing.names_by_key.get_or_insert(names.key(name), []).push(name)
-    if entry.kind is :folder | :link | :unknown { listing.possible_folders.push(name) }
-  }
-
-  listing
 }
 
 // Looks up the walk's next name, exactly as it's spelled.
