@@ -1,7 +1,8 @@
 // Reads a path as that of a file which has been moved to another folder of the tree.
 import ./names
 import ./path_parts { is_dots, parts_of }
-import ./reading { Reading, Reason }
+import ./reading { Reason }
+import ./scouts { Start }
 import ./walk { Leeway, Walk }
 
 // A move costs this much more for each pasted folder that isn't among the real ones.
@@ -21,7 +22,7 @@ pub fn Way.down(self, name: Str) -> Way {
 
 // A reading whose last name is being looked for
 pub type Move {
-  pub readonly reading: Reading,
+  pub readonly start: Start,
   pub readonly key: Text,  // of the last name
   name_start: Size,
   folders: Map<Text, Int>,  // how many of the pasted folders have each key
@@ -29,10 +30,10 @@ pub type Move {
 }
 
 // Returns none unless the reading starts at the tree's top, and ends in a name.
-pub fn Move.of(reading: Reading) -> Move? {
-  if reading.path.starts_with("/") { return none }
+pub fn Move.of(start: Start) -> Move? {
+  if start.reading.path.starts_with("/") { return none }
 
-  parts = parts_of(reading.path)
+  parts = parts_of(start.reading.path)
   last = try parts.last()
   if is_dots(last.name) { return none }
 
@@ -42,7 +43,7 @@ pub fn Move.of(reading: Reading) -> Move? {
   }
 
   Move {
-    reading,
+    start,
     key: names.key(last.name),
     name_start: last.start,
     folders,
@@ -51,7 +52,7 @@ pub fn Move.of(reading: Reading) -> Move? {
 }
 
 // What it costs if every pasted folder is among the real ones.
-pub fn Move.least_cost(self) -> Int { @reading.cost + Reason.moved.cost }
+pub fn Move.least_cost(self) -> Int { @start.reading.cost + Reason.moved.cost }
 
 pub fn Move.cost(self, way: Way) -> Int { @least_cost() + @surcharge(way) }
 
@@ -62,7 +63,8 @@ fn Move.kept_count(self, way: Way) -> Int { way.keys.keys().sum(key => @folders.
 // Returns a walk that has come by the real folders, and has just the last name to go.
 pub fn Move.walk(self, way: Way) -> Walk {
   Walk {
-    reading: @reading.corrected([:moved], 0, @name_start, way.path, @surcharge(way)),
+    reading: @start.reading.corrected([:moved], 0, @name_start, way.path, @surcharge(way)),
+    role: @start.role,
     leeway: Leeway { ..Leeway.fixed(), is_unconfirmed: true },
     is_in_tree: true,
     at: way.path.size,

@@ -36,8 +36,6 @@ pub type Reading {
   pub readonly corrections: List<Frozen<Correction>>,
   pub readonly path: Text,
   pub readonly cost: Int,
-  // Only a scout has this: how many bytes follow the last name that it's looking for.
-  pub readonly scout_tail: Size? = none,
 }
   // The corrections reproduce the path exactly.
   claim replayed(@pasted.bytes, @corrections) == some(@path.bytes)
@@ -78,18 +76,8 @@ pub fn Reading.corrected(
     corrections: @corrections + [Frozen.of(correction)],
     path: @path[..at] + inserted + @path[end..],
     cost: @cost + cost_of(reasons) + surcharge,
-    scout_tail: @scout_tail,
   }
 }
-
-pub fn Reading.scouting(self, tail: Size?) -> Reading {
-  claim result.pasted == @pasted and result.cost == @cost
-
-  Reading { ..self, scout_tail: tail }
-}
-
-// The paste itself is always answered for, whatever is in it.
-pub fn Reading.is_only_scouting(self) -> Bool { @scout_tail is not none and @cost > 0 }
 
 // Replaces the whole path.
 pub fn Reading.rewritten(self, reason: Reason, path: Str) -> Reading {

@@ -12,8 +12,8 @@ import ./ranking { Answer, Unsearched }
 import ./reading { Reading, Reason }
 import ./roots { Root }
 import ./routes { Route, Routes }
+import ./scouts { Role, Scouts, Start }
 import ./sieve { Sieve }
-import ./sightings { Sightings }
 import ./tree { Tree }
 import ./walk { Leeway, Walk }
 
@@ -54,9 +54,9 @@ pub fn investigate(
       and not ranking.exists_as_pasted(judged)
   }
 
-  var search = Search { tree, pasted, fallback, sightings: Sightings.new(tree.paths) }
-  readings = search.run()
-  if search.has_ties { search.follow_ties(readings, limit) }
+  var search = Search { tree, pasted, fallback, scouts: Scouts.new(tree.paths) }
+  starts = search.run()
+  if search.has_ties { search.follow_ties(starts, limit) }
 
   answer = ranking.judge(search.endings.values(), search.unsearched.values())
   ranking.check_count(answer, answer.ranked.count(ending => ending.is_candidate()), limit)
@@ -67,7 +67,7 @@ type Search {
   tree: Tree,
   pasted: Text,
   fallback: Fallback = :near_names,
-  sightings: Sightings,
+  scouts: Scouts,
   endings: Map<Text, Ending> = Map(),          // the cheapest that was admitted, for each path
   unsearched: Map<Place, Unsearched> = Map(),  // the cheapest for each place
   best: Int? = none,                           // the cost of the best candidate so far
@@ -109,59 +109,55 @@ data Junction {
   leeway: Leeway,
   matched: Int,
   guesses: Int,
-  scout_tail: Size?,
+  role: Role,
 }
 
 // It only has a route if it led to a candidate.
 data Visit { cost: Int, route: Route? }
 
 // Walks every reading, and returns them.
-fn Search.run(edit self) -> List<Reading> {
+fn Search.run(edit self) -> List<Start> {
   proved require @is_new()
   claim @pasted == old @pasted and @has_uncorrected()
-  claim every reading in result { reading.pasted == @pasted }
+  claim every start in result { start.reading.pasted == @pasted }
 
-  readings = @starting_readings()
-  @start_rounds(readings)
+  starts = @starting_readings()
+  @start_rounds(starts)
 
   // If a real name has what looked like wrapping, it starts again with more readings believed.
-  sightings = @sightings.revised(@best) else return readings
-  self = Search {
-    tree: @tree,
-    pasted: @pasted,
-    fallback: @fallback,
-    sightings,
-    listings: @listings,
-  }
+  scouts = @scouts.revised(@best) else return starts
+  self = Search { tree: @tree, pasted: @pasted, fallback: @fallback, scouts, listings: @listings }
 
   @run()
 }
 
 // Returns the readings that walks start from, cheapest first.
-fn Search.starting_readings(edit self) -> List<Reading> {
-  claim every reading in result { reading.pasted == @pasted }
-  claim result.size > 0 and result[0].cost == 0
+fn Search.starting_readings(edit self) -> List<Start> {
+  claim every start in result { start.reading.pasted == @pasted }
+  claim result.size > 0 and result[0].reading.cost == 0
 
-  cleaned = @sightings.screen(cleanup.readings(@pasted))
-  rooted = cleaned.map(reading => roots.roots_of(reading.path, @tree.paths))
+  cleaned = @scouts.assign_roles(cleanup.readings(@pasted))
+  rooted = cleaned.map(start => roots.roots_of(start.reading.path, @tree.paths))
 
   // A folder's name may only show in one reading of a beginning, so they're all judged together.
   var guessed_rests = Set<Text>()
-  for at, reading in cleaned {
+  for at, start in cleaned {
     for root in rooted[at] {
-      if @passes_own_folder(reading, root) { guessed_rests.add(rest_after(reading, root)) }
+      if @passes_own_folder(start.role, root) { guessed_rests.add(rest_after(start.reading, root)) }
     }
   }
 
-  var rerooted = List<Reading>()
-  for at, reading in cleaned {
+  var rerooted = List<Start>()
+  for at, start in cleaned {
     for root in rooted[at] {
-      is_guess = guessed_rests.has(rest_after(reading, root))
-      if without_root(reading, root, is_guess) is some(shorter) { rerooted.push(shorter) }
+      is_guess = guessed_rests.has(rest_after(start.reading, root))
+      if without_root(start.reading, root, is_guess) is some(shorter) {
+        rerooted.push(Start { ..start, reading: shorter })
+      }
     }
   }
 
-  (cleaned + rerooted).sorted_by(reading => reading.cost)
+  (cleaned + rerooted).sorted_by(start => start.reading.cost)
 }
 
 // It's the same for every reading of one beginning.
@@ -184,9 +180,9 @@ fn without_root(reading: Reading, root: Root, is_guess: Bool) -> Reading? {
 }
 
 // A beginning that goes through one of the tree's own folders is more likely a part of the path.
-fn Search.passes_own_folder(edit self, reading: Reading, root: Root) -> Bool {
+fn Search.passes_own_folder(edit self, role: Role, root: Root) -> Bool {
   // A scout takes `file:` or a server for a folder, so it only speaks for real wrapped names.
-  is_believed = reading.scout_tail is none
+  is_believed = not role.is_scout()
   top = @tree.top() catch _ { return false }  // Every reading is blocked there.
   root.passed.any(name => {
     spellings = @listings.spellings(top, name) catch _ { return is_believed }
@@ -197,18 +193,18 @@ fn Search.passes_own_folder(edit self, reading: Reading, root: Root) -> Bool {
   })
 }
 
-fn Search.start_rounds(edit self, readings: [Reading]) {
-  proved require every reading in readings { reading.pasted == @pasted }
+fn Search.start_rounds(edit self, starts: [Start]) {
+  proved require every start in starts { start.reading.pasted == @pasted }
   claim @follows(old self)
-  claim if (old self).is_new() and readings.size > 0 and readings[0].cost == 0 {
+  claim if (old self).is_new() and starts.size > 0 and starts[0].reading.cost == 0 {
     @has_uncorrected()
   }
 
   // These go first, so that no guess can cut their search short, however much they cost.
-  plain = readings.filter(reading => reading.guess_count() == 0)
+  plain = starts.filter(start => start.reading.guess_count() == 0)
   @start_each(plain, Leeway.fixed())
   if not @repeats_ties {
-    if @sightings.revised(@best) is not none { return }  // The search is about to start again.
+    if @scouts.revised(@best) is not none { return }  // The search is about to start again.
     @needs_guess = ranking.leads_nowhere(@endings.values())
   }
 
@@ -219,18 +215,18 @@ fn Search.start_rounds(edit self, readings: [Reading]) {
     }
   }
 
-  @start_each(readings.filter(reading => reading.guess_count() > 0), Leeway.fixed())
+  @start_each(starts.filter(start => start.reading.guess_count() > 0), Leeway.fixed())
 
   // Guessing a level lists many folders, and a candidate from an earlier round usually rules it
   // out. No level is guessed in a path that's too long to open.
-  short = readings.filter(reading => reading.path.size <= disk.max_path_bytes)
+  short = starts.filter(start => start.reading.path.size <= disk.max_path_bytes)
   @start_each(short, Leeway.any_level())
 }
 
 // Where ties met, only the first went on. Once it's known which candidates will be shown, their
 // ties can be counted, and walked if they aren't too many.
-fn Search.follow_ties(edit self, readings: [Reading], limit: Size) {
-  proved require @has_uncorrected(), every reading in readings { reading.pasted == @pasted }
+fn Search.follow_ties(edit self, starts: [Start], limit: Size) {
+  proved require @has_uncorrected(), every start in starts { start.reading.pasted == @pasted }
   claim @follows(old self)
   claim if fails {
     last ranking.judge returned judged
@@ -246,34 +242,35 @@ fn Search.follow_ties(edit self, readings: [Reading], limit: Size) {
 
   // A count that's over the limit stopped early.
   @repeats_ties = count > min(candidates.size, limit)
-  if @repeats_ties { @start_rounds(readings) }
+  if @repeats_ties { @start_rounds(starts) }
 }
 
-fn Search.start_each(edit self, readings: [Reading], leeway: Leeway) {
-  proved require not leeway.is_unconfirmed, every reading in readings { reading.pasted == @pasted }
+fn Search.start_each(edit self, starts: [Start], leeway: Leeway) {
+  proved require not leeway.is_unconfirmed,
+    every start in starts { start.reading.pasted == @pasted }
   claim @follows(old self)
-  claim if (old self).is_new() and readings.size > 0 and readings[0].cost == 0 {
+  claim if (old self).is_new() and starts.size > 0 and starts[0].reading.cost == 0 {
     @has_uncorrected()
   }
 
-  for at, reading in readings {
-    invariant if (old self).is_new() and readings.size > 0 and readings[0].cost == 0 {
+  for at, start in starts {
+    invariant if (old self).is_new() and starts.size > 0 and starts[0].reading.cost == 0 {
       if at == 0 { @is_new() } else { @has_uncorrected() }
     }
 
-    @start(reading, leeway)
+    @start(start, leeway)
   }
 }
 
-fn Search.start(edit self, reading: Reading, leeway: Leeway) {
-  proved require reading.pasted == @pasted and not leeway.is_unconfirmed
+fn Search.start(edit self, start: Start, leeway: Leeway) {
+  proved require start.reading.pasted == @pasted and not leeway.is_unconfirmed
   claim @follows(old self)
-  claim if (old self).is_new() and reading.cost == 0 { @has_uncorrected() }
+  claim if (old self).is_new() and start.reading.cost == 0 { @has_uncorrected() }
 
-  if not ranking.is_within_margin(reading.cost, @best) { return }
+  if not ranking.is_within_margin(start.reading.cost, @best) { return }
 
-  is_absolute = reading.path.starts_with("/")
-  walk = Walk { reading, leeway, is_in_tree: not is_absolute }
+  is_absolute = start.reading.path.starts_with("/")
+  walk = Walk { reading: start.reading, role: start.role, leeway, is_in_tree: not is_absolute }
   top = (if is_absolute { disk.root() } else { @tree.top() }) catch stop {
     return @record(walk, :stops(stop))
   }
@@ -281,11 +278,11 @@ fn Search.start(edit self, reading: Reading, leeway: Leeway) {
   @arrive(top, Walk { ..walk, is_in_tree: @tree.holds(top) })
 }
 
-fn Search.search_whole_tree(edit self, readings: [Reading]) {
-  proved require every reading in readings { reading.pasted == @pasted }
+fn Search.search_whole_tree(edit self, starts: [Start]) {
+  proved require every start in starts { start.reading.pasted == @pasted }
   claim @follows(old self)
 
-  moves = readings.filter_map(reading => Move.of(reading))
+  moves = starts.filter_map(start => Move.of(start))
   least_cost = moves.map(move => move.least_cost()).min() else return
   top = @tree.top() catch _ { return }  // Every reading is blocked there.
   @search_below(top, Way.top(), moves, least_cost)
@@ -293,7 +290,7 @@ fn Search.search_whole_tree(edit self, readings: [Reading]) {
 
 // Looks for each move's last name in the folder, and in all that are really below it.
 fn Search.search_below(edit self, folder: Item, way: Way, moves: [Move], least_cost: Int) {
-  proved require every move in moves { move.reading.pasted == @pasted }
+  proved require every move in moves { move.start.reading.pasted == @pasted }
   claim @follows(old self)
 
   disk.enter(folder) catch stop { return @note_unsearched(least_cost, stop) }
@@ -343,7 +340,7 @@ fn Search.pass_through(edit self, folder: Item, walk: Walk) {
   claim @follows(old self)
   claim if (old self).is_first_walk(walk) { @has_uncorrected() }
 
-  if walk.is_spent() { return }
+  if walk.role.is_spent(walk.reading, walk.unread()) { return }
 
   // Links and .. can bring very many walks to one junction. A tie is the only one worth repeating,
   // and only if there's a candidate at the end of it.
@@ -354,7 +351,7 @@ fn Search.pass_through(edit self, folder: Item, walk: Walk) {
     leeway: walk.leeway,
     matched: walk.matched,
     guesses: walk.reading.guess_count(),
-    scout_tail: walk.reading.scout_tail,
+    role: walk.role,
   }
 
   unread = sha256(walk.unread())
@@ -401,7 +398,7 @@ fn Search.branch(edit self, folder: Item, walk: Walk) {
   if walk.leeway.may_guess_name and @can_afford(walk, :near_name) {
     for name in @listings.near_names(folder, walk.next_name(), walk.is_at_last_name()) {
       guess = walk.with_near_name(name)
-      @sightings.note(walk.next_name(), name, guess.reading.cost)
+      @scouts.note_real_name(walk.next_name(), name, guess.reading.cost)
       @step(folder, guess)
     }
   }
@@ -474,7 +471,7 @@ fn Search.step(edit self, folder: Item, walk: Walk) {
   name = walk.next_name()
   child = next_item(@tree, folder, walk) catch stop {
     if ending.trouble(stop) != :dead_end {
-      @sightings.note(name, name, walk.reading.cost)
+      @scouts.note_real_name(name, name, walk.reading.cost)
       return @record(walk.advanced(), :stops(stop))
     }
 
@@ -483,7 +480,7 @@ fn Search.step(edit self, folder: Item, walk: Walk) {
     return
   }
 
-  @sightings.note(name, name, walk.reading.cost)
+  @scouts.note_real_name(name, name, walk.reading.cost)
 
   // A folder that the tree links to counts as part of it.
   is_in_tree = @tree.holds(child) or (walk.is_in_tree and name != "..")
@@ -516,7 +513,7 @@ fn Search.record(edit self, walk: Walk, outcome: Outcome) {
 
   // What stops a scout nearly always stops a cleaned reading too, and is ranked at that one's cost.
   // So it's only listed if nothing is ranked, when it rules out calling the file missing.
-  if walk.reading.is_only_scouting() {
+  if not walk.role.is_ranked(walk.reading) {
     if outcome is :stops(stop) { @note_unsearched(Int.max_value(), stop) }
     return
   }

@@ -1,9 +1,11 @@
 // A reading that has been followed part of the way, and the corrections that can be made there.
 import ./path_parts { is_dots }
 import ./reading { Reading, Reasons }
+import ./scouts { Role }
 
 pub data Walk {
   reading: Reading,
+  role: Role,
   leeway: Leeway,
   is_in_tree: Bool,
   at: Size = 0,      // how many bytes of the path have been followed
@@ -46,11 +48,6 @@ fn Walk.after_name(self) -> Str { @reading.path[@name_end()..].trim_start_chars(
 pub fn Walk.is_at_last_name(self) -> Bool { @after_name().is_empty() }
 
 pub fn Walk.is_unconfirmed(self) -> Bool { @leeway.is_unconfirmed }
-
-// Whether it's a scout that has passed all the names that it was looking for.
-pub fn Walk.is_spent(self) -> Bool {
-  @reading.is_only_scouting() and @reading.scout_tail is some(tail) and @unread().size <= tail
-}
 
 // Returns the walk once its next name has been found.
 pub fn Walk.advanced(self) -> Walk {

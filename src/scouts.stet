@@ -1,6 +1,14 @@
-// A reading that leaves some wrapping on is cheaper than one that takes it off, and could leave out
-// a name unread. So it's only believed once a real name is seen to have that kind of wrapping.
-// Until then it's a scout, which looks for such a name and adds nothing to the ranking.
+// Decides which readings to believe, when some of them have wrapping left on.
+//
+// Take the paste Plans/New%20Hires/f. The reading that leaves %20 on is cheaper than the one that
+// decodes it. If it were believed, it could drop New%20Hires as an added level without ever reading
+// that name, and Plans/f would beat New Hires/f. But a folder may really be called New%20Hires, so
+// the reading can't be thrown away either.
+//
+// So there's a *doubt* about it, which is its percent escape. The doubt and the name that raises it
+// are a *clue*. The reading is walked as a *scout*, which adds nothing to the ranking, and only
+// looks for a real name that bears out the clue. If it finds one, the clue is confirmed, and the
+// search starts again with that reading believed.
 import ./backslashes
 import ./cleanup { Wrapping }
 import ./names
@@ -8,8 +16,24 @@ import ./path_parts { names_in, parts_of }
 import ./ranking
 import ./reading { Reading }
 
-// A pasted name that makes its reading doubtful
-data Clue { doubt: Doubt, key: Text }
+// A reading that walks start from
+pub data Start { reading: Reading, role: Role }
+
+pub type Role =
+  | believed
+  | scout(tail: Size)  // This many bytes of the path follow the last name that's worth looking for.
+
+pub fn Role.is_scout(self) -> Bool { self is :scout(_) }
+
+// Whether it's ranked where this reading ends. The paste itself always is, whatever is in it.
+pub fn Role.is_ranked(self, reading: Reading) -> Bool { not @is_scout() or reading.cost == 0 }
+
+// Whether a walk with this much of its path unread has nothing left to look for.
+pub fn Role.is_spent(self, reading: Reading, unread: Str) -> Bool {
+  not @is_ranked(reading) and self is :scout(tail) and unread.size <= tail
+}
+
+data Clue { doubt: Doubt, key: Text }  // The key is the pasted name's.
 
 type Doubt =
   | wrapped(Wrapping)
@@ -17,23 +41,24 @@ type Doubt =
   // dept\#Old. Nothing in the name shows that, but it could be left out unread just the same.
   | unlikely_backslash
 
-pub type Sightings {
-  confirmed: Set<Clue> = Set(),   // to be real, before this search
-  sought: Set<Clue> = Set(),      // by this one's scouts
-  costs: Map<Clue, Int> = Map(),  // of the cheapest way to each that has turned out to be real
+pub type Scouts {
+  confirmed: Set<Clue> = Set(),  // before this search started
+  sought: Set<Clue> = Set(),     // by this search's scouts
+  seen: Map<Clue, Int> = Map(),  // those that it has borne out, and the least that each cost
 }
 
-// The names in the tree's own paths are real, and a root can take them without a walk.
-pub fn Sightings.new(tree_paths: [Text]) -> Sightings {
+// The names in the tree's own paths are real, and a beginning can take them without a walk.
+pub fn Scouts.new(tree_paths: [Text]) -> Scouts {
   own = tree_paths.flat_map(path => names_in(path))
-  Sightings { confirmed: Set.of(own.flat_map(name => clues_between(name, name))) }
+  Scouts { confirmed: Set.of(own.flat_map(name => clues_between(name, name))) }
 }
 
-// Returns the same readings, with a scout in place of each that can't be believed yet.
-pub fn Sightings.screen(edit self, readings: [Reading]) -> List<Reading> {
+// Makes a scout of each reading that can't be believed yet.
+pub fn Scouts.assign_roles(edit self, readings: [Reading]) -> List<Start> {
   claim result.size == readings.size
   claim every at in 0..readings.size {
-    result[at].pasted == readings[at].pasted and result[at].cost == readings[at].cost
+    result[at].reading.pasted == readings[at].pasted
+      and result[at].reading.cost == readings[at].cost
   }
 
   // What no cleanup takes off isn't wrapping. So one reading at least is always believed.
@@ -42,7 +67,7 @@ pub fn Sightings.screen(edit self, readings: [Reading]) -> List<Reading> {
     else panic("the paste itself is likely")
   lasting = Set.of(clues(barest).map(((clue, _)) => clue.doubt))
 
-  var screened = List<Reading>()
+  var starts = List<Start>()
   for reading in readings {
     all = clues(reading)
     real = Set.of(all.filter(((clue, _)) => @confirmed.has(clue)).map(((clue, _)) => clue.doubt))
@@ -51,10 +76,11 @@ pub fn Sightings.screen(edit self, readings: [Reading]) -> List<Reading> {
 
     // It needs a real name for each kind, so it's spent once it has passed all those of any kind.
     last_tails = Map.of_pairs(open.map(((clue, tail)) => (clue.doubt, tail)))
-    screened.push(reading.scouting(last_tails.values().max()))
+    role: Role = if last_tails.values().max() is some(tail) { :scout(tail) } else { :believed }
+    starts.push(Start { reading, role })
   }
 
-  screened
+  starts
 }
 
 // Each comes with the number of bytes that follow its name.
@@ -101,11 +127,11 @@ fn doubts_about(name: Str) -> List<Doubt> {
 }
 
 // Notes that a pasted name led to a real one, which is a spelling of it or is near it.
-pub fn Sightings.note(edit self, pasted: Str, real: Str, cost: Int) {
+pub fn Scouts.note_real_name(edit self, pasted: Str, real: Str, cost: Int) {
   if @sought.is_empty() { return }
 
   for clue in clues_between(pasted, real) {
-    if @sought.has(clue) { @costs[clue] = min(@costs.get(clue) else cost, cost) }
+    if @sought.has(clue) { @seen[clue] = min(@seen.get(clue) else cost, cost) }
   }
 }
 
@@ -116,7 +142,11 @@ fn clues_between(pasted: Str, real: Str) -> List<Clue> {
 
 // Returns what a new search should start with, or none if no real name calls for one. Those that
 // cost too much to be shown don't count, since whether they're seen depends on the search's order.
-pub fn Sightings.revised(self, best: Int?) -> Sightings? {
-  seen = @costs.keys().filter(clue => ranking.is_within_margin(@costs[clue], best))
-  if seen.is_empty() { none } else { Sightings { confirmed: @confirmed.union(Set.of(seen)) } }
+pub fn Scouts.revised(self, best: Int?) -> Scouts? {
+  borne_out = @seen.keys().filter(clue => ranking.is_within_margin(@seen[clue], best))
+  if borne_out.is_empty() {
+    none
+  } else {
+    Scouts { confirmed: @confirmed.union(Set.of(borne_out)) }
+  }
 }
