@@ -19,8 +19,13 @@ pub table Verdict | exit_code: u8 {
   guessed         | 7
 }
 
-// A place that the search couldn't look into. Anything in it would cost at least this much.
-pub data Unsearched { cost: Int, stop: Stop }
+// A place that the search couldn't look into. Anything in it would cost at least this much. With no
+// cost, it's only listed if no candidate or obstacle is ranked.
+pub data Unsearched { cost: Int?, stop: Stop }
+
+pub fn Unsearched.costs_more_than(self, cost: Int) -> Bool {
+  if @cost is some(least) { least > cost } else { true }
+}
 
 pub data Answer {
   verdict: Verdict,
@@ -74,7 +79,7 @@ pub fn judge(endings: [Ending], unsearched: [Unsearched]) -> Answer {
 
   claim every place in unsearched {
     if trouble(place.stop) == :blocked {
-      names_refusal(result, place.stop) or is_outranked(place.cost, result)
+      names_refusal(result, place.stop) or is_place_outranked(place, result)
     }
   }
 
@@ -203,6 +208,14 @@ pub spec fn exists_as_pasted(answer: Answer) -> Bool {
 // Whether the answer begins with a candidate or an obstacle that costs less than this.
 pub spec fn is_outranked(cost: Int, answer: Answer) -> Bool {
   answer.ranked.first() is some(first) and not first.is_dead_end() and first.reading.cost < cost
+}
+
+spec fn is_place_outranked(place: Unsearched, answer: Answer) -> Bool {
+  if place.cost is some(cost) {
+    is_outranked(cost, answer)
+  } else {
+    answer.ranked.first() is some(first) and not first.is_dead_end()
+  }
 }
 
 spec fn is_obstacle(ending: Ending) -> Bool {
@@ -369,11 +382,12 @@ fn worth_listing(places: [Unsearched], first_cost: Int?) -> List<Stop> {
   claim if first_cost is none { result.is_empty() == places.is_empty() }
   claim every place in places {
     if trouble(place.stop) == :blocked {
-      lists_refusal(result, place.stop) or (first_cost is some(cost) and cost < place.cost)
+      lists_refusal(result, place.stop)
+        or (first_cost is some(cost) and place.costs_more_than(cost))
     }
   }
 
-  promising = places.filter(place => not (first_cost is some(cost) and cost < place.cost))
+  promising = places.filter(place => not (first_cost is some(cost) and place.costs_more_than(cost)))
   distinct_stops(promising)
 }
 

@@ -67,6 +67,12 @@ test "nor does it among the places that couldn't be searched" {
   expect judge([], each([refusal, failure], [failure, refusal])).unsearched.has(refusal.stop)
 }
 
+test "a place that has no cost rules out missing, but isn't listed beside a path that exists" {
+  place = Unsearched { cost: none, stop: :refuses_entry(locked) }
+  expect judge([ended("a", 0, :stops(:absent("/", "a")))], [place]).verdict == :unsure
+  expect judge([ended("a", 200, :opens(file(1)))], [place]).unsearched == []
+}
+
 test "the dead end that found most names is shown, and then the cleanest" {
   nothing = Outcome.stops(:absent("/", "x"))
   expect judged([ended("a", 0, nothing), ended("longer", 3, nothing, matched: 1)])

@@ -514,7 +514,7 @@ fn Search.record(edit self, walk: Walk, outcome: Outcome) {
   // What stops a scout nearly always stops a cleaned reading too, and is ranked at that one's cost.
   // So it's only listed if nothing is ranked, when it rules out calling the file missing.
   if not walk.role.is_ranked(walk.reading) {
-    if outcome is :stops(stop) { @note_unsearched(Int.max_value(), stop) }
+    if outcome is :stops(stop) { @note_unsearched(none, stop) }
     return
   }
 
@@ -543,11 +543,14 @@ fn is_likelier(ending: Ending, known: Ending) -> Bool {
   known.reading.guess_count() > 0 and ending.reading.guess_count() == 0
 }
 
-fn Search.note_unsearched(edit self, cost: Int, stop: Stop) {
+fn Search.note_unsearched(edit self, cost: Int?, stop: Stop) {
   if not ending.hides_contents(stop) { return }
 
   place = ending.place_of(stop)
-  if @unsearched.get(place) is some(known) and known.cost <= cost { return }
+  is_cheapest = match @unsearched.get(place) {
+    some(known) => cost is some(least) and known.costs_more_than(least)
+    none => true
+  }
 
-  @unsearched[place] = Unsearched { cost, stop }
+  if is_cheapest { @unsearched[place] = Unsearched { cost, stop } }
 }
