@@ -1,6 +1,7 @@
 // Walks each reading through the tree, one folder at a time.
 import sha256 { sha256 }
 import unicode
+import ./beginnings
 import ./cleanup
 import ./disk { Item, Stop }
 import ./ending { Ending, Outcome, Place }
@@ -10,7 +11,6 @@ import ./names
 import ./path_parts { is_dots }
 import ./ranking { Answer, Unsearched }
 import ./reading { Reading, Reason }
-import ./roots { Root }
 import ./routes { Route, Routes }
 import ./scouts { Role, Scouts, Start }
 import ./sieve { Sieve }
@@ -137,60 +137,8 @@ fn Search.starting_readings(edit self) -> List<Start> {
   claim result.size > 0 and result[0].reading.cost == 0
 
   cleaned = @scouts.assign_roles(cleanup.readings(@pasted))
-  rooted = cleaned.map(start => roots.roots_of(start.reading.path, @tree.paths))
-
-  // A folder's name may only show in one reading of a beginning, so they're all judged together.
-  var guessed_rests = Set<Text>()
-  for at, start in cleaned {
-    for root in rooted[at] {
-      if @passes_own_folder(start.role, root) { guessed_rests.add(rest_after(start.reading, root)) }
-    }
-  }
-
-  var rerooted = List<Start>()
-  for at, start in cleaned {
-    for root in rooted[at] {
-      is_guess = guessed_rests.has(rest_after(start.reading, root))
-      if without_root(start.reading, root, is_guess) is some(shorter) {
-        rerooted.push(Start { ..start, reading: shorter })
-      }
-    }
-  }
-
-  (cleaned + rerooted).sorted_by(start => start.reading.cost)
-}
-
-// It's the same for every reading of one beginning.
-fn rest_after(reading: Reading, root: Root) -> Text { cleanup.plainest(reading.path[root.end..]) }
-
-// A guess is like an added level, so it can't take the last name.
-fn without_root(reading: Reading, root: Root, is_guess: Bool) -> Reading? {
-  claim if result is some(shorter) { shorter.pasted == reading.pasted }
-
-  is_whole_path = root.end == reading.path.size
-  if not is_guess {
-    return reading.corrected([:other_root], 0, root.end, if is_whole_path { "." } else { "" })
-  }
-
-  if is_whole_path {
-    none
-  } else {
-    reading.corrected([:other_root, :own_folder], 0, root.end, "")
-  }
-}
-
-// A beginning that goes through one of the tree's own folders is more likely a part of the path.
-fn Search.passes_own_folder(edit self, role: Role, root: Root) -> Bool {
-  // A scout takes `file:` or a server for a folder, so it only speaks for real wrapped names.
-  is_believed = not role.is_scout()
-  top = @tree.top() catch _ { return false }  // Every reading is blocked there.
-  root.passed.any(name => {
-    spellings = @listings.spellings(top, name) catch _ { return is_believed }
-    spellings.any(
-      real => (is_believed or cleanup.looks_wrapped(real))
-        and disk.kind_of(top, real) is none | some(:folder)
-    )
-  })
+  shorter = beginnings.left_out(cleaned, @tree, edit @listings)
+  (cleaned + shorter).sorted_by(start => start.reading.cost)
 }
 
 fn Search.start_rounds(edit self, starts: [Start]) {
