@@ -4,16 +4,16 @@ import unicode
 import ./beginnings
 import ./cleanup
 import ./disk { Item, Stop }
-import ./ending { Ending, Outcome, Place }
+import ./ending { Ending, Outcome }
+import ./findings { Findings }
 import ./listings { Listings }
 import ./moves { Move, Way }
 import ./names
 import ./path_parts { is_dots }
-import ./ranking { Answer, Unsearched }
+import ./ranking { Answer }
 import ./reading { Reading, Reason }
 import ./routes { Route, Routes }
 import ./scouts { Role, Scouts, Start }
-import ./sieve { Sieve }
 import ./tree { Tree }
 import ./walk { Leeway, Walk }
 
@@ -54,43 +54,39 @@ pub fn investigate(
       and not ranking.exists_as_pasted(judged)
   }
 
-  var search = Search { tree, pasted, fallback, scouts: Scouts.new(tree.paths) }
+  var search = Search {
+    tree,
+    findings: Findings.new(pasted),
+    fallback,
+    scouts: Scouts.new(tree.paths),
+  }
+
   starts = search.run()
   if search.has_ties { search.follow_ties(starts, limit) }
 
-  answer = ranking.judge(search.endings.values(), search.unsearched.values())
+  answer = search.findings.answer()
   ranking.check_count(answer, answer.ranked.count(ending => ending.is_candidate()), limit)
   answer
 }
 
 type Search {
   tree: Tree,
-  pasted: Text,
   fallback: Fallback = :near_names,
   scouts: Scouts,
-  endings: Map<Text, Ending> = Map(),          // the cheapest that was admitted, for each path
-  unsearched: Map<Place, Unsearched> = Map(),  // the cheapest for each place
-  best: Int? = none,                           // the cost of the best candidate so far
+  findings: Findings,
   routes: Routes = Routes.new(),
   has_ties: Bool = false,  // whether any met on the way to a candidate
   repeats_ties: Bool = false,
   needs_guess: Bool = false,  // whether the path is neither found, blocked nor stuck without one
-  sieve: Sieve = Sieve.new(),
   visits: Map<Unread, Map<Junction, Visit>> = Map(),
   listings: Listings = Listings.new(),
 }
-  claim every _, ending in @endings { ending.reading.pasted == @pasted }
 
-spec fn Search.has_uncorrected(self) -> Bool {
-  @endings.get(@pasted) is some(ending) and ending.reading.cost == 0
-}
+spec fn Search.has_uncorrected(self) -> Bool { @findings.has_uncorrected() }
 
-spec fn Search.is_new(self) -> Bool { @best is none and @visits.is_empty() }
+spec fn Search.is_new(self) -> Bool { @findings.best is none and @visits.is_empty() }
 
-// No later walk can displace the uncorrected one.
-spec fn Search.follows(self, earlier: Search) -> Bool {
-  @pasted == earlier.pasted and (@has_uncorrected() or not earlier.has_uncorrected())
-}
+spec fn Search.follows(self, earlier: Search) -> Bool { @findings.follows(earlier.findings) }
 
 // The uncorrected walk goes first, so there's nothing yet for a shortcut to prefer to it.
 spec fn Search.is_first_walk(self, walk: Walk) -> Bool {
@@ -118,31 +114,37 @@ data Visit { cost: Int, route: Route? }
 // Walks every reading, and returns them.
 fn Search.run(edit self) -> List<Start> {
   proved require @is_new()
-  claim @pasted == old @pasted and @has_uncorrected()
-  claim every start in result { start.reading.pasted == @pasted }
+  claim @findings.pasted == old @findings.pasted and @has_uncorrected()
+  claim every start in result { start.reading.pasted == @findings.pasted }
 
   starts = @starting_readings()
   @start_rounds(starts)
 
   // If a real name has what looked like wrapping, it starts again with more readings believed.
-  scouts = @scouts.revised(@best) else return starts
-  self = Search { tree: @tree, pasted: @pasted, fallback: @fallback, scouts, listings: @listings }
+  scouts = @scouts.revised(@findings.best) else return starts
+  self = Search {
+    tree: @tree,
+    findings: Findings.new(@findings.pasted),
+    fallback: @fallback,
+    scouts,
+    listings: @listings,
+  }
 
   @run()
 }
 
 // Returns the readings that walks start from, cheapest first.
 fn Search.starting_readings(edit self) -> List<Start> {
-  claim every start in result { start.reading.pasted == @pasted }
+  claim every start in result { start.reading.pasted == @findings.pasted }
   claim result.size > 0 and result[0].reading.cost == 0
 
-  cleaned = @scouts.assign_roles(cleanup.readings(@pasted))
+  cleaned = @scouts.assign_roles(cleanup.readings(@findings.pasted))
   shorter = beginnings.left_out(cleaned, @tree, edit @listings)
   (cleaned + shorter).sorted_by(start => start.reading.cost)
 }
 
 fn Search.start_rounds(edit self, starts: [Start]) {
-  proved require every start in starts { start.reading.pasted == @pasted }
+  proved require every start in starts { start.reading.pasted == @findings.pasted }
   claim @follows(old self)
   claim if (old self).is_new() and starts.size > 0 and starts[0].reading.cost == 0 {
     @has_uncorrected()
@@ -152,8 +154,9 @@ fn Search.start_rounds(edit self, starts: [Start]) {
   plain = starts.filter(start => start.reading.guess_count() == 0)
   @start_each(plain, Leeway.fixed())
   if not @repeats_ties {
-    if @scouts.revised(@best) is not none { return }  // The search is about to start again.
-    @needs_guess = ranking.leads_nowhere(@endings.values())
+    // The search is about to start again.
+    if @scouts.revised(@findings.best) is not none { return }
+    @needs_guess = @findings.lead_nowhere()
   }
 
   if @needs_guess {
@@ -174,7 +177,8 @@ fn Search.start_rounds(edit self, starts: [Start]) {
 // Where ties met, only the first went on. Once it's known which candidates will be shown, their
 // ties can be counted, and walked if they aren't too many.
 fn Search.follow_ties(edit self, starts: [Start], limit: Size) {
-  proved require @has_uncorrected(), every start in starts { start.reading.pasted == @pasted }
+  proved require @has_uncorrected(),
+    every start in starts { start.reading.pasted == @findings.pasted }
   claim @follows(old self)
   claim if fails {
     last ranking.judge returned judged
@@ -182,7 +186,7 @@ fn Search.follow_ties(edit self, starts: [Start], limit: Size) {
       and not ranking.exists_as_pasted(judged)
   }
 
-  answer = ranking.judge(@endings.values(), @unsearched.values())
+  answer = @findings.answer()
   candidates = answer.ranked.filter(ending => ending.is_candidate())
   @routes.narrow(candidates)
   count = @routes.path_count(limit + 1)
@@ -195,7 +199,7 @@ fn Search.follow_ties(edit self, starts: [Start], limit: Size) {
 
 fn Search.start_each(edit self, starts: [Start], leeway: Leeway) {
   proved require not leeway.is_unconfirmed,
-    every start in starts { start.reading.pasted == @pasted }
+    every start in starts { start.reading.pasted == @findings.pasted }
   claim @follows(old self)
   claim if (old self).is_new() and starts.size > 0 and starts[0].reading.cost == 0 {
     @has_uncorrected()
@@ -211,11 +215,11 @@ fn Search.start_each(edit self, starts: [Start], leeway: Leeway) {
 }
 
 fn Search.start(edit self, start: Start, leeway: Leeway) {
-  proved require start.reading.pasted == @pasted and not leeway.is_unconfirmed
+  proved require start.reading.pasted == @findings.pasted and not leeway.is_unconfirmed
   claim @follows(old self)
   claim if (old self).is_new() and start.reading.cost == 0 { @has_uncorrected() }
 
-  if not ranking.is_within_margin(start.reading.cost, @best) { return }
+  if not @findings.has_room_for(start.reading.cost) { return }
 
   is_absolute = start.reading.path.starts_with("/")
   walk = Walk { reading: start.reading, role: start.role, leeway, is_in_tree: not is_absolute }
@@ -227,7 +231,7 @@ fn Search.start(edit self, start: Start, leeway: Leeway) {
 }
 
 fn Search.search_whole_tree(edit self, starts: [Start]) {
-  proved require every start in starts { start.reading.pasted == @pasted }
+  proved require every start in starts { start.reading.pasted == @findings.pasted }
   claim @follows(old self)
 
   moves = starts.filter_map(start => Move.of(start))
@@ -238,26 +242,26 @@ fn Search.search_whole_tree(edit self, starts: [Start]) {
 
 // Looks for each move's last name in the folder, and in all that are really below it.
 fn Search.search_below(edit self, folder: Item, way: Way, moves: [Move], least_cost: Int) {
-  proved require every move in moves { move.start.reading.pasted == @pasted }
+  proved require every move in moves { move.start.reading.pasted == @findings.pasted }
   claim @follows(old self)
 
-  disk.enter(folder) catch stop { return @note_unsearched(least_cost, stop) }
+  disk.enter(folder) catch stop { return @findings.note_unsearched(least_cost, stop) }
   subfolders = @listings.possible_folders(folder) catch stop {
-    @note_unsearched(least_cost, stop)
+    @findings.note_unsearched(least_cost, stop)
     []
   }
 
   mark = @routes.mark()
   for move in moves {
     if @listings.may_have_spelling(folder.real, move.key)
-        and ranking.is_within_margin(move.cost(way), @best) {
+        and @findings.has_room_for(move.cost(way)) {
       @pass_through(folder, move.walk(way))
     }
   }
 
   for name in subfolders {
     child = disk.child_itself(folder, name) catch stop {
-      @note_unsearched(least_cost, stop)
+      @findings.note_unsearched(least_cost, stop)
       continue
     }
 
@@ -270,7 +274,7 @@ fn Search.search_below(edit self, folder: Item, way: Way, moves: [Move], least_c
 
 // Carries on from an item that the walk has reached.
 fn Search.arrive(edit self, item: Item, walk: Walk) {
-  proved require walk.reading.pasted == @pasted
+  proved require walk.reading.pasted == @findings.pasted
   claim @follows(old self)
   claim if (old self).is_first_walk(walk) { @has_uncorrected() }
 
@@ -284,7 +288,7 @@ fn Search.arrive(edit self, item: Item, walk: Walk) {
 
 // Carries on from a folder that has been entered, unless a walk as good has been this way.
 fn Search.pass_through(edit self, folder: Item, walk: Walk) {
-  proved require walk.reading.pasted == @pasted
+  proved require walk.reading.pasted == @findings.pasted
   claim @follows(old self)
   claim if (old self).is_first_walk(walk) { @has_uncorrected() }
 
@@ -317,7 +321,7 @@ fn Search.pass_through(edit self, folder: Item, walk: Walk) {
 }
 
 fn Search.pass_as_tie(edit self, folder: Item, walk: Walk, route: Route) {
-  proved require walk.reading.pasted == @pasted
+  proved require walk.reading.pasted == @findings.pasted
   claim @follows(old self)
 
   @has_ties = true
@@ -327,7 +331,7 @@ fn Search.pass_as_tie(edit self, folder: Item, walk: Walk, route: Route) {
 
 // Tries each way on from a folder that has been entered. Outside the tree, nothing is corrected.
 fn Search.branch(edit self, folder: Item, walk: Walk) {
-  proved require walk.reading.pasted == @pasted
+  proved require walk.reading.pasted == @findings.pasted
   claim @follows(old self)
   claim if (old self).is_first_walk(walk) { @has_uncorrected() }
 
@@ -340,7 +344,7 @@ fn Search.branch(edit self, folder: Item, walk: Walk) {
 
   respellings = @respellings(folder, walk)
   for respelled in respellings {
-    if ranking.is_within_margin(respelled.reading.cost, @best) { @step(folder, respelled) }
+    if @findings.has_room_for(respelled.reading.cost) { @step(folder, respelled) }
   }
 
   if walk.leeway.may_guess_name and @can_afford(walk, :near_name) {
@@ -361,7 +365,7 @@ fn Search.branch(edit self, folder: Item, walk: Walk) {
 }
 
 fn Search.can_afford(self, walk: Walk, reason: Reason) -> Bool {
-  ranking.is_within_margin(walk.reading.cost + reason.cost, @best)
+  @findings.has_room_for(walk.reading.cost + reason.cost)
 }
 
 fn is_refused(folder: Item, name: Str) -> Bool {
@@ -371,11 +375,14 @@ fn is_refused(folder: Item, name: Str) -> Bool {
 
 // Tries each subfolder as a level that the path skipped.
 fn Search.insert_levels(edit self, folder: Item, walk: Walk) {
-  proved require walk.reading.pasted == @pasted
+  proved require walk.reading.pasted == @findings.pasted
   claim @follows(old self)
 
   cost = walk.reading.cost + Reason.skipped_level.cost
-  subfolders = @listings.possible_folders(folder) catch stop { return @note_unsearched(cost, stop) }
+  subfolders = @listings.possible_folders(folder) catch stop {
+    return @findings.note_unsearched(cost, stop)
+  }
+
   wanted = names.key(walk.next_name())
   for name in subfolders {
     // Many readings may try the same subfolders, and each question is slow on a file server.
@@ -386,7 +393,7 @@ fn Search.insert_levels(edit self, folder: Item, walk: Walk) {
       disk.enter(subfolder)
       @pass_through(subfolder, walk.with_level(name))
     } catch stop {
-      @note_unsearched(cost, stop)
+      @findings.note_unsearched(cost, stop)
     }
   }
 }
@@ -398,7 +405,7 @@ fn Search.respellings(edit self, folder: Item, walk: Walk) -> List<Walk> {
 
   name = walk.next_name()
   spellings = @listings.spellings(folder, name) catch stop {
-    @note_unsearched(walk.reading.cost + 1, stop)
+    @findings.note_unsearched(walk.reading.cost + 1, stop)
 
     // Without a listing, this is the one spelling that can be guessed.
     [Text(unicode.trim(name))].filter(trimmed => not trimmed.is_empty())
@@ -412,7 +419,7 @@ fn Search.respellings(edit self, folder: Item, walk: Walk) -> List<Walk> {
 
 // Looks up the walk's next name, exactly as it's spelled.
 fn Search.step(edit self, folder: Item, walk: Walk) {
-  proved require walk.reading.pasted == @pasted
+  proved require walk.reading.pasted == @findings.pasted
   claim @follows(old self)
   claim if (old self).is_first_walk(walk) { @has_uncorrected() }
 
@@ -455,50 +462,18 @@ fn final_outcome(tree: Tree, item: Item, path: Str) -> Outcome {
 }
 
 fn Search.record(edit self, walk: Walk, outcome: Outcome) {
-  proved require walk.reading.pasted == @pasted
+  proved require walk.reading.pasted == @findings.pasted
   claim @follows(old self)
   claim if walk.reading.cost == 0 { @has_uncorrected() }
 
   // What stops a scout nearly always stops a cleaned reading too, and is ranked at that one's cost.
   // So it's only listed if nothing is ranked, when it rules out calling the file missing.
   if not walk.role.is_ranked(walk.reading) {
-    if outcome is :stops(stop) { @note_unsearched(none, stop) }
+    if outcome is :stops(stop) { @findings.note_unsearched(none, stop) }
     return
   }
 
   ending = Ending { reading: walk.reading, outcome, matched: walk.matched, unread: walk.unread() }
-  if ending.is_candidate() {
-    @best = min(@best else ending.cost(), ending.cost())
-    @routes.add_candidate(ending)
-  }
-
-  if @endings.get(ending.reading.path) is some(known) and not is_likelier(ending, known) {
-    // A folder that answered before can fail or refuse now, and then its guesses weren't tried.
-    if outcome is :stops(stop) and ending.place() != known.place() {
-      @note_unsearched(ending.cost(), stop)
-    }
-
-    return
-  }
-
-  if @sieve.admit(ending) { @endings[walk.reading.path] = ending }
-}
-
-// Of two equally cheap ways to one path, the one without a guess gives the verdict.
-fn is_likelier(ending: Ending, known: Ending) -> Bool {
-  if ending.cost() != known.cost() { return ending.cost() < known.cost() }
-
-  known.reading.guess_count() > 0 and ending.reading.guess_count() == 0
-}
-
-fn Search.note_unsearched(edit self, cost: Int?, stop: Stop) {
-  if not ending.hides_contents(stop) { return }
-
-  place = ending.place_of(stop)
-  is_cheapest = match @unsearched.get(place) {
-    some(known) => cost is some(least) and known.costs_more_than(least)
-    none => true
-  }
-
-  if is_cheapest { @unsearched[place] = Unsearched { cost, stop } }
+  if ending.is_candidate() { @routes.add_candidate(ending) }
+  @findings.add(ending)
 }

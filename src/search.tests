@@ -298,12 +298,12 @@ test "a path that's as cheap without a guess isn't called one, whichever is reco
   pasted = Reading.as_pasted("F")
   guess = pasted.rewritten(:added_level, "f")
   plain = pasted.corrected(List.filled(5, Reason.letter_case), 0, 1, "f")
-  var search = Search { tree, pasted: "F", scouts: Scouts.new([]) }
+  var search = Search { tree, findings: Findings.new("F"), scouts: Scouts.new([]) }
   for reading in each([guess, plain], [plain, guess]) {
     search.start(Start { reading, role: :believed }, Leeway.fixed())
   }
 
-  expect ranking.judge(search.endings.values(), []).verdict == :corrected
+  expect search.findings.answer().verdict == :corrected
 }
 
 test "a blocked folder that could be the skipped one is reported" {
@@ -561,9 +561,15 @@ test "a chain of more links than Linux follows is stuck" {
 
 // How many bytes of paths a search holds when it's done, apart from the folders' own.
 fn bytes_held(tree: Str, pasted: Str) -> Int {
-  var search = Search { tree: Tree.locate(tree), pasted, scouts: Scouts.new([]) }
+  var search = Search {
+    tree: Tree.locate(tree),
+    findings: Findings.new(pasted),
+    scouts: Scouts.new([]),
+  }
+
   search.start_rounds(search.starting_readings())
-  search.endings.keys().sum(path => path.size) + search.visits.keys().sum(unread => unread.size)
+  search.findings.endings.keys().sum(path => path.size)
+    + search.visits.keys().sum(unread => unread.size)
 }
 
 // Makes a tree that has the same entries in each person's folder, and returns its path.
