@@ -54,15 +54,10 @@ pub fn investigate(
       and not ranking.exists_as_pasted(judged)
   }
 
-  var search = Search {
-    tree,
-    findings: Findings.new(pasted),
-    fallback,
-    scouts: Scouts.new(tree.paths),
-  }
+  var search = Search { tree, findings: Findings.new(pasted), scouts: Scouts.new(tree.paths) }
 
-  starts = search.run()
-  if search.has_ties { search.follow_ties(starts, limit) }
+  plan = search.run(fallback)
+  if search.has_ties { search.follow_ties(plan, limit) }
 
   answer = search.findings.answer()
   ranking.check_count(answer, answer.ranked.count(ending => ending.is_candidate()), limit)
@@ -71,13 +66,11 @@ pub fn investigate(
 
 type Search {
   tree: Tree,
-  fallback: Fallback = :near_names,
   scouts: Scouts,
   findings: Findings,
   routes: Routes = Routes.new(),
   has_ties: Bool = false,  // whether any met on the way to a candidate
   repeats_ties: Bool = false,
-  needs_guess: Bool = false,  // whether the path is neither found, blocked nor stuck without one
   visits: Map<Unread, Map<Junction, Visit>> = Map(),
   listings: Listings = Listings.new(),
 }
@@ -111,31 +104,55 @@ data Junction {
 // It only has a route if it led to a candidate.
 data Visit { cost: Int, route: Route? }
 
-// Walks every reading, and returns them.
-fn Search.run(edit self) -> List<Start> {
+// What a search tried, so that its ties can be walked in the same way
+data Plan {
+  starts: List<Start>,
+  plain: List<Start>,   // those that have no guess
+  fallback: Fallback?,  // none if the path is found, blocked or stuck without a guess
+}
+
+spec fn all_start_from(starts: [Start], pasted: Str) -> Bool {
+  every start in starts { start.reading.pasted == pasted }
+}
+
+spec fn Plan.is_for(self, pasted: Str) -> Bool {
+  all_start_from(@starts, pasted) and all_start_from(@plain, pasted)
+}
+
+// Walks every reading, and starts again whenever the scouts find that more should be believed.
+fn Search.run(edit self, fallback: Fallback) -> Plan {
   proved require @is_new()
   claim @findings.pasted == old @findings.pasted and @has_uncorrected()
-  claim every start in result { start.reading.pasted == @findings.pasted }
+  claim result.is_for(@findings.pasted)
 
+  // The plain ones go first, so that no guess can cut their search short, however much they cost.
   starts = @starting_readings()
-  @start_rounds(starts)
+  plain = starts.filter(start => start.reading.guess_count() == 0)
+  @start_each(plain, Leeway.fixed())
+  if @restart_for_scouts() { return @run(fallback) }
 
-  // If a real name has what looked like wrapping, it starts again with more readings believed.
-  scouts = @scouts.revised(@findings.best) else return starts
-  self = Search {
-    tree: @tree,
-    findings: Findings.new(@findings.pasted),
-    fallback: @fallback,
-    scouts,
-    listings: @listings,
-  }
+  plan = Plan { starts, plain, fallback: if @findings.lead_nowhere() { fallback } else { none } }
+  @walk_guesses(plan)
+  if @restart_for_scouts() { return @run(fallback) }
 
-  @run()
+  plan
+}
+
+// If a real name has turned out to have what looked like wrapping, this forgets every walk so far,
+// and returns true.
+fn Search.restart_for_scouts(edit self) -> Bool {
+  claim @findings.pasted == old @findings.pasted
+  claim if result { @is_new() } else { @follows(old self) }
+
+  scouts = @scouts.revised(@findings.best) else return false
+  findings = Findings.new(@findings.pasted)
+  self = Search { tree: @tree, findings, scouts, listings: @listings }
+  true
 }
 
 // Returns the readings that walks start from, cheapest first.
 fn Search.starting_readings(edit self) -> List<Start> {
-  claim every start in result { start.reading.pasted == @findings.pasted }
+  claim all_start_from(result, @findings.pasted)
   claim result.size > 0 and result[0].reading.cost == 0
 
   cleaned = @scouts.assign_roles(cleanup.readings(@findings.pasted))
@@ -143,42 +160,28 @@ fn Search.starting_readings(edit self) -> List<Start> {
   (cleaned + shorter).sorted_by(start => start.reading.cost)
 }
 
-fn Search.start_rounds(edit self, starts: [Start]) {
-  proved require every start in starts { start.reading.pasted == @findings.pasted }
+fn Search.walk_guesses(edit self, plan: Plan) {
+  proved require plan.is_for(@findings.pasted)
   claim @follows(old self)
-  claim if (old self).is_new() and starts.size > 0 and starts[0].reading.cost == 0 {
-    @has_uncorrected()
+
+  match plan.fallback {
+    some(:near_names) => @start_each(plan.plain, Leeway.near_name())
+    some(:moved_files) => @search_whole_tree(plan.plain)
+    none => {}
   }
 
-  // These go first, so that no guess can cut their search short, however much they cost.
-  plain = starts.filter(start => start.reading.guess_count() == 0)
-  @start_each(plain, Leeway.fixed())
-  if not @repeats_ties {
-    // The search is about to start again.
-    if @scouts.revised(@findings.best) is not none { return }
-    @needs_guess = @findings.lead_nowhere()
-  }
-
-  if @needs_guess {
-    match @fallback {
-      :near_names => @start_each(plain, Leeway.near_name())
-      :moved_files => @search_whole_tree(plain)
-    }
-  }
-
-  @start_each(starts.filter(start => start.reading.guess_count() > 0), Leeway.fixed())
+  @start_each(plan.starts.filter(start => start.reading.guess_count() > 0), Leeway.fixed())
 
   // Guessing a level lists many folders, and a candidate from an earlier round usually rules it
   // out. No level is guessed in a path that's too long to open.
-  short = starts.filter(start => start.reading.path.size <= disk.max_path_bytes)
+  short = plan.starts.filter(start => start.reading.path.size <= disk.max_path_bytes)
   @start_each(short, Leeway.any_level())
 }
 
 // Where ties met, only the first went on. Once it's known which candidates will be shown, their
 // ties can be counted, and walked if they aren't too many.
-fn Search.follow_ties(edit self, starts: [Start], limit: Size) {
-  proved require @has_uncorrected(),
-    every start in starts { start.reading.pasted == @findings.pasted }
+fn Search.follow_ties(edit self, plan: Plan, limit: Size) {
+  proved require @has_uncorrected(), plan.is_for(@findings.pasted)
   claim @follows(old self)
   claim if fails {
     last ranking.judge returned judged
@@ -193,13 +196,15 @@ fn Search.follow_ties(edit self, starts: [Start], limit: Size) {
   ranking.check_count(answer, count, limit)
 
   // A count that's over the limit stopped early.
-  @repeats_ties = count > min(candidates.size, limit)
-  if @repeats_ties { @start_rounds(starts) }
+  if count > min(candidates.size, limit) {
+    @repeats_ties = true
+    @start_each(plan.plain, Leeway.fixed())
+    @walk_guesses(plan)
+  }
 }
 
 fn Search.start_each(edit self, starts: [Start], leeway: Leeway) {
-  proved require not leeway.is_unconfirmed,
-    every start in starts { start.reading.pasted == @findings.pasted }
+  proved require not leeway.is_unconfirmed, all_start_from(starts, @findings.pasted)
   claim @follows(old self)
   claim if (old self).is_new() and starts.size > 0 and starts[0].reading.cost == 0 {
     @has_uncorrected()
@@ -231,7 +236,7 @@ fn Search.start(edit self, start: Start, leeway: Leeway) {
 }
 
 fn Search.search_whole_tree(edit self, starts: [Start]) {
-  proved require every start in starts { start.reading.pasted == @findings.pasted }
+  proved require all_start_from(starts, @findings.pasted)
   claim @follows(old self)
 
   moves = starts.filter_map(start => Move.of(start))

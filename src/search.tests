@@ -567,7 +567,7 @@ fn bytes_held(tree: Str, pasted: Str) -> Int {
     scouts: Scouts.new([]),
   }
 
-  search.start_rounds(search.starting_readings())
+  _ = search.run(:near_names)
   search.findings.endings.keys().sum(path => path.size)
     + search.visits.keys().sum(unread => unread.size)
 }
