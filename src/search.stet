@@ -1,21 +1,14 @@
-// Walks each reading through the tree, one folder at a time.
-import sha256 { sha256 }
-import unicode
+// Runs a search: it works out the readings of a paste, has them walked in rounds that allow more
+// and more guessing, and returns the ranking's answer.
 import ./beginnings
 import ./cleanup
-import ./disk { Item, Stop }
-import ./ending { Ending, Outcome }
-import ./findings { Findings }
-import ./listings { Listings }
-import ./moves { Move, Way }
-import ./names
-import ./path_parts { is_dots }
+import ./disk
+import ./moves
 import ./ranking { Answer }
-import ./reading { Reading, Reason }
-import ./routes { Route, Routes }
-import ./scouts { Role, Scouts, Start }
+import ./scouts { Start }
 import ./tree { Tree }
-import ./walk { Leeway, Walk }
+import ./walk { Leeway }
+import ./walker { Walker }
 
 // What's tried, besides levels, if the path leads nowhere without a guess
 pub type Fallback = near_names | moved_files
@@ -54,58 +47,17 @@ pub fn investigate(
       and not ranking.exists_as_pasted(judged)
   }
 
-  var search = Search { tree, findings: Findings.new(pasted), scouts: Scouts.new(tree.paths) }
+  var walker = Walker.new(tree, pasted)
+  plan = run(edit walker, fallback)
+  if walker.has_ties { follow_ties(edit walker, plan, limit) }
 
-  plan = search.run(fallback)
-  if search.has_ties { search.follow_ties(plan, limit) }
-
-  answer = search.findings.answer()
+  answer = walker.findings.answer()
   ranking.check_count(answer, answer.ranked.count(ending => ending.is_candidate()), limit)
   answer
 }
 
-type Search {
-  tree: Tree,
-  scouts: Scouts,
-  findings: Findings,
-  routes: Routes = Routes.new(),
-  has_ties: Bool = false,  // whether any met on the way to a candidate
-  repeats_ties: Bool = false,
-  visits: Map<Unread, Map<Junction, Visit>> = Map(),
-  listings: Listings = Listings.new(),
-}
-
-spec fn Search.has_uncorrected(self) -> Bool { @findings.has_uncorrected() }
-
-spec fn Search.is_new(self) -> Bool { @findings.best is none and @visits.is_empty() }
-
-spec fn Search.follows(self, earlier: Search) -> Bool { @findings.follows(earlier.findings) }
-
-// The uncorrected walk goes first, so there's nothing yet for a shortcut to prefer to it.
-spec fn Search.is_first_walk(self, walk: Walk) -> Bool {
-  walk.reading.cost == 0 and not walk.leeway.is_unconfirmed and @visits.is_empty()
-}
-
-// The rest of a walk's path. It's a digest, since a long path has thousands of long tails.
-type Unread = [u8; 32]
-
-// With the unread part of its path, this is all that decides where a walk can still go, and how
-// far it will have got.
-data Junction {
-  folder: Text,
-  is_in_tree: Bool,
-  is_too_long: Bool,
-  leeway: Leeway,
-  matched: Int,
-  guesses: Int,
-  role: Role,
-}
-
-// It only has a route if it led to a candidate.
-data Visit { cost: Int, route: Route? }
-
 // What a search tried, so that its ties can be walked in the same way
-data Plan {
+pub type Plan {
   starts: List<Start>,
   plain: List<Start>,   // those that have no guess
   fallback: Fallback?,  // none if the path is found, blocked or stuck without a guess
@@ -120,365 +72,91 @@ spec fn Plan.is_for(self, pasted: Str) -> Bool {
 }
 
 // Walks every reading, and starts again whenever the scouts find that more should be believed.
-fn Search.run(edit self, fallback: Fallback) -> Plan {
-  proved require @is_new()
-  claim @findings.pasted == old @findings.pasted and @has_uncorrected()
-  claim result.is_for(@findings.pasted)
+pub fn run(edit walker: Walker, fallback: Fallback) -> Plan {
+  proved require walker.is_new()
+  claim walker.findings.pasted == old walker.findings.pasted and walker.has_uncorrected()
+  claim result.is_for(walker.findings.pasted)
 
   // The plain ones go first, so that no guess can cut their search short, however much they cost.
-  starts = @starting_readings()
+  starts = starting_readings(edit walker)
   plain = starts.filter(start => start.reading.guess_count() == 0)
-  @start_each(plain, Leeway.fixed())
-  if @restart_for_scouts() { return @run(fallback) }
+  start_each(edit walker, plain, Leeway.fixed())
+  if walker.restart_for_scouts() { return run(edit walker, fallback) }
 
-  plan = Plan { starts, plain, fallback: if @findings.lead_nowhere() { fallback } else { none } }
-  @walk_guesses(plan)
-  if @restart_for_scouts() { return @run(fallback) }
+  needs_guess = walker.findings.lead_nowhere()
+  plan = Plan { starts, plain, fallback: if needs_guess { fallback } else { none } }
+  walk_guesses(edit walker, plan)
+  if walker.restart_for_scouts() { return run(edit walker, fallback) }
 
   plan
 }
 
-// If a real name has turned out to have what looked like wrapping, this forgets every walk so far,
-// and returns true.
-fn Search.restart_for_scouts(edit self) -> Bool {
-  claim @findings.pasted == old @findings.pasted
-  claim if result { @is_new() } else { @follows(old self) }
-
-  scouts = @scouts.revised(@findings.best) else return false
-  findings = Findings.new(@findings.pasted)
-  self = Search { tree: @tree, findings, scouts, listings: @listings }
-  true
-}
-
 // Returns the readings that walks start from, cheapest first.
-fn Search.starting_readings(edit self) -> List<Start> {
-  claim all_start_from(result, @findings.pasted)
+fn starting_readings(edit walker: Walker) -> List<Start> {
+  claim all_start_from(result, walker.findings.pasted)
   claim result.size > 0 and result[0].reading.cost == 0
 
-  cleaned = @scouts.assign_roles(cleanup.readings(@findings.pasted))
-  shorter = beginnings.left_out(cleaned, @tree, edit @listings)
+  cleaned = walker.scouts.assign_roles(cleanup.readings(walker.findings.pasted))
+  shorter = beginnings.left_out(cleaned, walker.tree, edit walker.listings)
   (cleaned + shorter).sorted_by(start => start.reading.cost)
 }
 
-fn Search.walk_guesses(edit self, plan: Plan) {
-  proved require plan.is_for(@findings.pasted)
-  claim @follows(old self)
+fn walk_guesses(edit walker: Walker, plan: Plan) {
+  proved require plan.is_for(walker.findings.pasted)
+  claim walker.follows(old walker)
 
   match plan.fallback {
-    some(:near_names) => @start_each(plan.plain, Leeway.near_name())
-    some(:moved_files) => @search_whole_tree(plan.plain)
+    some(:near_names) => start_each(edit walker, plan.plain, Leeway.near_name())
+    some(:moved_files) => moves.search_whole_tree(edit walker, plan.plain)
     none => {}
   }
 
-  @start_each(plan.starts.filter(start => start.reading.guess_count() > 0), Leeway.fixed())
+  guessed = plan.starts.filter(start => start.reading.guess_count() > 0)
+  start_each(edit walker, guessed, Leeway.fixed())
 
   // Guessing a level lists many folders, and a candidate from an earlier round usually rules it
   // out. No level is guessed in a path that's too long to open.
   short = plan.starts.filter(start => start.reading.path.size <= disk.max_path_bytes)
-  @start_each(short, Leeway.any_level())
+  start_each(edit walker, short, Leeway.any_level())
 }
 
 // Where ties met, only the first went on. Once it's known which candidates will be shown, their
 // ties can be counted, and walked if they aren't too many.
-fn Search.follow_ties(edit self, plan: Plan, limit: Size) {
-  proved require @has_uncorrected(), plan.is_for(@findings.pasted)
-  claim @follows(old self)
+fn follow_ties(edit walker: Walker, plan: Plan, limit: Size) {
+  proved require walker.has_uncorrected(), plan.is_for(walker.findings.pasted)
+  claim walker.follows(old walker)
   claim if fails {
     last ranking.judge returned judged
       and ranking.keeps_pasted(judged)
       and not ranking.exists_as_pasted(judged)
   }
 
-  answer = @findings.answer()
+  answer = walker.findings.answer()
   candidates = answer.ranked.filter(ending => ending.is_candidate())
-  @routes.narrow(candidates)
-  count = @routes.path_count(limit + 1)
+  walker.routes.narrow(candidates)
+  count = walker.routes.path_count(limit + 1)
   ranking.check_count(answer, count, limit)
 
   // A count that's over the limit stopped early.
   if count > min(candidates.size, limit) {
-    @repeats_ties = true
-    @start_each(plan.plain, Leeway.fixed())
-    @walk_guesses(plan)
+    walker.repeats_ties = true
+    start_each(edit walker, plan.plain, Leeway.fixed())
+    walk_guesses(edit walker, plan)
   }
 }
 
-fn Search.start_each(edit self, starts: [Start], leeway: Leeway) {
-  proved require not leeway.is_unconfirmed, all_start_from(starts, @findings.pasted)
-  claim @follows(old self)
-  claim if (old self).is_new() and starts.size > 0 and starts[0].reading.cost == 0 {
-    @has_uncorrected()
+fn start_each(edit walker: Walker, starts: [Start], leeway: Leeway) {
+  proved require not leeway.is_unconfirmed, all_start_from(starts, walker.findings.pasted)
+  claim walker.follows(old walker)
+  claim if (old walker).is_new() and starts.size > 0 and starts[0].reading.cost == 0 {
+    walker.has_uncorrected()
   }
 
   for at, start in starts {
-    invariant if (old self).is_new() and starts.size > 0 and starts[0].reading.cost == 0 {
-      if at == 0 { @is_new() } else { @has_uncorrected() }
+    invariant if (old walker).is_new() and starts.size > 0 and starts[0].reading.cost == 0 {
+      if at == 0 { walker.is_new() } else { walker.has_uncorrected() }
     }
 
-    @start(start, leeway)
+    walker.start(start, leeway)
   }
-}
-
-fn Search.start(edit self, start: Start, leeway: Leeway) {
-  proved require start.reading.pasted == @findings.pasted and not leeway.is_unconfirmed
-  claim @follows(old self)
-  claim if (old self).is_new() and start.reading.cost == 0 { @has_uncorrected() }
-
-  if not @findings.has_room_for(start.reading.cost) { return }
-
-  is_absolute = start.reading.path.starts_with("/")
-  walk = Walk { reading: start.reading, role: start.role, leeway, is_in_tree: not is_absolute }
-  top = (if is_absolute { disk.root() } else { @tree.top() }) catch stop {
-    return @record(walk, :stops(stop))
-  }
-
-  @arrive(top, Walk { ..walk, is_in_tree: @tree.holds(top) })
-}
-
-fn Search.search_whole_tree(edit self, starts: [Start]) {
-  proved require all_start_from(starts, @findings.pasted)
-  claim @follows(old self)
-
-  moves = starts.filter_map(start => Move.of(start))
-  least_cost = moves.map(move => move.least_cost()).min() else return
-  top = @tree.top() catch _ { return }  // Every reading is blocked there.
-  @search_below(top, Way.top(), moves, least_cost)
-}
-
-// Looks for each move's last name in the folder, and in all that are really below it.
-fn Search.search_below(edit self, folder: Item, way: Way, moves: [Move], least_cost: Int) {
-  proved require every move in moves { move.start.reading.pasted == @findings.pasted }
-  claim @follows(old self)
-
-  disk.enter(folder) catch stop { return @findings.note_unsearched(least_cost, stop) }
-  subfolders = @listings.possible_folders(folder) catch stop {
-    @findings.note_unsearched(least_cost, stop)
-    []
-  }
-
-  mark = @routes.mark()
-  for move in moves {
-    if @listings.may_have_spelling(folder.real, move.key)
-        and @findings.has_room_for(move.cost(way)) {
-      @pass_through(folder, move.walk(way))
-    }
-  }
-
-  for name in subfolders {
-    child = disk.child_itself(folder, name) catch stop {
-      @findings.note_unsearched(least_cost, stop)
-      continue
-    }
-
-    if child.kind == :folder { @search_below(child, way.down(name), moves, least_cost) }
-  }
-
-  // A guessed level can give the same path, which is only counted once if it has the same steps.
-  _ = @routes.gather(mark, way.path)
-}
-
-// Carries on from an item that the walk has reached.
-fn Search.arrive(edit self, item: Item, walk: Walk) {
-  proved require walk.reading.pasted == @findings.pasted
-  claim @follows(old self)
-  claim if (old self).is_first_walk(walk) { @has_uncorrected() }
-
-  if walk.unread().is_empty() {
-    return @record(walk, final_outcome(@tree, item, walk.reading.path))
-  }
-
-  disk.enter(item) catch stop { return @record(walk, :stops(stop)) }
-  @pass_through(item, walk)
-}
-
-// Carries on from a folder that has been entered, unless a walk as good has been this way.
-fn Search.pass_through(edit self, folder: Item, walk: Walk) {
-  proved require walk.reading.pasted == @findings.pasted
-  claim @follows(old self)
-  claim if (old self).is_first_walk(walk) { @has_uncorrected() }
-
-  if walk.role.is_spent(walk.reading, walk.unread()) { return }
-
-  // Links and .. can bring very many walks to one junction. A tie is the only one worth repeating,
-  // and only if there's a candidate at the end of it.
-  junction = Junction {
-    folder: folder.real,
-    is_in_tree: walk.is_in_tree,
-    is_too_long: @tree.is_too_long(walk.reading.path),
-    leeway: walk.leeway,
-    matched: walk.matched,
-    guesses: walk.reading.guess_count(),
-    role: walk.role,
-  }
-
-  unread = sha256(walk.unread())
-  cost = walk.reading.cost
-  if @visits.get(unread)?.get(junction) is some(visit) and visit.cost <= cost {
-    if visit.cost == cost and visit.route is some(route) { @pass_as_tie(folder, walk, route) }
-    return
-  }
-
-  mark = @routes.mark()
-  @branch(folder, walk)
-  route = @routes.gather(mark, walk.followed())
-  edit visits = @visits.get_or_insert(unread, Map())
-  visits[junction] = Visit { cost, route }
-}
-
-fn Search.pass_as_tie(edit self, folder: Item, walk: Walk, route: Route) {
-  proved require walk.reading.pasted == @findings.pasted
-  claim @follows(old self)
-
-  @has_ties = true
-  if not @repeats_ties { return @routes.join(walk.followed(), route) }
-  if @routes.leads_anywhere(route) { @branch(folder, walk) }
-}
-
-// Tries each way on from a folder that has been entered. Outside the tree, nothing is corrected.
-fn Search.branch(edit self, folder: Item, walk: Walk) {
-  proved require walk.reading.pasted == @findings.pasted
-  claim @follows(old self)
-  claim if (old self).is_first_walk(walk) { @has_uncorrected() }
-
-  // Every folder has . and .., so they can't confirm a guess.
-  if is_dots(walk.next_name()) and walk.is_unconfirmed() { return }
-
-  // The exact name is asked for and not looked for, since a listing may be refused or leave it out.
-  @step(folder, walk)
-  if not walk.is_in_tree or is_dots(walk.next_name()) { return }
-
-  respellings = @respellings(folder, walk)
-  for respelled in respellings {
-    if @findings.has_room_for(respelled.reading.cost) { @step(folder, respelled) }
-  }
-
-  if walk.leeway.may_guess_name and @can_afford(walk, :near_name) {
-    for name in @listings.near_names(folder, walk.next_name(), walk.is_at_last_name()) {
-      guess = walk.with_near_name(name)
-      @scouts.note_real_name(walk.next_name(), name, guess.reading.cost)
-      @step(folder, guess)
-    }
-  }
-
-  // To call a blocked folder an added level would be to say that it isn't the one that was meant.
-  if walk.may_drop_level() and @can_afford(walk, :added_level) {
-    is_blocked = ([walk] + respellings).any(each => is_refused(folder, each.next_name()))
-    if not is_blocked { @pass_through(folder, walk.without_level()) }
-  }
-
-  if walk.leeway.may_insert and @can_afford(walk, :skipped_level) { @insert_levels(folder, walk) }
-}
-
-fn Search.can_afford(self, walk: Walk, reason: Reason) -> Bool {
-  @findings.has_room_for(walk.reading.cost + reason.cost)
-}
-
-fn is_refused(folder: Item, name: Str) -> Bool {
-  disk.enter(disk.child(folder, name)) catch stop { return ending.trouble(stop) == :blocked }
-  false
-}
-
-// Tries each subfolder as a level that the path skipped.
-fn Search.insert_levels(edit self, folder: Item, walk: Walk) {
-  proved require walk.reading.pasted == @findings.pasted
-  claim @follows(old self)
-
-  cost = walk.reading.cost + Reason.skipped_level.cost
-  subfolders = @listings.possible_folders(folder) catch stop {
-    return @findings.note_unsearched(cost, stop)
-  }
-
-  wanted = names.key(walk.next_name())
-  for name in subfolders {
-    // Many readings may try the same subfolders, and each question is slow on a file server.
-    if not @listings.may_have_spelling(disk.join(folder.real, name), wanted) { continue }
-
-    {
-      subfolder = disk.child(folder, name)
-      disk.enter(subfolder)
-      @pass_through(subfolder, walk.with_level(name))
-    } catch stop {
-      @findings.note_unsearched(cost, stop)
-    }
-  }
-}
-
-// Returns a walk for each other spelling of the next name that the folder has.
-fn Search.respellings(edit self, folder: Item, walk: Walk) -> List<Walk> {
-  claim @follows(old self)
-  claim every respelled in result { respelled.reading.pasted == walk.reading.pasted }
-
-  name = walk.next_name()
-  spellings = @listings.spellings(folder, name) catch stop {
-    @findings.note_unsearched(walk.reading.cost + 1, stop)
-
-    // Without a listing, this is the one spelling that can be guessed.
-    [Text(unicode.trim(name))].filter(trimmed => not trimmed.is_empty())
-  }
-
-  // The cheapest go first, or all that follows would be searched again for each cheaper one.
-  spellings
-    .filter_map(real => walk.respelled(try names.difference(name, real), real))
-    .sorted_by(respelled => respelled.reading.cost)
-}
-
-// Looks up the walk's next name, exactly as it's spelled.
-fn Search.step(edit self, folder: Item, walk: Walk) {
-  proved require walk.reading.pasted == @findings.pasted
-  claim @follows(old self)
-  claim if (old self).is_first_walk(walk) { @has_uncorrected() }
-
-  name = walk.next_name()
-  child = next_item(@tree, folder, walk) catch stop {
-    if ending.trouble(stop) != :dead_end {
-      @scouts.note_real_name(name, name, walk.reading.cost)
-      return @record(walk.advanced(), :stops(stop))
-    }
-
-    // A guessed level that the next name doesn't bear out says nothing about the path.
-    if not walk.is_unconfirmed() { @record(walk, :stops(stop)) }
-    return
-  }
-
-  @scouts.note_real_name(name, name, walk.reading.cost)
-
-  // A folder that the tree links to counts as part of it.
-  is_in_tree = @tree.holds(child) or (walk.is_in_tree and name != "..")
-  @arrive(child, Walk { ..walk.advanced(), is_in_tree })
-}
-
-fn next_item(tree: Tree, folder: Item, walk: Walk) -> Item {
-  // The disk is asked without repeated slashes, but Linux counts them.
-  if tree.is_too_long(walk.through_name()) { fail disk.past_limit(folder, walk.next_name()) }
-  disk.child(folder, walk.next_name())
-}
-
-fn final_outcome(tree: Tree, item: Item, path: Str) -> Outcome {
-  // Opening is really tried.
-  claim if result is :opens(opened) { disk.open(opened) returned _ }
-
-  if path.ends_with("/") and item.kind != :folder { return :stops(:not_folder(item.real)) }
-
-  // Its last name was within the limit, but the slashes after that count too.
-  if tree.is_too_long(path) { return :stops(:too_long(item.real)) }
-
-  disk.open(item) catch stop { return :exists(item, stop) }
-  :opens(item)
-}
-
-fn Search.record(edit self, walk: Walk, outcome: Outcome) {
-  proved require walk.reading.pasted == @findings.pasted
-  claim @follows(old self)
-  claim if walk.reading.cost == 0 { @has_uncorrected() }
-
-  // What stops a scout nearly always stops a cleaned reading too, and is ranked at that one's cost.
-  // So it's only listed if nothing is ranked, when it rules out calling the file missing.
-  if not walk.role.is_ranked(walk.reading) {
-    if outcome is :stops(stop) { @findings.note_unsearched(none, stop) }
-    return
-  }
-
-  ending = Ending { reading: walk.reading, outcome, matched: walk.matched, unread: walk.unread() }
-  if ending.is_candidate() { @routes.add_candidate(ending) }
-  @findings.add(ending)
 }

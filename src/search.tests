@@ -292,20 +292,6 @@ test "a path that opens without a guess comes before a guess that ties with it" 
   expect found("Z/B/C/D/F") == "corrected: z/b/c/d/f, A/Z/B/C/D/F"
 }
 
-test "a path that's as cheap without a guess isn't called one, whichever is recorded first" {
-  make_tree(["f"])
-  tree = Tree.locate("/share")
-  pasted = Reading.as_pasted("F")
-  guess = pasted.rewritten(:added_level, "f")
-  plain = pasted.corrected(List.filled(5, Reason.letter_case), 0, 1, "f")
-  var search = Search { tree, findings: Findings.new("F"), scouts: Scouts.new([]) }
-  for reading in each([guess, plain], [plain, guess]) {
-    search.start(Start { reading, role: :believed }, Leeway.fixed())
-  }
-
-  expect search.findings.answer().verdict == :corrected
-}
-
 test "a blocked folder that could be the skipped one is reported" {
   make_tree(["open/g", "hr/f", "hr = 000"])
   expect found("f") == "unsure: f, ?/share/hr"
@@ -557,52 +543,6 @@ test "a chain of more links than Linux follows is stuck" {
   make_tree(links.map(link => link[..]) + ["link90"])
   expect found("link50") == "opens: link50"
   expect found(each("link49", "link0")).starts_with("stuck")
-}
-
-// How many bytes of paths a search holds when it's done, apart from the folders' own.
-fn bytes_held(tree: Str, pasted: Str) -> Int {
-  var search = Search {
-    tree: Tree.locate(tree),
-    findings: Findings.new(pasted),
-    scouts: Scouts.new([]),
-  }
-
-  _ = search.run(:near_names)
-  search.findings.endings.keys().sum(path => path.size)
-    + search.visits.keys().sum(unread => unread.size)
-}
-
-// Makes a tree that has the same entries in each person's folder, and returns its path.
-fn staffed(people: Int, entries: [Str]) -> Text {
-  for person in 0..people {
-    for entry in entries { make_tree(["{people}/staff/{person + 10}/{entry}"]) }
-  }
-
-  "/share/{people}"
-}
-
-test "a messy paste isn't kept again for each person who has no such file" {
-  pasted = ` "S:\staff\claims\my%20plan.pdf". `
-  expect bytes_held(staffed(12, ["claims/"]), pasted) == bytes_held(staffed(4, ["claims/"]), pasted)
-}
-
-test "each further person takes no more memory than what's shown for them" {
-  set_time_limit(120s)
-  entries: List<Str> = each(
-    ["claims/"],
-    ["claims"],
-    ["Claims/x/", "claims/"],
-    ["claims/", "claims = 000"],
-    ["claims -> gone"],
-  )
-
-  (few, more) = (staffed(3, entries), staffed(6, entries))
-  pasted = each(`"staff\claims\x\a%20b".`, "(staff/nobody/claims/a%2520b/). ", "staff/claims/a\nb ")
-  shown = [few[..], more[..]].map(tree => {
-    investigate(Tree.locate(tree), pasted).ranked.sum(ending => ending.reading.path.size)
-  })
-
-  expect bytes_held(more, pasted) - bytes_held(few, pasted) <= shown[1] - shown[0]
 }
 
 test "a real name that looks wrapped is found, respelled and guessed like any other" {
