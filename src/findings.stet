@@ -1,14 +1,14 @@
 // Keeps what a search has met, for the ranking to judge.
 import ./disk { Stop }
 import ./ending { Ending, Place, hides_contents, place_of }
-import ./ranking { Answer, Unsearched }
+import ./ranking { Unsearched }
 import ./sieve { Sieve }
 
 pub type Findings {
   pub readonly pasted: Text,
-  pub readonly best: Int? = none,                   // the cost of the best candidate so far
+  pub readonly best: Int? = none,  // the cost of the best candidate so far
   pub readonly endings: Map<Text, Ending> = Map(),  // the cheapest that was admitted, for each path
-  unsearched: Map<Place, Unsearched> = Map(),       // the cheapest for each place
+  pub readonly unsearched: Map<Place, Unsearched> = Map(),  // the cheapest for each place
   sieve: Sieve = Sieve.new(),
 }
   claim every _, ending in @endings { ending.reading.pasted == @pasted }
@@ -71,5 +71,3 @@ pub fn Findings.note_unsearched(edit self, cost: Int?, stop: Stop) {
 
 // Whether the path is neither found, blocked nor stuck so far.
 pub fn Findings.lead_nowhere(self) -> Bool { ranking.leads_nowhere(@endings.values()) }
-
-pub fn Findings.answer(self) -> Answer { ranking.judge(@endings.values(), @unsearched.values()) }

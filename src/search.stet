@@ -51,7 +51,8 @@ pub fn investigate(
   plan = run(edit walker, fallback)
   if walker.has_ties { follow_ties(edit walker, plan, limit) }
 
-  answer = walker.findings.answer()
+  // This is the walker's last use, so its memory is freed before the ranking takes more.
+  answer = ranking.judge(walker.findings.endings.values(), walker.findings.unsearched.values())
   ranking.check_count(answer, answer.ranked.count(ending => ending.is_candidate()), limit)
   answer
 }
@@ -77,18 +78,20 @@ pub fn run(edit walker: Walker, fallback: Fallback) -> Plan {
   claim walker.findings.pasted == old walker.findings.pasted and walker.has_uncorrected()
   claim result.is_for(walker.findings.pasted)
 
-  // The plain ones go first, so that no guess can cut their search short, however much they cost.
-  starts = starting_readings(edit walker)
-  plain = starts.filter(start => start.reading.guess_count() == 0)
-  start_each(edit walker, plain, Leeway.fixed())
-  if walker.restart_for_scouts() { return run(edit walker, fallback) }
+  loop {
+    invariant walker.is_new() and walker.findings.pasted == old walker.findings.pasted
 
-  needs_guess = walker.findings.lead_nowhere()
-  plan = Plan { starts, plain, fallback: if needs_guess { fallback } else { none } }
-  walk_guesses(edit walker, plan)
-  if walker.restart_for_scouts() { return run(edit walker, fallback) }
+    // The plain ones go first, so that no guess can cut their search short, however much they cost.
+    starts = starting_readings(edit walker)
+    plain = starts.filter(start => start.reading.guess_count() == 0)
+    start_each(edit walker, plain, Leeway.fixed())
+    if walker.restart_for_scouts() { continue }
 
-  plan
+    needs_guess = walker.findings.lead_nowhere()
+    plan = Plan { starts, plain, fallback: if needs_guess { fallback } else { none } }
+    walk_guesses(edit walker, plan)
+    if not walker.restart_for_scouts() { return plan }
+  }
 }
 
 // Returns the readings that walks start from, cheapest first.
@@ -131,7 +134,7 @@ fn follow_ties(edit walker: Walker, plan: Plan, limit: Size) {
       and not ranking.exists_as_pasted(judged)
   }
 
-  answer = walker.findings.answer()
+  answer = ranking.judge(walker.findings.endings.values(), walker.findings.unsearched.values())
   candidates = answer.ranked.filter(ending => ending.is_candidate())
   walker.routes.narrow(candidates)
   count = walker.routes.path_count(limit + 1)

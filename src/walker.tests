@@ -1,5 +1,6 @@
 import system { Disk, FakeDisk, Fs }
 import unix { FileControl, FileInfo }
+import ./ranking
 import ./reading { Reading }
 import ./search { investigate }
 import ./trees { make_tree }
@@ -17,7 +18,7 @@ test "a path that's as cheap without a guess isn't called one, whichever is reco
     walker.start(Start { reading, role: :believed }, Leeway.fixed())
   }
 
-  expect walker.findings.answer().verdict == :corrected
+  expect ranking.judge(walker.findings.endings.values(), []).verdict == :corrected
 }
 
 // How many bytes of paths a search holds when it's done, apart from the folders' own.
