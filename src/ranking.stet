@@ -1,4 +1,7 @@
-// Decides which endings to show, in what order, and what they add up to.
+// Decides which endings to show, in what order, and what they add up to. The terms that its
+// claims use are defined in ranking_terms.stet.
+part ranking_terms
+
 import ./brackets
 import ./disk { Item, Stop }
 import ./ending { Ending, Place, hides_contents, place_of, trouble }
@@ -99,17 +102,9 @@ pub fn judge(endings: [Ending], unsearched: [Unsearched]) -> Answer {
     if shown.is_dead_end() { is_where_progress_ends(shown, endings) }
   }
 
+  // The verdict is the first result's: it only says that a path opens if it did, and it says that
+  // it's a guess just if it is one.
   claim verdict_fits(result)
-
-  // Nobody is told that a path opens unless it did.
-  claim if result.verdict is :opens | :corrected | :guessed {
-    result.ranked.first()?.outcome is some(:opens(_))
-  }
-
-  // Nobody is told that a file was found if it's only a guess, or that it's a guess if it isn't.
-  claim if result.ranked.first() is some(first) and first.outcome is :opens(_) {
-    (result.verdict == :guessed) == (first.reading.guess_count() > 0)
-  }
 
   // Nobody is sent to clear an obstacle when a path that's at least as likely opens.
   claim every ending in endings {
@@ -142,166 +137,6 @@ pub fn judge(endings: [Ending], unsearched: [Unsearched]) -> Answer {
     pasted_stop: pasted_stop(endings, leads),
     unsearched: worth_listing(places, best.cost()),
   }
-}
-
-// Whether the verdict on these endings would be that the path wasn't found.
-pub fn leads_nowhere(endings: [Ending]) -> Bool {
-  claim result == every ending in endings {
-    ending.is_dead_end() or (is_obstacle(ending) and is_overtaken(ending, endings))
-  }
-
-  progress = progress_of(endings)
-  not endings.any(ending => is_lead(ending, progress))
-}
-
-// The refusal is the one that would have ranked first, if any.
-pub data TooMany { refusal: Stop? }
-
-// Fails if this many candidates are too many to show.
-pub fn check_count(answer: Answer, count: Int, limit: Int) {
-  claim fails == (count > limit and not exists_as_pasted(answer))
-
-  if count <= limit { return }
-  first = answer.ranked.first() else fail TooMany { refusal: none }
-  if first.is_candidate() and first.reading.corrections.is_empty() { return }
-  fail TooMany {
-    refusal: if first.outcome is :stops(stop) and trouble(stop) == :blocked { stop } else { none },
-  }
-}
-
-// The uncorrected path ranks first, or else it leads nowhere and the answer says where it stops.
-pub spec fn keeps_pasted(answer: Answer) -> Bool {
-  if answer.pasted_stop is some(pasted) {
-    pasted.reading.corrections.is_empty() and pasted.is_dead_end()
-  } else {
-    answer.ranked.first() is some(first) and first.reading.corrections.is_empty()
-  }
-}
-
-// The verdict says what became of the first in the ranking.
-pub spec fn verdict_fits(answer: Answer) -> Bool {
-  not_found: Verdict = if answer.unsearched.is_empty() { :missing } else { :unsure }
-  first = answer.ranked.first() else return answer.verdict == not_found
-  match answer.verdict {
-    :opens => first.outcome is :opens(_) and first.reading.corrections.is_empty()
-    :corrected => first.outcome is :opens(_)
-      and not first.reading.corrections.is_empty()
-      and first.reading.guess_count() == 0
-    :guessed => first.outcome is :opens(_) and first.reading.guess_count() > 0
-    :blocked => is_refused(first)
-    :stuck => first.outcome is not :opens(_) and not is_refused(first) and not first.is_dead_end()
-    :missing | :unsure => answer.verdict == not_found
-      and every shown in answer.ranked { shown.is_dead_end() }
-  }
-}
-
-pub spec fn candidate_count(answer: Answer) -> Int {
-  answer.ranked.count(shown => shown.outcome is not :stops(_))
-}
-
-pub spec fn exists_as_pasted(answer: Answer) -> Bool {
-  answer.ranked.first() is some(first)
-    and first.reading.corrections.is_empty()
-    and first.outcome is not :stops(_)
-}
-
-// Whether the answer begins with a candidate or an obstacle that costs less than this.
-pub spec fn is_outranked(cost: Int, answer: Answer) -> Bool {
-  answer.ranked.first() is some(first) and not first.is_dead_end() and first.reading.cost < cost
-}
-
-spec fn is_place_outranked(place: Unsearched, answer: Answer) -> Bool {
-  if place.cost is some(cost) {
-    is_outranked(cost, answer)
-  } else {
-    answer.ranked.first() is some(first) and not first.is_dead_end()
-  }
-}
-
-spec fn is_obstacle(ending: Ending) -> Bool {
-  ending.outcome is :stops(_) and not ending.is_dead_end()
-}
-
-spec fn is_overtaken(obstacle: Ending, endings: [Ending]) -> Bool {
-  any other in endings {
-    other.is_dead_end()
-      and other.reading.cost < obstacle.reading.cost
-      and distance(other) < distance(obstacle)
-  }
-}
-
-spec fn is_where_progress_ends(shown: Ending, endings: [Ending]) -> Bool {
-  every other in endings {
-    if other.is_dead_end() and other.reading.guess_count() == 0 {
-      other.matched <= shown.matched
-    } else if other.is_dead_end() and distance(other) == distance(shown) {
-      other.last_reached() == shown.last_reached()
-    }
-  }
-}
-
-spec fn is_best(ending: Ending, endings: [Ending]) -> Bool {
-  ending.outcome is not :stops(_) and every other in endings {
-    other.outcome is :stops(_) or ending.reading.cost <= other.reading.cost
-  }
-}
-
-spec fn shows_runners_up(ranked: [Ending], endings: [Ending]) -> Bool {
-  opaque
-  every ending in endings {
-    if ending.outcome is :opens(item) | :exists(item, _) and is_close(ending, endings) {
-      any shown in ranked {
-        reaches(shown, item) and shown.reading.cost <= ending.reading.cost
-      }
-    }
-  }
-}
-
-spec fn is_close(ending: Ending, endings: [Ending]) -> Bool {
-  every other in endings {
-    other.outcome is :stops(_) or ending.reading.cost <= other.reading.cost + 2
-  }
-}
-
-spec fn reaches(ending: Ending, file: Item) -> Bool {
-  ending.outcome is :opens(item) | :exists(item, _)
-    and item.device == file.device
-    and item.inode == file.inode
-}
-
-spec fn names_refusal(answer: Answer, refusal: Stop) -> Bool {
-  lists_refusal(answer.unsearched, refusal) or any shown in answer.ranked {
-    shown.outcome is :stops(stop) and is_same_refusal(stop, refusal)
-  }
-}
-
-spec fn lists_refusal(stops: [Stop], refusal: Stop) -> Bool {
-  opaque
-  any stop in stops { is_same_refusal(stop, refusal) }
-}
-
-spec fn is_same_refusal(stop: Stop, refusal: Stop) -> Bool {
-  trouble(stop) == :blocked and stop.place() == refusal.place()
-}
-
-spec fn is_by_cost(endings: [Ending]) -> Bool {
-  every later in 0..endings.size {
-    every earlier in 0..later { endings[earlier].reading.cost <= endings[later].reading.cost }
-  }
-}
-
-// If one that opens is as cheap as the first, then the first opens, and only by a guess if it does.
-spec fn opening_wins_tie(endings: [Ending]) -> Bool {
-  every ending in endings {
-    if ending.outcome is :opens(_) and ending.reading.cost <= endings[0].reading.cost {
-      endings[0].outcome is :opens(_)
-        and (endings[0].reading.guess_count() == 0 or ending.reading.guess_count() > 0)
-    }
-  }
-}
-
-spec fn is_refused(ending: Ending) -> Bool {
-  ending.outcome is :stops(stop) | :exists(_, stop) and trouble(stop) == :blocked
 }
 
 fn ranked_leads(endings: [Ending], progress: Progress) -> List<Ending> {
@@ -357,19 +192,6 @@ fn progress_of(endings: [Ending]) -> Progress {
   }
 
   progress
-}
-
-spec fn is_progress_of(progress: Progress, endings: [Ending]) -> Bool {
-  (every reached, cost in progress {
-    any ending in endings {
-      ending.is_dead_end() and distance(ending) == reached and ending.reading.cost == cost
-    }
-  })
-    and every ending in endings {
-      if ending.is_dead_end() {
-        progress.get(distance(ending)) is some(cost) and cost <= ending.reading.cost
-      }
-    }
 }
 
 fn as_unsearched(ending: Ending) -> Unsearched? {
@@ -439,13 +261,6 @@ fn shortlist(leads: [Ending]) -> List<Ending> {
   kept = without_detours(leads.filter(ending => is_within_margin(ending.cost(), best)))
   prove if leads.min_by(lead => lead.reading.cost) is some(cheapest) { kept.has(cheapest) }
   in_order(kept)
-}
-
-// Whether one of those that are kept has the same place, and costs no more.
-spec fn covers(kept: [Ending], ending: Ending) -> Bool {
-  any other in kept {
-    other.place() == ending.place() and other.reading.cost <= ending.reading.cost
-  }
 }
 
 // Whether something that costs this much is worth showing beside the best candidate.
@@ -546,3 +361,28 @@ fn shortfall(ending: Ending) -> (Distance, Int, Int, Int, Int) {
 pub type Distance = (Int, Int)
 
 pub fn distance(ending: Ending) -> Distance { (-ending.matched, ending.reading.guess_count()) }
+
+// Whether the verdict on these endings would be that the path wasn't found.
+pub fn leads_nowhere(endings: [Ending]) -> Bool {
+  claim result == every ending in endings {
+    ending.is_dead_end() or (is_obstacle(ending) and is_overtaken(ending, endings))
+  }
+
+  progress = progress_of(endings)
+  not endings.any(ending => is_lead(ending, progress))
+}
+
+// The refusal is the one that would have ranked first, if any.
+pub data TooMany { refusal: Stop? }
+
+// Fails if this many candidates are too many to show.
+pub fn check_count(answer: Answer, count: Int, limit: Int) {
+  claim fails == (count > limit and not exists_as_pasted(answer))
+
+  if count <= limit { return }
+  first = answer.ranked.first() else fail TooMany { refusal: none }
+  if first.is_candidate() and first.reading.corrections.is_empty() { return }
+  fail TooMany {
+    refusal: if first.outcome is :stops(stop) and trouble(stop) == :blocked { stop } else { none },
+  }
+}
