@@ -1,8 +1,8 @@
 // Checks which beginnings a path has, and README.md's rule for when it's a guess to leave one out.
 import system { Disk, FakeDisk, Fs }
 import unix { FileControl, FileInfo }
+import ./fixtures { make_tree }
 import ./search { investigate }
-import ./trees { make_tree }
 
 with Fs, Disk, FileInfo, FileControl = FakeDisk.new()
 

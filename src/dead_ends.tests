@@ -3,10 +3,10 @@
 import io
 import system { Disk, FakeDisk, Fs }
 import unix { FileControl, FileInfo }
+import ./fixtures { make_tree }
 import ./report { explain }
 import ./search { investigate }
 import ./tree { Tree }
-import ./trees { make_tree }
 
 with Fs, Disk, FileInfo, FileControl = FakeDisk.new()
 

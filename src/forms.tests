@@ -4,10 +4,10 @@ import random
 import system { Disk, FakeDisk, Fs }
 import unix { FileControl, FileInfo }
 import ./ending { Ending }
+import ./fixtures { make_what_fits, pick }
 import ./ranking { Verdict }
 import ./search { Fallback, investigate }
 import ./tree { Tree }
-import ./trees { make_tree }
 
 with Fs, Disk, FileInfo, FileControl = FakeDisk.new()
 
@@ -37,13 +37,11 @@ const names: List<Text> = [
   "a", "A", "a ", "#a", "b c", "B C", "share", "Mark", "Mary", "f 17", "f 2017",
 ]
 
-fn pick(edit rng: random.Rng, choices: [Text]) -> Text { choices[rng.below(choices.size)] }
-
 fn drawn_names(edit rng: random.Rng) -> List<Text> {
   List.filled_by(rng.between(1, 3), _ => pick(edit rng, names))
 }
 
-// Returns the lines that made it. An entry is left out if something is in its way.
+// Returns the lines that made it.
 fn make_drawn_tree(edit rng: random.Rng, paths: [List<Text>]) -> List<Text> {
   // Wherever a beginning could be cut off, there's often another file for the rest to lead to.
   lines = (paths + paths.map(path => copy path[rng.below(path.size)..])).map(
@@ -55,11 +53,7 @@ fn make_drawn_tree(edit rng: random.Rng, paths: [List<Text>]) -> List<Text> {
   })
 
   top: List<Text> = if rng.chance(0.1) { [". = 100"] } else { [] }
-  make_tree([])
-  (lines + locks + top).filter(line => {
-    make_tree([line]) catch _ { return false }
-    true
-  })
+  make_what_fits(lines + locks + top)
 }
 
 fn out_of_date(edit rng: random.Rng, path: [Text]) -> Text {

@@ -1,6 +1,6 @@
 // These tests run the real main on a simulated machine.
 import server/scenarios { CommandResult, run_command }
-import ./trees { make_tree }
+import ./fixtures { make_tree }
 
 fn with_tree(entries: [Str], scene: fn()) {
   scenarios.run(main, autostart: false, () => {

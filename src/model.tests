@@ -4,9 +4,9 @@ import io
 import system { Disk, FakeDisk, Fs }
 import unix { FileControl, FileInfo }
 import ./ending { trouble }
+import ./fixtures { make_tree, make_what_fits }
 import ./search { investigate }
 import ./tree { Tree }
-import ./trees { make_tree }
 
 with Fs, Disk, FileInfo, FileControl = FakeDisk.new()
 
@@ -23,19 +23,13 @@ type Entries = List<Entry> where 2 <= it.size <= 8
 
 fn joined(names: [Name]) -> Text { names.map(name => name.text).join("/") }
 
-// Leaves out an entry whose name is taken, or is below a file or a broken link.
 fn plant(entries: [Entry]) {
-  make_tree([])
-  for entry in entries {
-    line = match entry {
-      :file(names) => joined(names)
-      :folder(names) => "{joined(names)}/"
-      :link(names, target) => "{joined(names)} -> {joined(target)}"
-      :link_up(names) => "{joined(names)} -> /share"
-    }
-
-    make_tree([line]) catch _ {}
-  }
+  _ = make_what_fits(entries.map(entry => match entry {
+    :file(names) => joined(names)
+    :folder(names) => "{joined(names)}/"
+    :link(names, target) => "{joined(names)} -> {joined(target)}"
+    :link_up(names) => "{joined(names)} -> /share"
+  }))
 }
 
 fn on_disk(path: Str) -> Path { system.any_path("/share/{path}") }

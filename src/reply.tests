@@ -1,7 +1,7 @@
 import system { Disk, FakeDisk, Fs }
 import unix { FileControl, FileInfo }
+import ./fixtures { make_tree }
 import ./search
-import ./trees { make_tree }
 
 with Fs, Disk, FileInfo, FileControl = FakeDisk.new()
 

@@ -1,16 +1,9 @@
 import system { Disk, FakeDisk, Fs }
 import unix { FileControl, FileInfo }
-import ./trees { make_tree }
+import ./fixtures { make_tree }
+import ./summaries { explained, found }
 
 with Fs, Disk, FileInfo, FileControl = FakeDisk.new()
-
-// The verdict, the ranked paths, and then each place that couldn't be searched.
-fn found(pasted: Str) -> Text {
-  answer = investigate(Tree.locate("/share"), pasted)
-  paths = answer.ranked.map(ending => ending.reading.path)
-  doubts = answer.unsearched.map(stop => "?{stop.place()}")
-  "{answer.verdict.name}: {(paths + doubts).join(", ")}"
-}
 
 test "each name is respelled as the folder has it" {
   make_tree(["Benefits /Open Enrollment/Ann's Plan.pdf"])
@@ -24,13 +17,6 @@ test "a name keeps its own last mark when a sentence adds another" {
   make_tree(["Vendors/Acme Inc./", "Employees'"])
   expect found("Vendors/Acme Inc.,") == "corrected: Vendors/Acme Inc."
   expect found(`"Employees'`) == "corrected: Employees'"
-}
-
-// The first in the ranking, with the reasons for its corrections.
-fn explained(pasted: Str) -> Text {
-  first = investigate(Tree.locate("/share"), pasted).ranked[0].reading
-  reasons = first.corrections.flat_map(correction => correction.reasons)
-  "{first.path}: {reasons.map(reason => reason.name).join(" ")}"
 }
 
 test "a bracket that has no partner comes off like a lone quote" {

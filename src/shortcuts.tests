@@ -4,12 +4,12 @@ import random
 import system { Disk, FakeDisk, Fs }
 import unix { FileControl, FileInfo }
 import ./ending { trouble }
+import ./fixtures { make_tree, make_what_fits, pick }
 import ./plain_search { DeadEnd, End, names }
 import ./ranking { Answer }
 import ./report { render }
 import ./search { Fallback, investigate }
 import ./tree { Tree }
-import ./trees { make_tree }
 
 with Fs, Disk, FileInfo, FileControl = FakeDisk.new()
 
@@ -171,8 +171,6 @@ fn differences_with(pasted: Str, fallback: Fallback) -> List<Text> {
   found
 }
 
-fn pick(edit rng: random.Rng, choices: [Text]) -> Text { choices[rng.below(choices.size)] }
-
 const plain_names: List<Text> = names[..4]
 
 // Most names are the common ones, so that paths often overlap.
@@ -225,15 +223,7 @@ fn drawn_paste(edit rng: random.Rng, path: Str, common: [Text] = plain_names) ->
 fn compare_on_drawn_tree(seed: u64, common: [Text]) {
   var rng = random.new(seed)
   paths = List.filled_by(rng.between(3, 14), _ => drawn_path(edit rng, common))
-
-  // An entry is left out if its name is taken, or is below a file, a broken link or a lock.
-  var tree = List<Text>()
-  make_tree([])
-  for line in drawn_tree(edit rng, paths) {
-    make_tree([line]) catch _ { continue }
-    tree.push(line)
-  }
-
+  tree = make_what_fits(drawn_tree(edit rng, paths))
   for path in paths {
     pasted = drawn_paste(edit rng, path, common)
     expect differences(pasted).map(difference => "for {pasted} in {tree}, {difference}") == []
@@ -256,12 +246,10 @@ test "ties that part and meet again are each counted and shown once" (seed: u64)
 
   // No name is "a", so each one that's pasted has two spellings that can cost the same.
   make_tree(["b/b"])
-  var tree = List<Text>()
-  for path in ["A", "a ", "A/A", "A/a ", "A/b", "a /A", "a /a ", "a /b", "b/A", "b/a "] {
-    line = path + pick(edit rng, ["", "/", "/", "/", " -> .", " -> /share", " -> /share/b/b"])
-    make_tree([line]) catch _ { continue }
-    tree.push(line)
-  }
+  paths = ["A", "a ", "A/A", "A/a ", "A/b", "a /A", "a /a ", "a /b", "b/A", "b/a "]
+  tree = make_what_fits(paths.map(path => {
+    path + pick(edit rng, ["", "/", "/", "/", " -> .", " -> /share", " -> /share/b/b"])
+  }))
 
   steps = List.filled_by(rng.between(2, 4), _ => pick(edit rng, ["a", "a", "a/..", "a/", "S:"]))
   pasted = pick(edit rng, ["", "/share/", `"`]) + steps.join("/") + pick(edit rng, ["/a", "/b/b"])
@@ -273,10 +261,7 @@ test "the report doesn't depend on how the tree's own path is spelled" (seed: u6
   var rng = random.new(seed)
   paths = List.filled_by(3, _ => drawn_path(edit rng))
   make_tree(["inner/"])
-  for line in drawn_tree(edit rng, paths) {
-    make_tree([line]) catch _ {}
-  }
-
+  _ = make_what_fits(drawn_tree(edit rng, paths))
   for path in paths {
     pasted = drawn_paste(edit rng, path)
     expected = render(investigate(Tree.locate("/share"), pasted))

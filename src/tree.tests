@@ -1,6 +1,6 @@
 import system { Disk, FakeDisk, Fs }
 import unix { FileControl, FileInfo }
-import ./trees { make_tree }
+import ./fixtures { make_tree }
 
 with Fs, Disk, FileInfo, FileControl = FakeDisk.new()
 

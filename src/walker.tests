@@ -1,9 +1,9 @@
 import system { Disk, FakeDisk, Fs }
 import unix { FileControl, FileInfo }
+import ./fixtures { make_tree }
 import ./ranking
 import ./reading { Reading }
 import ./search { investigate }
-import ./trees { make_tree }
 
 with Fs, Disk, FileInfo, FileControl = FakeDisk.new()
 
