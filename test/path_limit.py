@@ -4,13 +4,10 @@ import errno
 import itertools
 import os
 import subprocess
-import sys
 
-# Modes don't bind root, so root runs this again without the capabilities that override them.
-if os.geteuid() == 0 and "--bound" not in sys.argv:
-    drop = "-dac_override,-dac_read_search"
-    os.execvp("setpriv", ["setpriv", f"--bounding-set={drop}", f"--inh-caps={drop}",
-                          sys.executable, __file__, "--bound"])
+import permissions
+
+permissions.obey_modes()
 
 OPENS, BLOCKED, STUCK = 0, 3, 4
 TOO_LONG = "is over Linux's limit"

@@ -5,14 +5,11 @@ import os
 import random
 import re
 import subprocess
-import sys
 import urllib.parse
 
-# Modes don't bind root, so root runs this again without the capabilities that override them.
-if os.geteuid() == 0 and "--bound" not in sys.argv:
-    drop = "-dac_override,-dac_read_search"
-    os.execvp("setpriv", ["setpriv", f"--bounding-set={drop}", f"--inh-caps={drop}",
-                          sys.executable, __file__, "--bound"])
+import permissions
+
+permissions.obey_modes()
 
 OPENS, CORRECTED, BLOCKED, STUCK, MISSING, UNSURE, GUESSED = 0, 1, 3, 4, 5, 6, 7
 TREE = os.path.realpath("share")
