@@ -68,12 +68,12 @@ test "a near name counts as a name that was found" {
   expect_lacks(each("", "S:/") + (folders + ["gone.pdf"]).join("/"), way[..depth], "gone.pdf")
 }
 
-test "but it's a guess, so it isn't blamed if another got as far" {
+test "a near name's dead end isn't shown if another guess got as far" {
   make_tree(["Staff/Mark/", "Staff/Mary/"])
   expect_lacks("Staff/Marx/gone.pdf", ["Staff"], "Marx")
 }
 
-test "the owner's examples" {
+test "the missing name is found past backslashes, a typo, a mount or the tree's own name" {
   make_tree(["Forms/w4.pdf", "Forms/Match (v2)", "Staff/Ann/claim.pdf"])
   io.make_folders("/mnt")
   expect_lacks(`Claims\gone.pdf`, [], "Claims")

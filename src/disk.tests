@@ -24,7 +24,7 @@ test "the first name that isn't there is the one that's reported" {
   expect opened(each("a/f/x", "a/f/", "a/f/.")) fails Stop.not_folder("/share/a/f")
 }
 
-test "names and paths that Linux can't hold" {
+test "a name or a path that Linux can't hold stops the walk" {
   make_tree([])
   expect opened(each("x".repeat(256), "a\u{0}b")) fails Stop.bad_name(_, _)
   expect opened("./".repeat(2048)) fails Stop.too_long(..)

@@ -13,7 +13,7 @@ fn expect_report(pasted: Str, exit_code: Int, report: Str) {
   expect run_command("/share", input: pasted) == CommandResult { exit_code, stdout: "{report}\n" }
 }
 
-test "a path that's right, as an argument or on standard input" with scenarios {
+test "a path that's right opens, as an argument or on standard input" with scenarios {
   with_tree(["a/f"], () => {
     expect run_command("/share a/f") == run_command("/share", input: "a/f\n")
     expect_report("a/f", 0, """
@@ -84,7 +84,8 @@ test "a guess isn't headed Found" with scenarios {
     """))
 }
 
-test "blocked, stuck and unsure" with scenarios {
+test "a report names the locked folder, the broken link or the place that wasn't searched"
+    with scenarios {
   with_tree(["hr/f", "hr = 000", "old -> 2025/plans"], () => {
     expect_report("hr/f", 3, """
       Blocked: permission is refused.
@@ -113,7 +114,7 @@ test "blocked, stuck and unsure" with scenarios {
   })
 }
 
-test "missing" with scenarios {
+test "a report of a missing file names the last folder, and the name that it lacks" with scenarios {
   with_tree(["hr/g"], () => expect_report("new/f", 5, """
     Missing: no reading of the path leads to anything.
 
@@ -136,7 +137,8 @@ const benefits: List<Text> = [
 
 fn with_benefits(scene: fn()) { with_tree(benefits.map(entry => entry[..]), scene) }
 
-test "the owner's misspelled names and moved files" with scenarios {
+test "one near name or a move is a guess, but another number or two typos is missing"
+    with scenarios {
   with_benefits(() => {
     expect run_command("/share", input: "Forms/COBRA_Notice").exit_code == 7
     expect run_command("/share", input: "Forms/w9.pdf").exit_code == 5
@@ -236,14 +238,14 @@ test "too many ties aren't shown" with scenarios {
   })
 }
 
-test "nor are too many ways to a near name" with scenarios {
+test "too many ways to a near name aren't shown" with scenarios {
   with_tree(["Forms/w4.pdf", "forms/"], () => {
     pasted = "FORMS/../".repeat(30) + "Forms/w4"
     expect run_command("/share", input: pasted) == CommandResult { exit_code: 2, stderr: too_many }
   })
 }
 
-test "a folder that refuses entry is named even then" with scenarios {
+test "a folder that refuses entry is named even when too many paths fit" with scenarios {
   with_tree(["Forms/w4.pdf", "forms/", "FORMS/", "FORMS = 000"], () => {
     blocked = "whyopen: the likeliest reading is blocked. The folder “/share/FORMS” refuses entry"
     expect run_command("/share", input: "FORMS/../".repeat(30) + "Forms/w4.pdf") == CommandResult {
@@ -253,7 +255,7 @@ test "a folder that refuses entry is named even then" with scenarios {
   })
 }
 
-const owners_tree: List<Text> = benefits + ["Archive/Old/Plans/2024/Rates – Final.xlsx"]
+const reply_files: List<Text> = benefits + ["Archive/Old/Plans/2024/Rates – Final.xlsx"]
 
 const guess = "Guess: this opens, but it may not be what was meant.\n"
 
@@ -261,8 +263,9 @@ fn replied(exit_code: Int, line: Str, stderr: Str = "") -> CommandResult {
   CommandResult { exit_code, stdout: "{line}\n", stderr }
 }
 
-test "the owner's replies" with scenarios {
-  with_tree(owners_tree.map(entry => entry[..]), () => {
+test "--reply prints the first result after a prefix that isn't empty, and warns of a guess"
+    with scenarios {
+  with_tree(reply_files.map(entry => entry[..]), () => {
     expect run_command(`--reply 'S:\' /share forms/cobra%20notice.docx`)
       == replied(1, `S:\Forms\COBRA Notice.docx`)
     expect run_command(`--reply '\\fs01\dept' /share Staff/./Jensen/../Olsen/`)
@@ -313,7 +316,7 @@ test "a line doesn't hide a locked folder that could hold something as good" wit
   })
 }
 
-test "even if the line took no guess" with scenarios {
+test "a line that took no guess doesn't hide a folder that couldn't be listed" with scenarios {
   with_tree(["Drop/f", "Drop = 100"], () => {
     expect run_command("--reply S: /share 'Drop/f '") == replied(
       1,
@@ -433,7 +436,7 @@ test "escaping a name hides no tie" with scenarios {
   })
 }
 
-test "nor does it offer a colleague's claim for one that's locked" with scenarios {
+test "escaping a locked folder's name doesn't offer a colleague's claim" with scenarios {
   with_plans(() => {
     ran = reply_to(each("Staff/Ann Lee/claim.pdf", "Staff/Ann%20Lee/claim.pdf"))
     expect ran.exit_code == 3 and not ran.stdout.contains("Bob")
@@ -456,7 +459,7 @@ test "a top folder counts in a beginning whether its escapes are real or not" wi
   })
 }
 
-test "a link's own slashes may be swapped or encoded too" with scenarios {
+test "a link's own slashes may be swapped or encoded" with scenarios {
   with_plans(() => {
     link = each(
       `file:\\\`,

@@ -38,7 +38,7 @@ test "a bare name costs 12 anywhere, unless a skipped level reaches it for less"
   expect moved("f") == "guessed: a/f at 10, a/b/c/f at 12, a/b/f at 12"
 }
 
-test "it may have been moved to the top" {
+test "a file may have been moved to the top" {
   make_tree(["f"])
   expect moved("a/b/f") == "guessed: f at 22"
 }
@@ -61,7 +61,7 @@ test "a folder that can't be searched rules out missing" {
   expect moved("f") == "unsure: f at 0, ?/share/x/y/hr"
 }
 
-test "it's listed only if something in it could be as good as the first" {
+test "a locked folder is listed only if a file in it could be as good as the first" {
   make_tree(["x/y/hr/", "x/y/hr = 000", "x/y/f", "x/g"])
   expect moved("y/f") == "guessed: x/y/f at 10"
   expect moved("f") == "guessed: x/y/f at 12, ?/share/x/y/hr"

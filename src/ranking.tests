@@ -61,7 +61,7 @@ test "a failure at a folder doesn't hide that it also refused entry" {
   expect judged([ended("a", 1, :stops(failure)), ended("b", 2, :stops(refusal))]) == "stuck: a b"
 }
 
-test "nor does it among the places that couldn't be searched" {
+test "a failure doesn't hide a refusal among the places that couldn't be searched" {
   refusal = Unsearched { cost: 1, stop: :refuses_entry(locked) }
   failure = Unsearched { cost: 1, stop: :failed("/d", "stale") }
   expect judge([], each([refusal, failure], [failure, refusal])).unsearched.has(refusal.stop)

@@ -42,7 +42,7 @@ test "an obstacle that ties isn't left out, though a runner-up is" {
   expect line_for("Forms/f ") == `S:\Forms\f`
 }
 
-test "so too if the obstacle is met before the path's own correction is made" {
+test "a tie with an obstacle gets no line, even if that's met before the path's own correction" {
   make_tree(["Forms/f", "forms/", "forms = 000"])
   expect line_for("Forms/F") is none
 }
@@ -53,7 +53,7 @@ test "a name that can't be seen or copied as it is gets no line" {
   expect line_for(name) is none
 }
 
-test "other odd names are given as they are" {
+test "an odd name that can be seen and copied is given as it is" {
   make_tree([" a /“b” <U+0041>: e\u{301}."])
   expect line_for(" a /“b” <U+0041>: e\u{301}.") == "S:\\ a \\“b” <U+0041>: e\u{301}."
 }

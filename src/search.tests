@@ -132,7 +132,7 @@ test "a cheaper way into a folder is followed, though a costlier one found no fi
   expect found("a/hr/f") == "blocked: a /hr/f"
 }
 
-test "so is one that only turns out cheaper at its second name" {
+test "a way into a folder is followed if it only turns out cheaper at its second name" {
   make_tree(["A/b/hr/f", "a /B -> ../A/b", "A/b/hr = 000"])
   expect found("a/b/hr/f") == "blocked: A/b/hr/f"
 }
@@ -162,7 +162,7 @@ test "another computer's way to the tree is replaced by its top" {
   expect found(pasted) == "corrected: Benefits/plan 1"
 }
 
-test "a root by itself is the tree, and what's missing below one is named" {
+test "a beginning by itself is the tree, and what's missing below one is named" {
   make_tree(["Benefits/"])
   expect found(`S:\`) == "corrected: ."
   expect found(`S:\Pensions\f`) == "missing: Pensions/f"
@@ -330,7 +330,7 @@ test "no near name is tried in a folder that has a spelling, or outside the tree
   expect found("../other/Plam") == "missing: ../other/Plam"
 }
 
-test "nor in one that has a spelling which its listing leaves out" {
+test "no near name is tried in a folder that has a spelling which its listing leaves out" {
   make_tree(["Mark/", "Mary/a/"])
   FileInfo.read_folder.answer_next(:ok([unix.Entry { name: copy "Mary".bytes, kind: :folder }]))
   expect found("Mark/a/gone") == "missing: Mark/a/gone"
@@ -354,7 +354,7 @@ test "no near name is offered if the path is found, blocked or stuck at any cost
   expect found("a/b/c/d/e/f/g/h/plan") == "{expected}: A/B/C/D/E/F/G/H/plan"
 }
 
-test "not even if another guess is so cheap that the path itself isn't shown" {
+test "no near name is offered for a path that's found, even if a cheap guess displaces it" {
   make_tree(["a/share/c/d/e/f/g/h/plans", "A/SHARE/C/D/E/F/G/H/plan", "c/d/e/f/g/h/plan"])
   expect found("a/share/c/d/e/f/g/h/plan") == "guessed: c/d/e/f/g/h/plan"
 }
@@ -369,7 +369,7 @@ test "a broken link comes before the file that it may have meant" {
   expect found("Current/plan") == "stuck: Current/plan, 2027/plan"
 }
 
-test "a guess is only blamed if it got further" {
+test "a guessed dead end is only shown if it got further" {
   make_tree(["a/b/", "a/c/"])
   expect found("a/b/c/x") == "missing: a/b/c/x"
   expect found("b/x") == "missing: a/b/x"
@@ -403,7 +403,7 @@ test "a folder that only fails once levels are being guessed isn't taken for sea
   })
 }
 
-test "nor is one that only fails once a name is being guessed" {
+test "a folder that only fails once a name is being guessed isn't taken for searched" {
   make_tree(["Benefits/plan"])
   tree = Tree.locate("/share")
   simulate(replay: "error(FileInfo.stat, 6, failed(other))", () => {
@@ -435,12 +435,12 @@ test "a blocked folder off to the side isn't blamed for a file that's gone" {
   expect found("private/f") == "blocked: bob/private/f"
 }
 
-test "nor when a costlier guess gets further still" {
+test "a blocked folder off to the side isn't blamed when a costlier guess gets further still" {
   make_tree(["ann/private/2027/x/", "bob/private/", "bob/private = 000"])
   expect found("ann/private/2026/x/f") == "unsure: ann/private/2027/x/f, ?/share/bob/private"
 }
 
-test "nor is a broken link" {
+test "a broken link off to the side isn't blamed for a file that's gone" {
   make_tree(["ann/latest/", "bob/latest -> gone"])
   expect found("ann/latest/f") == "missing: ann/latest/f"
 }
@@ -450,7 +450,7 @@ test "a missing folder isn't explained by listing its neighbors" {
   expect found("Staff/cy/claims/f") == "missing: staff/cy/claims/f"
 }
 
-test "nor by the one neighbor whose spelling is closest" {
+test "a missing folder isn't explained by the one neighbor whose spelling is closest" {
   make_tree(["staff/ann/claims/", "staff/bob/Claims/"])
   expect found("staff/cy/claims/f") == "missing: staff/cy/claims/f"
 }
@@ -543,25 +543,25 @@ test "a real name that looks wrapped is found, respelled and guessed like any ot
   expect found("y/z/{name}") == "guessed: y/z/{name}.pdf"
 }
 
-test "so is the tree's own" {
+test "a beginning may end in the tree's own name, even if that looks wrapped" {
   name = each("b%20c", `b\c`, "> b")
   make_tree(["{name}/plan"])
   answer = investigate(Tree.locate("/share/{name}"), each("", "S:/") + "{name}/plan")
   expect answer.verdict == :corrected and answer.ranked[0].reading.path == "plan"
 }
 
-test "it still ties with another guess, and still lists a locked folder that could hold it" {
+test "a guess at a real name that looks wrapped keeps its tie, and lists a locked folder" {
   make_tree(["Plans/f", "New%20Hires/f", "HR/", "HR = 000"])
   expect found("Plans/New%20Hires/f") == "guessed: New%20Hires/f, Plans/f, ?/share/HR"
 }
 
-test "a locked folder that could hold such a name rules out missing" {
+test "a locked folder that could hold a name that looks wrapped rules out missing" {
   make_tree(["Staff/HR/", "Staff/HR = 000"])
   expect found(`x\y\z/Staff/HR/a\b`).starts_with("unsure")
   expect found(`x\y\z/Staff/HR/f`).starts_with("missing")
 }
 
-test "whatever the disk fails at, such a name isn't called missing" {
+test "whatever the disk fails at, a real name that looks wrapped isn't called missing" {
   set_time_limit(120s)
   make_tree(["Benefits/2027/a%20b"])
   tree = Tree.locate("/share")
@@ -569,7 +569,7 @@ test "whatever the disk fails at, such a name isn't called missing" {
   simulate(() => { expect investigate(tree, pasted).verdict != :missing })
 }
 
-test "but not if it's only reached by leaving out other wrapping" {
+test "a locked folder that's only reached by leaving out unread wrapping doesn't rule out missing" {
   make_tree(["Staff/HR/", "Staff/HR = 000"])
   expect found("file://Staff/x/y/z/a%20b").starts_with("missing")
 }

@@ -235,7 +235,9 @@ test "candidates, runners-up and refusals are those of a search with no shortcut
   compare_on_drawn_tree(seed, plain_names)
 }
 
-test "so too if many names are near each other" (seed: u64) {
+test "the answer is that of a search with no shortcuts when many names are near each other" (
+  seed: u64,
+) {
   set_time_limit(120s)
   compare_on_drawn_tree(seed, plain_search.near_names + ["a", "A", "share"])
 }
@@ -271,7 +273,7 @@ test "the report doesn't depend on how the tree's own path is spelled" (seed: u6
   }
 }
 
-test "cleaned readings that meet in one folder" {
+test "cleaned readings that meet in one folder lose nothing to a shortcut" {
   make_tree([
     "a/a ",
     "a/A",

@@ -27,7 +27,7 @@ test "there's no way down to what's outside the tree" {
   expect way_down("/share/top", each("/share/top/out", "/share/top/..", "/share/top2/f")) is none
 }
 
-test "nor by a path that wasn't resolved" {
+test "there's no way down by a path that wasn't resolved" {
   make_tree(["top/out -> ..", "f"])
   real = each("/share/top/out", "/share/top/out/f", "/share/top/../f")
   expect Tree.locate("/share/top").names_down_to(Item { path: real, real, kind: :file }) is none
