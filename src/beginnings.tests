@@ -3,6 +3,7 @@ import system { Disk, FakeDisk, Fs }
 import unix { FileControl, FileInfo }
 import ./fixtures { make_tree }
 import ./search { investigate }
+import ./summaries { found }
 
 with Fs, Disk, FileInfo, FileControl = FakeDisk.new()
 
@@ -98,4 +99,112 @@ test "the top's file is Found just if no name that's left out is a folder there"
     is_guess = front.counts or levels.any(level => level.counts)
     expect (pasted, verdict == :corrected) == (pasted, not is_guess)
   }
+}
+
+test "another computer's way to the tree is replaced by its top" {
+  make_tree(["Benefits/plan 1"])
+  pasted = each(
+    `S:\Benefits\plan 1`,
+    `\\files\dept\Benefits\plan 1`,
+    "file:///S:/Benefits/plan%201",
+    "smb://files/dept/Benefits/plan%201",
+    "/Volumes/dept/Benefits/plan 1",
+    "/Benefits/plan 1",
+    "/old/home/Share/Benefits/plan 1",
+  )
+  expect found(pasted) == "corrected: Benefits/plan 1"
+}
+
+test "a beginning by itself is the tree, and what's missing below one is named" {
+  make_tree(["Benefits/"])
+  expect found(`S:\`) == "corrected: ."
+  expect found(`S:\Pensions\f`) == "missing: Pensions/f"
+  expect found("/share/Pensions/f") == "missing: /share/Pensions/f"
+}
+
+test "a file's name isn't taken for the name of a share" {
+  make_tree(["Forms/w4.pdf"])
+  expect found("file://Forms/w4.pdf") == "guessed: Forms/w4.pdf"
+  expect found("/media/gone.pdf") == "missing: /media/gone.pdf"
+  expect found(`\\files\gone.pdf`) == "missing: gone.pdf"
+}
+
+test "a share by itself is only the tree if it has the tree's name" {
+  make_tree(["Forms/w4.pdf"])
+  expect found(`\\files\share`) == "corrected: ."
+  expect found(`\\files\dept`) == "missing: dept"
+}
+
+table Prefix | text: Str {
+  slash      | "/"
+  server     | `\\files\`
+  url        | "smb://"
+  mount      | "/Volumes/"
+  drive      | `S:\`
+  tree       | "share/"
+  folder     | "a/"
+  stranger   | "x/"
+}
+
+type Prefixes = List<Prefix> where it.size <= 4
+
+test "however a path begins, nothing is offered for a name that's nowhere" (start: Prefixes) {
+  make_tree(["a/a/f", "f"])
+  pasted = start.map(prefix => prefix.text).join("") + "gone"
+  expect found(pasted).starts_with("missing")
+}
+
+test "a subfolder that has the tree's name isn't taken for the tree" {
+  make_tree(["plan", "Staff/Ann/share/plan", "Staff/Bob/share/plan", "Staff/Bob = 000"])
+  expect found(`S:\staff\ann\share\plan`) == "corrected: Staff/Ann/share/plan"
+  expect found(`S:\staff\bob\share\plan`) == "blocked: Staff/Bob/share/plan, plan"
+  expect found("Staff/share") == "guessed: Staff/Ann/share, ?/share/Staff/Bob"
+  expect found("Staff/Ann/share/gone/share")
+    == "unsure: Staff/Ann/share/gone/share, ?/share/Staff/Bob"
+}
+
+table InnerLevel | text: Str {
+  tree           | "share"
+  mount          | "media"
+  other          | "a"
+}
+
+type InnerLevels = List<InnerLevel> where it.size <= 2
+
+test "a path that's only in the wrong case leads where it was meant to" (inner: InnerLevels) {
+  levels = [Text(each("a", "media"))] + inner.map(level => Text(level.text)) + ["f"]
+  path = levels.join("/")
+
+  // Wherever a beginning could be cut off, there's another file for the rest to lead to.
+  make_tree(List.filled_by(levels.size, at => levels[at..].join("/")).map(file => file[..]))
+  is_locked = each(false, true)
+  if is_locked { make_tree(["{levels[0]} = 000"]) }
+
+  pasted = each("", "./", "/", "S:/", "//files/dept/", "/old/share/") + path.upper_ascii()
+  first = investigate(Tree.locate("/share"), pasted).ranked[0]
+  expect first.reading.path.trim_prefix("./").lower_ascii() == path
+  expect (first.outcome is :stops(:refuses_entry(_))) == is_locked
+}
+
+test "a tree that's given as . isn't named ." {
+  make_tree(["f"])
+  expect investigate(Tree.locate("/share/."), "x/y/./f").verdict == :missing
+}
+
+test "leaving out one of the tree's own folders is a guess" {
+  make_tree(["plan", "Staff/"])
+  expect found("Staff/share/plan") == "guessed: plan"
+  expect found("old/share/plan") == "corrected: plan"
+}
+
+test "a beginning may end in the tree's own name, even if that looks wrapped" {
+  name = each("b%20c", `b\c`, "> b")
+  make_tree(["{name}/plan"])
+  answer = investigate(Tree.locate("/share/{name}"), each("", "S:/") + "{name}/plan")
+  expect answer.verdict == :corrected and answer.ranked[0].reading.path == "plan"
+}
+
+test "wrapping isn't taken for a folder at the top, even if that can't be listed" {
+  make_tree(["plan", ". = 100"])
+  expect found(each("", "> ", "file:///") + "S:/share/plan").starts_with("corrected: plan")
 }

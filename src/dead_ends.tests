@@ -6,6 +6,7 @@ import unix { FileControl, FileInfo }
 import ./fixtures { make_tree }
 import ./report { explain }
 import ./search { investigate }
+import ./summaries { found }
 import ./tree { Tree }
 
 with Fs, Disk, FileInfo, FileControl = FakeDisk.new()
@@ -80,4 +81,30 @@ test "the missing name is found past backslashes, a typo, a mount or the tree's 
   expect_lacks("Fomrs/gone.pdf", ["Forms"], "gone.pdf")
   expect_lacks("/mnt/dept/gone.pdf", [], "gone.pdf")
   expect_lacks("Staff/share/Forms/gone.pdf", ["Staff"], "share")
+}
+
+test "the missing name is the first that no spelling finds" {
+  make_tree(["Benefits/2027/f"])
+  expect found(`"benefits\2027\g"`) == "missing: Benefits/2027/g"
+}
+
+test "a guessed dead end is only shown if it got further" {
+  make_tree(["a/b/", "a/c/"])
+  expect found("a/b/c/x") == "missing: a/b/c/x"
+  expect found("b/x") == "missing: a/b/x"
+}
+
+test "a costlier way into a folder keeps the credit for the names that it found" {
+  make_tree(["x/", "share -> .", "Share/y/x/"])
+  expect found("/share/x/gone") == "missing: share/x/gone"
+}
+
+test "a missing folder isn't explained by listing its neighbors" {
+  make_tree(["staff/ann/claims/", "staff/bob/claims/"])
+  expect found("Staff/cy/claims/f") == "missing: staff/cy/claims/f"
+}
+
+test "a missing folder isn't explained by the one neighbor whose spelling is closest" {
+  make_tree(["staff/ann/claims/", "staff/bob/Claims/"])
+  expect found("staff/cy/claims/f") == "missing: staff/cy/claims/f"
 }

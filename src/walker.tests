@@ -4,6 +4,7 @@ import ./fixtures { make_tree }
 import ./ranking
 import ./reading { Reading }
 import ./search { investigate }
+import ./summaries { found }
 
 with Fs, Disk, FileInfo, FileControl = FakeDisk.new()
 
@@ -60,4 +61,27 @@ test "each further person takes no more memory than what's shown for them" {
   })
 
   expect bytes_held(more, pasted) - bytes_held(few, pasted) <= shown[1] - shown[0]
+}
+
+test "a folder that was passed from outside the tree is searched again through its link" {
+  make_tree(["../other/File", "other -> /other"])
+  expect found("/other/file") == "corrected: other/File"
+
+  // It takes a root and a change of case. A renamed folder would give the same path for far more.
+  expect investigate(Tree.locate("/share"), "/other/file").ranked[0].cost() == 4
+}
+
+test "a cheaper way into a folder is followed, though a costlier one found no file there" {
+  make_tree(["A/hr/f", "a  -> A", "A/hr = 000"])
+  expect found("a/hr/f") == "blocked: a /hr/f"
+}
+
+test "a way into a folder is followed if it only turns out cheaper at its second name" {
+  make_tree(["A/b/hr/f", "a /B -> ../A/b", "A/b/hr = 000"])
+  expect found("a/b/hr/f") == "blocked: A/b/hr/f"
+}
+
+test "twin links back to one folder don't multiply the work" {
+  make_tree(["AA -> .", "aA -> ."])
+  expect found("aa/".repeat(30) + "x") == "missing: " + "AA/".repeat(30) + "x"
 }
