@@ -25,7 +25,8 @@ pub type Role =
 
 pub fn Role.is_scout(self) -> Bool { self is :scout(_) }
 
-// Whether it's ranked where this reading ends. The paste itself always is, whatever is in it.
+// Whether the ranking is told where this reading ends. The uncorrected paste is always answered
+// for, so it's ranked even if it's a scout.
 pub fn Role.is_ranked(self, reading: Reading) -> Bool { not @is_scout() or reading.cost == 0 }
 
 // Whether a walk with this much of its path unread has nothing left to look for.
